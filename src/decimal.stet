@@ -1,0 +1,151 @@
+// Exact decimal numbers. The digits stay characters from input to output, so there's no limit on
+// how many there are, and nothing passes through binary floating point.
+
+pub const digit_set = ascii_set("0123456789")
+
+// An exponent as a file or a format gives it. No real machine has come near this range.
+pub type Exponent = Int where -999_999_999 <= it <= 999_999_999
+
+// The number `digits` × 10^`exponent`. Trailing zeros are kept, so 1.50 stays 1.50, and so is the
+// sign of a zero. A zero has no digits.
+pub data Decimal { is_negative: Bool, digits: List<u8>, exponent: Int }
+
+// A number as it's written, before a format gives it a meaning. `fraction` is none if there's no
+// decimal point.
+pub data Numeral { is_negative: Bool, whole: [u8], fraction: [u8]?, exponent: Exponent? }
+
+spec fn mantissa(numeral: Numeral) -> [u8] {
+  if numeral.fraction is some(fraction) { numeral.whole + ['.'] + fraction } else { numeral.whole }
+}
+
+// Returns the digit that's worth 10^`power`, if the last of `digits` is worth 10^`exponent`.
+spec fn digit_worth(power: Int, digits: [u8], exponent: Int) -> u8 {
+  digits.get(digits.size - 1 - (power - exponent)) else '0'
+}
+
+fn without_sign(text: [u8]) -> [u8] {
+  if text.first() is some('+' | '-') { text[1..] } else { text }
+}
+
+// Fortran's exponent is E, D or Q with an optional sign, or a sign alone, as in 1.5-100.
+fn parse_exponent(text: [u8]) -> Exponent? {
+  signed = match try text.first() {
+    'E' | 'e' | 'D' | 'd' | 'Q' | 'q' => text[1..]
+    '+' | '-' => text
+    else => return none
+  }
+
+  Exponent.of(try signed.to_int())
+}
+
+// Parses a number that has no blanks in it or around it.
+pub fn Numeral.parse(text: [u8]) -> Numeral? {
+  // Asterisks, with which Fortran fills a field that overflowed, are never a number.
+  claim if text.all(c => c == '*') { result is none }
+
+  // The parts are the text's own digits, in order, up to the exponent or the end.
+  claim if result is some(numeral) {
+    numeral.whole.all(c => c.is_digit()) and (numeral.fraction else []).all(c => c.is_digit())
+  }
+
+  claim if result is some(numeral) { without_sign(text).starts_with(mantissa(numeral)) }
+  claim if result is some(numeral) {
+    (numeral.exponent is none) == (without_sign(text).size == mantissa(numeral).size)
+  }
+
+  claim if result is some(numeral) { numeral.is_negative == (text[0] == '-') }
+
+  unsigned = without_sign(text)
+  point = unsigned.skip(0, digit_set)
+  has_point = unsigned.get(point) == '.'
+  end = if has_point { unsigned.skip(point + 1, digit_set) } else { point }
+  if end == (if has_point { 1 } else { 0 }) { return none }
+
+  Numeral {
+    is_negative: text.first() == '-',
+    whole: unsigned[..point],
+    fraction: if has_point { unsigned[point + 1..end] } else { none },
+    exponent: if end < unsigned.size { try parse_exponent(unsigned[end..]) } else { none },
+  }
+}
+
+pub fn Numeral.is_integer(self) -> Bool { @fraction is none and @exponent is none }
+
+// Returns the value under a descriptor such as F5.2, which has 2 `implied_places`, after a scale
+// factor such as 1P. A written point overrides the first, and a written exponent the second.
+pub fn Numeral.value(self, implied_places: Size = 0, scale: Exponent = 0) -> Decimal {
+  // Every written digit is carried, at the place that the point gives it, and none is added.
+  claim every power: Int {
+    digit_worth(power + (@exponent else -scale), result.digits, result.exponent)
+      == match @fraction {
+        none => digit_worth(power, @whole, -implied_places)
+        some(fraction) if power < 0 => fraction.get(-1 - power) else '0'
+        some(_) => digit_worth(power, @whole, 0)
+      }
+  }
+
+  claim result.is_negative == @is_negative
+
+  var digits = copy @whole, places = implied_places
+  if @fraction is some(fraction) {
+    digits.extend(fraction)
+    places = fraction.size
+  }
+
+  digits.remove_range(0, digits.skip(0, "0"))
+  Decimal { is_negative: @is_negative, digits, exponent: (@exponent else -scale) - places }
+}
+
+// Parses a number as a modern program writes it, with nothing implied.
+pub fn Decimal.parse(text: [u8]) -> Decimal? { (try Numeral.parse(text)).value() }
+
+// Returns how many digits stand before the point. It's negative if zeros follow the point.
+pub fn Decimal.magnitude(self) -> Int { @digits.size + @exponent }
+
+// Returns the digits without their trailing zeros.
+pub fn Decimal.significant(self) -> [u8] {
+  var end = @digits.size
+  while end > 0 and @digits[end - 1] == '0' { end -= 1 }
+  @digits[..end]
+}
+
+// 1.5 is the same as 1.50 and 15E-1, but -0 isn't the same as 0.
+pub fn Decimal.is_same_as(self, other: Decimal) -> Bool {
+  @is_negative == other.is_negative
+    and @significant() == other.significant()
+    and (@digits.is_empty() or @magnitude() == other.magnitude())
+}
+
+// Past this many zeros after the point, a number is easier to read with an exponent.
+const max_leading_zeros = 12
+
+// Returns the number for a CSV cell. It has an exponent if it's tiny, or if it would otherwise need
+// trailing zeros that were never measured.
+pub fn Decimal.text(self) -> Text {
+  var out = List<u8>()
+  if @is_negative { out.push('-') }
+  digits: [u8] = if @digits.is_empty() { "0" } else { @digits }
+  point = digits.size + @exponent
+  if @exponent > 0 or point < -max_leading_zeros {
+    out.push(digits[0])
+    if digits.size > 1 { out.push('.') }
+    out.extend(digits[1..])
+    out.extend(if point > 0 { "E+{point - 1}" } else { "E{point - 1}" })
+  } else if point <= 0 {
+    out.extend("0.")
+    out.grow_by(-point, '0')
+    out.extend(digits)
+  } else {
+    out.extend(digits[..point])
+    if point < digits.size { out.push('.') }
+    out.extend(digits[point..])
+  }
+
+  out.into_text() else panic("a number's digits are ASCII")
+}
+
+pub proof fn written_point_overrides_implied(numeral: Numeral, places: Size, scale: Exponent) {
+  require numeral.fraction is not none
+
+  claim numeral.value(places, scale) == numeral.value(0, scale)
+}

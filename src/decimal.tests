@@ -1,0 +1,55 @@
+fn shown(text: Str, places: Size = 0, scale: Exponent = 0) -> Text? {
+  (try Numeral.parse(text)).value(places, scale).text()
+}
+
+fn is_same(a: Str, b: Str) -> Bool {
+  (Decimal.parse(a) else panic("a")).is_same_as(Decimal.parse(b) else panic("b"))
+}
+
+test "the point is implied unless it's written" {
+  expect shown("1234", places: 2) == "12.34"
+  expect shown("-5", places: 3) == "-0.005"
+  expect shown("123.4", places: 2) == "123.4"
+  expect shown("1234.", places: 2) == "1234"
+  expect shown("+.5", places: 2) == "0.5"
+  expect shown("15E2", places: 1) == "1.5E+2"
+}
+
+test "every digit is carried, with trailing zeros and the sign of a zero" {
+  long = "123456789012345678901234567890.10000000000000000000000000010"
+  expect shown(long) == long
+  expect shown("007.50") == "7.50"
+  expect shown("-0", places: 1) == "-0.0"
+  expect shown("000") == "0"
+}
+
+test "each of Fortran's ways to write an exponent" {
+  expect shown(each("0.125E+02", "0.125d2", "0.125+2", "1.25Q+001", "1250.-2")) is some(text)
+    and is_same(text, "12.5")
+  expect shown("0.12E+06") == "1.2E+5"
+  expect shown("0.120-100") == "1.20E-101"
+  expect shown("1E999999999") == "1E+999999999"
+}
+
+test "a scale factor applies unless there's an exponent" {
+  expect shown("12.5", scale: 1) == "1.25"
+  expect shown("125", places: 1, scale: -2) == "1.25E+3"
+  expect shown("12.5E0", scale: 1) == "12.5"
+}
+
+test "what isn't a number is refused" {
+  expect shown(each("", "-", ".", "+.", "E5", "1E", "1E+", "1.2.3", "1,5", "--1", "1*")) is none
+  expect shown(each("NaN", "1E1.5", "1E+-2", "1E1_0", "1E1000000000", "1 2")) is none
+}
+
+test "numbers are compared by value" {
+  expect is_same("1.5", each("1.50", "15E-1", "+01.5"))
+  expect not is_same("1.5", each("15", "-1.5", "1.51", "0.15", "0"))
+  expect is_same("0", "0.00E7")
+  expect not is_same("0", "-0")
+}
+
+test "a number's text reads back with the same digits" (n: Int, exponent: i8) {
+  number = Decimal.parse("{n}E{exponent}") else panic("it's a number")
+  expect Decimal.parse(number.text()) == number
+}
