@@ -29,6 +29,11 @@ pub fn Field.end(self) -> Int { @start + @width }
 
 pub fn Field.is_number(self) -> Bool { @kind is :integer(_) | :real(_) }
 
+// Returns the field's columns. A line that ends early gives fewer, and the rest count as blanks.
+pub fn Field.text_in(self, line: [u8]) -> [u8] {
+  line[min(@start, line.size)..min(@end(), line.size)]
+}
+
 // Returns the columns as people count them, from 1.
 pub fn Field.columns(self) -> Text {
   if @width == 1 { "{@end()}" } else { "{@start + 1}-{@end()}" }

@@ -1,0 +1,49 @@
+import ./descriptors
+import ./layout { Layout }
+
+fn read(format: Str, line: Str) -> Text {
+  match read_field(Layout(descriptors.parse(format)).lines[0].fields[0], line) {
+    :number(number) => number.text()
+    :text(text) => "[{text.utf8_lossy()}]"
+    other => "{other}"
+  }
+}
+
+test "a number is read from its own columns" {
+  expect read("(2X,I3)", "12-3456") == "-34"
+  expect read("(F5.2)", " 12345") == "12.34"
+  expect read("(F5.2)", "123.45") == "123.4"
+  expect read(each("(F9.1)", "(E9.1)", "(D9.1)", "(G9.1)", "(ES9.1)"), "0.125D+02") == "12.5"
+  expect read("(2PF5.1)", "  125") == "0.125"
+  expect read("(2P,I5)", "  125") == "125"
+}
+
+test "blanks in a number are ignored, or are zeros under BZ" {
+  expect read("(I5)", each(" 1 2 ", " 1 2")) == "12"
+  expect read("(BZ,I5)", each(" 1 2 ", " 1 2")) == "1020"
+  expect read("(F5.1)", "- 12") == "-1.2"
+  expect read("(BZ,F5.1)", "- 12") == "-12.0"
+}
+
+test "blanks and asterisks aren't numbers" {
+  expect read(each("(2X,I3)", "(BZ,2X,F3.1)", "(2X,A3)", "(2X,L3)"), each("", "12", "12   6"))
+    == "blank"
+  expect read(each("(I4)", "(BZ,F4.1)"), each("****", "**  ", "*")) == "overflow"
+}
+
+test "anything else in a number's field is unreadable" {
+  expect read(each("(I4)", "(BZ,F4.1)"), each("12**", "-", ".", "1,2", "\t1", "NaN"))
+    == "unreadable"
+  expect read("(I4)", each("1.0", "1E2", "1-2")) == "unreadable"
+}
+
+test "text loses only its trailing blanks" {
+  expect read("(A7)", " a  b  c") == "[ a  b]"
+  expect read("(A2)", "**") == "[**]"
+}
+
+test "a logical is told by its first letter" {
+  expect read("(L7)", each("T", " .true.", "TEXT")) == "logical(true)"
+  expect read("(L7)", each("      f", ".FALSE.")) == "logical(false)"
+  expect read("(L7)", each("1", ".")) == "unreadable"
+}
