@@ -2,10 +2,12 @@
 import cli
 import io
 import system
-import ./descriptors { FormatError, Positive }
+import ./descriptors { Count, FormatError, Positive }
 import ./layout { Layout, LayoutError }
 import ./names { NamesError }
+import ./records { DataError, Gatherer, Record }
 import ./schema { Schema }
+import ./to_csv { ToCsv }
 
 // Reads and writes fixed-width data by its Fortran format, such as '(A8,I4,12F5.1)'.
 data Options {
@@ -15,12 +17,21 @@ data Options {
 }
 
 type Command =
-  | explain(format: Text)  // list the line and the columns of each value
+  | read(format: Text, file: cli.FileOrDash?, Read)  // convert records to CSV
+  | explain(format: Text)                            // list the line and the columns of each value
+
+data Read {
+  skip: Count = 0,  // skip the first N lines
+  no_header: Bool,  // leave out the row of names
+}
+
+Read is cli.Cli { skip as "--skip N" }
 
 Options is cli.Cli {
   names as "--names LIST", values as "--values N", command as "COMMAND"
 }
 
+const data_code: u8 = 1
 const usage_code: u8 = 2
 
 fn schema_for(format: Str, options: Options) -> Schema {
@@ -36,8 +47,34 @@ fn schema_for(format: Str, options: Options) -> Schema {
   }
 }
 
+fn each_record<E>(edit input: io.Reader, shape: Layout, skip: Count, handle: fn(Record) fails E) {
+  var gatherer = Gatherer(skip)
+  while input.read_line() is some(line) {
+    if gatherer.add(shape, line) is some(record) { handle(record) }
+  }
+
+  if gatherer.finish(shape) is some(record) { handle(record) }
+}
+
+fn read(schema: Schema, take input: io.Reader, options: Read) {
+  var converter = ToCsv()
+  io.with_stdout(print => {
+    if not options.no_header { print(converter.header(schema)) }
+    each_record(
+      edit input,
+      schema.layout,
+      options.skip,
+      record => print(converter.row(schema, record)),
+    )
+  })
+
+  for note in converter.notes() { io.print_error("fortfmt: {note}") }
+}
+
 fn run(options: Options) -> u8 {
   match options.command {
+    :read(format, file, own) =>
+      read(schema_for(format, options), io.reader_or_stdin(file?.path()), own)
     :explain(format) => io.write_stdout(schema_for(format, options).explain())
   }
 
@@ -53,6 +90,7 @@ fn main() -> u8 {
   options = cli.read<Options>("fortfmt") catch e { return cli.report(e) }
   run(options) catch failure {
     match failure {
+      DataError(e) => report(data_code, "line {e.line}: {e.message}")
       FormatError(e) => report(usage_code, "the format, at character {e.position}: {e.message}")
       LayoutError(e) => report(usage_code, "the format can't be used: {e.message}")
       NamesError(e) => report(usage_code, "--names: {e.message}")

@@ -1,5 +1,5 @@
 // These tests run the real main on a simulated machine.
-import server/scenarios { CommandResult, run_command }
+import server/scenarios { CommandResult, run_command, start_command, write_file }
 
 fn with_tool(scene: fn()) { scenarios.run(main, autostart: false, scene) }
 
@@ -34,5 +34,65 @@ test "a mistake on the command line exits with 2" with scenarios {
     expect run_command("explain '(2I4)' --names a,a") == refused(2, "--names: a is there twice")
     expect run_command("explain '(I4)' --values 0").exit_code == 2
     expect run_command("--help").stdout.contains("usage")
+  })
+}
+
+test "read converts records of several lines" with scenarios {
+  with_tool(() => {
+    write_file("in", "STATIONS\r\nBERN, CH 1901T\r\n-123  45\r\n\"X\"      1902F\r\n 1.5-0.0")
+    expect run_command("read '(A8,1X,I4,L1/2F4.1)' in --skip 1 --names 'id,year,ok,2(t)'")
+      == CommandResult {
+        stdout: lines([
+          "id,year,ok,t_1,t_2",
+          "\"BERN, CH\",1901,T,-12.3,4.5",
+          "\"\"\"X\"\"\",1902,F,1.5,-0.0",
+        ]),
+      }
+
+    expect run_command("read I2 -") == CommandResult { stdout: "field_1\n" }
+  })
+}
+
+test "read leaves blanks and overflows empty, and says what the CSV doesn't show" with scenarios {
+  with_tool(() => {
+    expect run_command("read '(3I2)' --no-header", input: "** 1\n\n 1 2 3 4\n") == CommandResult {
+      stdout: ",1,\n,,\n1,2,3\n",
+      stderr: lines([
+        "fortfmt: cells left empty: 4 blank, 1 overflowed",
+        "fortfmt: lines with text past the format's last column: 1",
+      ]),
+    }
+
+    expect run_command("read '(A2)' --no-header", input: "\n") == CommandResult { stdout: "\"\"\n" }
+  })
+}
+
+test "read stops at a record that it can't convert" with scenarios {
+  with_tool(() => {
+    expect run_command("read '(I2/2I2)' --no-header", input: " 1\n 2 3\n 4\n 5 x\n")
+      == refused(1, "line 4: field_3 (columns 3-4) \" x\" can't be read as I2", stdout: "1,2,3\n")
+    expect run_command("read '(A1)' --no-header", input: [0xfc])
+      == refused(1, "line 1: field_1 (column 1) \"\u{fffd}\" isn't UTF-8")
+    expect run_command("read '(I2)' nowhere") == refused(2, "\"nowhere\": no such file or folder")
+  })
+}
+
+test "a file can't end in the middle of a record, unless no value is lost" with scenarios {
+  with_tool(() => {
+    expect run_command("read '(I1/I1)' --no-header", input: "1\n2\n3\n")
+      == refused(1, "line 3: the file ends after 1 of this record's 2 lines", stdout: "1,2\n")
+    expect run_command("read '(I1/I1)' --no-header", input: "1\n2\n\n")
+      == CommandResult { stdout: "1,2\n" }
+    expect run_command("read '(I1/)' --no-header", input: "1\n\n2\n")
+      == CommandResult { stdout: "1\n2\n" }
+  })
+}
+
+test "a reader that goes away ends the tool with 141" with scenarios {
+  with_tool(() => {
+    write_file("in", "1\n")
+    process = start_command("read I1 in")
+    process.close_output()
+    expect process.wait_for_exit(1m) == 141
   })
 }

@@ -1,0 +1,43 @@
+// Gathers a file's lines into records.
+import ./layout { Layout }
+
+// The input can't be converted. `line` counts the input's lines from 1.
+pub data DataError { line: Int, message: Text }
+
+// `lines` has one entry for each line of the layout.
+pub data Record { first_line: Int, lines: List<List<u8>> = [] }
+
+pub type Gatherer { headers_left: Size, partial: Record }
+
+// The file's first `header_lines` lines aren't records.
+pub fn Gatherer.new(header_lines: Size) -> Gatherer {
+  Gatherer { headers_left: header_lines, partial: Record { first_line: header_lines + 1 } }
+}
+
+// Returns the record that this line completes, if it does.
+pub fn Gatherer.add(edit self, layout: Layout, take line: List<u8>) -> Record? {
+  if @headers_left > 0 {
+    @headers_left -= 1
+    return none
+  }
+
+  @partial.lines.push(line)
+  if @partial.lines.size < layout.lines.size { return none }
+  replace(edit @partial, Record { first_line: @partial.first_line + @partial.lines.size })
+}
+
+// Ends the input. Editors add and remove blank lines at the end of a file, so those don't start a
+// record, and the last record may lack lines that hold no values.
+pub fn Gatherer.finish(take self, layout: Layout) -> Record? fails DataError {
+  var last = take @partial
+  if last.lines.all(line => line.trim().is_empty()) { return none }
+  if layout.lines[last.lines.size..].any(line => not line.fields.is_empty()) {
+    fail DataError {
+      line: last.first_line,
+      message: "the file ends after {last.lines.size} of this record's {layout.lines.size} lines",
+    }
+  }
+
+  last.lines.grow_to(layout.lines.size, [])
+  last
+}

@@ -1,0 +1,68 @@
+// Converts records to rows of CSV.
+import csv
+import ./reading { read_field }
+import ./records { DataError, Record }
+import ./schema { Schema }
+
+pub type ToCsv {
+  writer: csv.Writer = csv.Writer.for_programs(',', line_ending: :lf),
+  blanks: Size = 0,
+  overflows: Size = 0,
+  long_lines: Size = 0,
+}
+
+pub fn ToCsv.new() -> ToCsv { ToCsv {} }
+
+pub fn ToCsv.header(edit self, schema: Schema) -> Text {
+  @writer.write_row(schema.names)
+  @writer.take_text()
+}
+
+pub fn ToCsv.row(edit self, schema: Schema, record: Record) -> Text fails DataError {
+  for offset, line in record.lines {
+    shape = schema.layout.lines[offset]
+    if line.trim_end().size > shape.width { @long_lines += 1 }
+
+    for field in shape.fields {
+      cell: Text = match read_field(field, line) {
+        :number(number) => number.text()
+        :text(text) => text.utf8() else fail DataError {
+          line: record.first_line + offset,
+          message: "{schema.describe(field, line)} isn't UTF-8",
+        }
+        :logical(is_true) => if is_true { "T" } else { "F" }
+        :blank => {
+          if field.kind is not :text { @blanks += 1 }
+          ""
+        }
+        :overflow => {
+          @overflows += 1
+          ""
+        }
+        :unreadable => fail DataError {
+          line: record.first_line + offset,
+          message: "{schema.describe(field, line)} can't be read as {field.descriptor()}",
+        }
+      }
+
+      @writer.write_cell(cell)
+    }
+  }
+
+  @writer.end_row()
+  @writer.take_text()
+}
+
+// Returns what the user should know about the rows so far, which the CSV doesn't show.
+pub fn ToCsv.notes(self) -> List<Text> {
+  var notes = List<Text>()
+  empty = [(@blanks, "blank"), (@overflows, "overflowed")]
+    .filter(((count, _)) => count > 0)
+    .map(((count, reason)) => "{count} {reason}")
+  if not empty.is_empty() { notes.push("cells left empty: {empty.join(", ")}") }
+  if @long_lines > 0 {
+    notes.push("lines with text past the format's last column: {@long_lines}")
+  }
+
+  notes
+}
