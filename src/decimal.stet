@@ -7,8 +7,16 @@ pub const digit_set = ascii_set("0123456789")
 pub type Exponent = Int where -999_999_999 <= it <= 999_999_999
 
 // The number `digits` × 10^`exponent`. Trailing zeros are kept, so 1.50 stays 1.50, and so is the
-// sign of a zero. A zero has no digits.
-pub data Decimal { is_negative: Bool, digits: List<u8>, exponent: Int }
+// sign of a zero. There are no leading zeros, so a zero has no digits.
+pub type Decimal {
+  pub readonly is_negative: Bool,
+  pub readonly digits: List<u8>,
+  pub readonly exponent: Int,
+}
+  claim @digits.first() != '0'
+  claim @exponent.abs() <= 1 << 57
+
+Decimal is Equal
 
 // A number as it's written, before a format gives it a meaning. `fraction` is none if there's no
 // decimal point.
@@ -104,15 +112,51 @@ pub fn Decimal.magnitude(self) -> Int { @digits.size + @exponent }
 
 // Returns the digits without their trailing zeros.
 pub fn Decimal.significant(self) -> [u8] {
+  claim result.size <= @digits.size and result == @digits[..result.size] and result.last() != '0'
+  claim every at in result.size..@digits.size { @digits[at] == '0' }
+
   var end = @digits.size
   while end > 0 and @digits[end - 1] == '0' { end -= 1 }
   @digits[..end]
 }
 
+spec fn Decimal.digit(self, power: Int) -> u8 { digit_worth(power, @digits, @exponent) }
+
+spec fn has_same_digits(a: Decimal, b: Decimal) -> Bool {
+  every power: Int { a.digit(power) == b.digit(power) }
+}
+
+// The first and the last significant digits aren't zeros, so the other number has them too.
+proof fn same_digits_line_up(a: Decimal, b: Decimal) {
+  require has_same_digits(a, b)
+
+  claim a.digits.size == 0 or (b.digits.size > 0 and a.magnitude() <= b.magnitude())
+  claim a.digits.size == 0
+    or a.magnitude() - a.significant().size >= b.magnitude() - b.significant().size
+
+  prove a.digit(a.magnitude() - 1) == b.digit(a.magnitude() - 1)
+  prove a.digit(a.magnitude() - a.significant().size)
+    == b.digit(a.magnitude() - a.significant().size)
+}
+
 // 1.5 is the same as 1.50 and 15E-1, but -0 isn't the same as 0.
 pub fn Decimal.is_same_as(self, other: Decimal) -> Bool {
+  claim result == (@is_negative == other.is_negative and has_same_digits(self, other))
+
+  (mine, theirs) = (@significant(), other.significant())
+  prove if has_same_digits(self, other) {
+    mine == theirs and (@digits.is_empty() or @magnitude() == other.magnitude())
+  } by {
+    same_digits_line_up(self, other)
+    same_digits_line_up(other, self)
+    prove mine.size == theirs.size
+    prove every at in 0..mine.size { mine[at] == theirs[at] } by {
+      prove @digit(@magnitude() - 1 - at) == other.digit(@magnitude() - 1 - at)
+    }
+  }
+
   @is_negative == other.is_negative
-    and @significant() == other.significant()
+    and mine == theirs
     and (@digits.is_empty() or @magnitude() == other.magnitude())
 }
 

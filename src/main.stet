@@ -4,6 +4,7 @@ import io
 import system
 import ./descriptors { Count, FormatError, Positive }
 import ./layout { Layout, LayoutError }
+import ./missing { MissingError }
 import ./names { NamesError }
 import ./records { DataError, Gatherer, Record }
 import ./schema { Schema }
@@ -11,8 +12,9 @@ import ./to_csv { ToCsv }
 
 // Reads and writes fixed-width data by its Fortran format, such as '(A8,I4,12F5.1)'.
 data Options {
-  names: Text?,       // name the values, as in 'id,year,12(temp,flag)'
-  values: Positive?,  // a record has N values, and the format repeats to hold them
+  names: Text?,         // name the values, as in 'id,year,12(temp,flag)'
+  values: Positive?,    // a record has N values, and the format repeats to hold them
+  missing: List<Text>,  // declare missing-value codes, as in -9999,M or temp=-99.9
   command: Command,
 }
 
@@ -28,7 +30,10 @@ data Read {
 Read is cli.Cli { skip as "--skip N" }
 
 Options is cli.Cli {
-  names as "--names LIST", values as "--values N", command as "COMMAND"
+  names as "--names LIST",
+  values as "--values N",
+  missing as "--missing CODES",
+  command as "COMMAND"
 }
 
 const data_code: u8 = 1
@@ -37,14 +42,14 @@ const usage_code: u8 = 2
 fn schema_for(format: Str, options: Options) -> Schema {
   shape = Layout(descriptors.parse(format), options.values)
   count = shape.value_count
-  Schema {
-    layout: shape,
-    names: if options.names is some(list) {
-      names.parse(list, count)
-    } else {
-      names.numbered(count)
-    },
+  headings = if options.names is some(list) {
+    names.parse(list, count)
+  } else {
+    names.numbered(count)
   }
+
+  codes = missing.assign(options.missing, headings)
+  Schema { layout: shape, names: headings, codes }
 }
 
 fn each_record<E>(edit input: io.Reader, shape: Layout, skip: Count, handle: fn(Record) fails E) {
@@ -94,6 +99,7 @@ fn main() -> u8 {
       FormatError(e) => report(usage_code, "the format, at character {e.position}: {e.message}")
       LayoutError(e) => report(usage_code, "the format can't be used: {e.message}")
       NamesError(e) => report(usage_code, "--names: {e.message}")
+      MissingError(e) => report(usage_code, "--missing: {e.message}")
       io.Error(e) => report(usage_code, "{e}")
     }
   }

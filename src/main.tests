@@ -11,15 +11,17 @@ fn refused(exit_code: u8, message: Str, stdout: Str = "") -> CommandResult {
 
 test "explain lists where each value lies" with scenarios {
   with_tool(() => {
-    expect run_command("explain '(A8,1X,I4/(2F5.1))' --values 5 --names 'id,year,3(t)'")
+    expect run_command(
+      "explain '(A8,1X,I4/(2F5.1))' --values 5 --names 'id,year,3(t)' --missing t_3=-99,M"
+    )
       == CommandResult {
         stdout: lines([
-          "name  line  columns  descriptor",
+          "name  line  columns  descriptor  missing",
           "id    1     1-8      A8",
           "year  1     10-13    I4",
           "t_1   2     1-5      F5.1",
           "t_2   2     6-10     F5.1",
-          "t_3   3     1-5      F5.1",
+          "t_3   3     1-5      F5.1        -99,M",
         ]),
       }
   })
@@ -33,6 +35,8 @@ test "a mistake on the command line exits with 2" with scenarios {
       == refused(2, "the format can't be used: it has no descriptor that holds a value")
     expect run_command("explain '(2I4)' --names a,a") == refused(2, "--names: a is there twice")
     expect run_command("explain '(I4)' --values 0").exit_code == 2
+    expect run_command("explain '(I4)' --missing t=9")
+      == refused(2, "--missing: no value is named \"t\"")
     expect run_command("--help").stdout.contains("usage")
   })
 }
@@ -64,6 +68,17 @@ test "read leaves blanks and overflows empty, and says what the CSV doesn't show
     }
 
     expect run_command("read '(A2)' --no-header", input: "\n") == CommandResult { stdout: "\"\"\n" }
+  })
+}
+
+test "read leaves missing values empty" with scenarios {
+  with_tool(() => {
+    options = "--names 'id,2(t)' --missing -9999 --missing t=99"
+    expect run_command("read '(I5,2F5.1)' {options}", input: "   99-9999   99\n-9999  9.9 99.0\n")
+      == CommandResult {
+        stdout: "id,t_1,t_2\n99,,\n,9.9,\n",
+        stderr: "fortfmt: cells left empty: 4 missing\n",
+      }
   })
 }
 

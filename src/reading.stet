@@ -1,8 +1,16 @@
 // Reads one field of a line.
 import ./decimal { Decimal, Numeral, digit_set }
 import ./layout { Field }
+import ./missing { Code }
 
-pub type Value = number(Decimal) | text(List<u8>) | logical(Bool) | blank | overflow | unreadable
+pub type Value =
+  | number(Decimal)
+  | text(List<u8>)
+  | logical(Bool)
+  | blank
+  | overflow
+  | missing(code: Text)
+  | unreadable
 
 // Blanks in a number are ignored. Under BZ, those after its first character are zeros.
 fn without_blanks(field: Field, text: [u8]) -> List<u8> {
@@ -31,13 +39,7 @@ fn logical(text: [u8]) -> Bool? {
   }
 }
 
-pub fn read_field(field: Field, line: [u8]) -> Value {
-  // A field of blanks is never a value, and nor is a number that overflowed.
-  claim (result is :blank) == field.text_in(line).all(c => c == ' ')
-  claim if field.is_number() and field.text_in(line).all(c => c is '*' | ' ') {
-    result is :blank | :overflow
-  }
-
+fn read_as_fortran(field: Field, line: [u8]) -> Value {
   text = field.text_in(line)
   if text.all(c => c == ' ') { return :blank }
   match field.kind {
@@ -47,5 +49,37 @@ pub fn read_field(field: Field, line: [u8]) -> Value {
       if text.all(c => c is '*' | ' ') { return :overflow }
       :number(number(field, text) else return :unreadable)
     }
+  }
+}
+
+pub fn read_field(field: Field, codes: [Code], line: [u8]) -> Value {
+  spec columns = field.text_in(line)
+
+  // A field of blanks is never a value, and nor is a number that overflowed.
+  claim (result is :blank) == columns.all(c => c == ' ')
+  claim if field.is_number() and columns.all(c => c is '*' | ' ') {
+    result is :blank | :overflow | :missing(_)
+  }
+
+  // A declared code never comes out, whether it's the field's characters or its value.
+  claim if codes.any(code => code.text.bytes == columns.trim_chars(" ")) {
+    result is :blank | :missing(_)
+  }
+
+  claim if result is :number(number) {
+    every code in codes {
+      if code.number is some(declared) { not number.is_same_as(declared) }
+    }
+  }
+
+  value = read_as_fortran(field, line)
+  if codes.is_empty() or value is :blank { return value }
+
+  written = field.text_in(line).trim_chars(" ")
+  meant: Decimal? = if value is :number(number) { number } else { none }
+  if codes.first_where(code => code.matches(written, meant)) is some(code) {
+    :missing(code.text)
+  } else {
+    value
   }
 }

@@ -1,11 +1,16 @@
 import ./descriptors
 import ./layout { Layout }
 
-fn read(format: Str, line: Str) -> Text {
-  match read_field(Layout(descriptors.parse(format)).lines[0].fields[0], line) {
+fn read(format: Str, line: Str, codes: [Str] = []) -> Text {
+  field = Layout(descriptors.parse(format)).lines[0].fields[0]
+  match read_field(field, codes.map(code => Code(code)), line) {
     :number(number) => number.text()
     :text(text) => "[{text.utf8_lossy()}]"
-    other => "{other}"
+    :missing(code) => "missing {code}"
+    :logical(is_true) => "logical({is_true})"
+    :blank => "blank"
+    :overflow => "overflow"
+    :unreadable => "unreadable"
   }
 }
 
@@ -46,4 +51,21 @@ test "a logical is told by its first letter" {
   expect read("(L7)", each("T", " .true.", "TEXT")) == "logical(true)"
   expect read("(L7)", each("      f", ".FALSE.")) == "logical(false)"
   expect read("(L7)", each("1", ".")) == "unreadable"
+}
+
+test "a code matches what's written, or what it means" {
+  expect read("(F7.1)", each("-9999", "-9999.0", "-99990", "-09999", "-9999E0"), ["-9999"])
+    == "missing -9999"
+  expect read("(F7.1)", each("-9999", "-999.90", "-9 999"), ["-999.9"]) == "missing -999.9"
+  expect read("(1PF7.1)", each("-999.90", "-9999."), ["-999.9"]) == "missing -999.9"
+  expect read("(E10.3)", " 0.100E+21", ["1e20"]) == "missing 1e20"
+  expect read(each("(BZ,I5)", "(A5)", "(L5)"), "-99", ["-99"]) == "missing -99"
+  expect read("(I4)", " NaN", ["-99", "NaN"]) == "missing NaN"
+}
+
+test "a measurement that only looks like a code is kept" {
+  expect read("(F5.1)", each(" -9.9", "  -99"), ["-99.0"]) == "-9.9"
+  expect read("(F5.1)", " -9.9", ["-99"]) == "-9.9"
+  expect read("(I5)", " 9999", ["-9999", "999"]) == "9999"
+  expect read("(I5)", "    0", ["-0"]) == "0"
 }

@@ -2,8 +2,16 @@
 import printf
 import unicode
 import ./layout { Field, Layout }
+import ./missing { Code }
+import ./reading { Value, read_field }
 
-pub data Schema { layout: Layout, names: List<Text> } where names.size == layout.value_count
+// `names` and `codes` have an entry for each value.
+pub data Schema { layout: Layout, names: List<Text>, codes: List<List<Code>> }
+  where names.size == layout.value_count and codes.size == layout.value_count
+
+pub fn Schema.read(self, field: Field, line: [u8]) -> Value {
+  read_field(field, @codes[field.index], line)
+}
 
 // Quotes a piece of the input so that it's safe to print.
 pub fn quoted(text: [u8]) -> Text { "\"{printf.replace_control_chars(text.utf8_lossy())}\"" }
@@ -16,10 +24,11 @@ pub fn Schema.describe(self, field: Field, line: [u8]) -> Text {
 
 // Returns a table of where each value lies.
 pub fn Schema.explain(self) -> Text {
-  var rows: List<List<Text>> = [["name", "line", "columns", "descriptor"]]
+  var rows: List<List<Text>> = [["name", "line", "columns", "descriptor", "missing"]]
   for number, line in @layout.lines {
     for field in line.fields {
-      rows.push([@names[field.index], "{number + 1}", field.columns(), field.descriptor()])
+      codes = @codes[field.index].map(code => code.text).join(",")
+      rows.push([@names[field.index], "{number + 1}", field.columns(), field.descriptor(), codes])
     }
   }
 

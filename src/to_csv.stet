@@ -1,6 +1,5 @@
 // Converts records to rows of CSV.
 import csv
-import ./reading { read_field }
 import ./records { DataError, Record }
 import ./schema { Schema }
 
@@ -8,6 +7,7 @@ pub type ToCsv {
   writer: csv.Writer = csv.Writer.for_programs(',', line_ending: :lf),
   blanks: Size = 0,
   overflows: Size = 0,
+  missing: Size = 0,
   long_lines: Size = 0,
 }
 
@@ -24,7 +24,7 @@ pub fn ToCsv.row(edit self, schema: Schema, record: Record) -> Text fails DataEr
     if line.trim_end().size > shape.width { @long_lines += 1 }
 
     for field in shape.fields {
-      cell: Text = match read_field(field, line) {
+      cell: Text = match schema.read(field, line) {
         :number(number) => number.text()
         :text(text) => text.utf8() else fail DataError {
           line: record.first_line + offset,
@@ -37,6 +37,10 @@ pub fn ToCsv.row(edit self, schema: Schema, record: Record) -> Text fails DataEr
         }
         :overflow => {
           @overflows += 1
+          ""
+        }
+        :missing(_) => {
+          @missing += 1
           ""
         }
         :unreadable => fail DataError {
@@ -56,7 +60,7 @@ pub fn ToCsv.row(edit self, schema: Schema, record: Record) -> Text fails DataEr
 // Returns what the user should know about the rows so far, which the CSV doesn't show.
 pub fn ToCsv.notes(self) -> List<Text> {
   var notes = List<Text>()
-  empty = [(@blanks, "blank"), (@overflows, "overflowed")]
+  empty = [(@blanks, "blank"), (@overflows, "overflowed"), (@missing, "missing")]
     .filter(((count, _)) => count > 0)
     .map(((count, reason)) => "{count} {reason}")
   if not empty.is_empty() { notes.push("cells left empty: {empty.join(", ")}") }
