@@ -1,0 +1,70 @@
+// Finds what a reader that splits each line at whitespace would get wrong.
+import ./decimal { Decimal, Numeral }
+import ./layout { Field }
+import ./reading { Value }
+
+pub table Hazard | meaning: Str {
+  touching       | "no blank parts the value from its neighbor"
+  overflow       | "asterisks stand for a number that didn't fit"
+  blank          | "the field is empty, so splitting skips it"
+  missing        | "a missing-value code looks like a measurement"
+  implied        | "an implied point, a scale factor or BZ changes the number"
+  exponent       | "the exponent isn't written with E"
+  split          | "a blank inside the value makes two words of it"
+  shifted        | "splitting puts another word, or none, in this value's place"
+  truncated      | "the line ends inside the number, so digits may be lost"
+  unreadable     | "the field doesn't hold what its descriptor says"
+  extra          | "the line has text past the format's last column"
+}
+
+fn is_word_byte(line: [u8], at: Int) -> Bool { line.get(at) is some(c) and not c.is_space() }
+
+// A value needn't fill its field to touch another, but it has to reach the field's edge.
+fn is_touching(field: Field, line: [u8]) -> Bool {
+  (is_word_byte(line, field.start - 1) and is_word_byte(line, field.start))
+    or (is_word_byte(line, field.end() - 1) and is_word_byte(line, field.end()))
+}
+
+// Other languages know only the letter E.
+fn has_foreign_exponent(written: [u8]) -> Bool {
+  Numeral.parse(written) is some(numeral)
+    and numeral.exponent is not none
+    and not (written.has('E') or written.has('e'))
+}
+
+// `value` is what the field holds, and `word` is what splitting gives in its place.
+pub fn find_hazards(field: Field, line: [u8], value: Value, word: [u8]?) -> List<Hazard> {
+  // If nothing is flagged, then splitting gives this field's own characters, and they mean what
+  // they seem to.
+  claim if result.is_empty() { word == field.text_in(line).trim_chars(" ") }
+  claim if result.is_empty() { value is :number(_) | :text(_) | :logical(_) }
+  claim if result.is_empty() and value is :number(number) {
+    word is some(text) and Decimal.parse(text) is some(seen) and seen.is_same_as(number)
+  }
+
+  var found = List<Hazard>()
+  written = field.text_in(line).trim_chars(" ")
+  is_split = written.any(c => c.is_space())
+  touches = is_touching(field, line)
+  if touches { found.push(:touching) }
+
+  match value {
+    :blank => return [:blank]
+    :overflow => found.push(:overflow)
+    :missing(_) => found.push(:missing)
+    :unreadable => found.push(:unreadable)
+    :number(number) => {
+      if not is_split and not (Decimal.parse(written) is some(seen) and seen.is_same_as(number)) {
+        found.push(:implied)
+      }
+
+      if has_foreign_exponent(written) { found.push(:exponent) }
+      if line.size < field.end() { found.push(:truncated) }
+    }
+    :text(_) | :logical(_) => {}
+  }
+
+  if is_split { found.push(:split) }
+  if not touches and not is_split and word != written { found.push(:shifted) }
+  found
+}
