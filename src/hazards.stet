@@ -4,7 +4,7 @@ import ./layout { Field }
 import ./reading { Value }
 
 pub table Hazard | meaning: Str {
-  touching       | "no blank parts the value from its neighbor"
+  touching       | "no blank separates the value from its neighbor"
   overflow       | "asterisks stand for a number that didn't fit"
   blank          | "the field is empty, so splitting skips it"
   missing        | "a missing-value code looks like a measurement"

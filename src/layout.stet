@@ -25,6 +25,9 @@ pub table LayoutError | message: Str {
   too_many_columns    | "a record has more than 100,000,000 columns"
 }
 
+// Fortran ignores this text, but it may mean that the format is the wrong one.
+pub fn Line.text_past_end(self, line: [u8]) -> [u8] { line[min(@width, line.size)..].trim() }
+
 pub fn Field.end(self) -> Int { @start + @width }
 
 pub fn Field.is_number(self) -> Bool { @kind is :integer(_) | :real(_) }

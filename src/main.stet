@@ -2,7 +2,9 @@
 import cli
 import io
 import system
+import ./audit { Audit }
 import ./descriptors { Count, FormatError, Positive }
+import ./hazards { Hazard }
 import ./layout { Layout, LayoutError }
 import ./missing { MissingError }
 import ./names { NamesError }
@@ -20,13 +22,22 @@ data Options {
 
 type Command =
   | read(format: Text, file: cli.FileOrDash?, Read)  // convert records to CSV
-  | explain(format: Text)                            // list the line and the columns of each value
+  // flag what splitting at whitespace gets wrong
+  | check(format: Text, file: cli.FileOrDash?, Check)
+  | explain(format: Text)  // list the line and the columns of each value
 
 data Read {
   skip: Count = 0,  // skip the first N lines
   no_header: Bool,  // leave out the row of names
 }
 
+data Check {
+  skip: Count = 0,       // skip the first N lines
+  ignore: List<Hazard>,  // don't report this hazard
+  summary: Bool,         // print only the counts
+}
+
+Check is cli.Cli { skip as "--skip N", ignore as "--ignore" }
 Read is cli.Cli { skip as "--skip N" }
 
 Options is cli.Cli {
@@ -76,10 +87,26 @@ fn read(schema: Schema, take input: io.Reader, options: Read) {
   for note in converter.notes() { io.print_error("fortfmt: {note}") }
 }
 
+// Returns true if nothing was flagged.
+fn check(schema: Schema, take input: io.Reader, options: Check) -> Bool {
+  var audit = Audit(options.ignore, lists_values: not options.summary)
+  io.with_stdout(print => {
+    each_record(edit input, schema.layout, options.skip, record => print(audit.add(schema, record)))
+    print(audit.summary())
+  })
+
+  audit.is_clean()
+}
+
 fn run(options: Options) -> u8 {
   match options.command {
     :read(format, file, own) =>
       read(schema_for(format, options), io.reader_or_stdin(file?.path()), own)
+    :check(format, file, own) => {
+      if not check(schema_for(format, options), io.reader_or_stdin(file?.path()), own) {
+        return data_code
+      }
+    }
     :explain(format) => io.write_stdout(schema_for(format, options).explain())
   }
 

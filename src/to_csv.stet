@@ -21,7 +21,7 @@ pub fn ToCsv.header(edit self, schema: Schema) -> Text {
 pub fn ToCsv.row(edit self, schema: Schema, record: Record) -> Text fails DataError {
   for offset, line in record.lines {
     shape = schema.layout.lines[offset]
-    if line.trim_end().size > shape.width { @long_lines += 1 }
+    if not shape.text_past_end(line).is_empty() { @long_lines += 1 }
 
     for field in shape.fields {
       cell: Text = match schema.read(field, line) {
