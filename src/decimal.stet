@@ -126,6 +126,13 @@ spec fn has_same_digits(a: Decimal, b: Decimal) -> Bool {
   every power: Int { a.digit(power) == b.digit(power) }
 }
 
+// Returns the digit that's worth 10^`power`.
+pub fn Decimal.digit_for(self, power: Int) -> u8 {
+  claim result == @digit(power)
+
+  if @exponent <= power < @magnitude() { @digits[@magnitude() - 1 - power] } else { '0' }
+}
+
 // The first and the last significant digits aren't zeros, so the other number has them too.
 proof fn same_digits_line_up(a: Decimal, b: Decimal) {
   require has_same_digits(a, b)

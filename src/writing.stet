@@ -1,0 +1,71 @@
+// Writes values into fields and lines. Whatever is written is read back first.
+import ./decimal { Decimal }
+import ./layout { Field }
+import ./missing { Code }
+import ./reading { Value, read_field }
+import ./spelling { spellings }
+
+// Whether reading gave the value that was meant. Any missing-value code stands for any other.
+pub fn agrees(found: Value, meant: Value) -> Bool {
+  match (found, meant) {
+    (:number(a), :number(b)) => a.is_same_as(b)
+    (:text(a), :text(b)) => a == b
+    (:logical(a), :logical(b)) => a == b
+    (:blank, :blank) | (:overflow, :overflow) | (:missing(_), :missing(_)) => true
+    else => false
+  }
+}
+
+// Text goes at the left of its field, and all else at the right.
+fn padded(field: Field, text: [u8]) -> List<u8>? {
+  if text.size > field.width or text.has('\n') or text.has('\r') { return none }
+  blanks = List.filled(field.width - text.size, u8(' '))
+  if field.kind is :text { concat([text, blanks]) } else { concat([blanks, text]) }
+}
+
+// All that decides how a value is written. The field is moved to the first column, so that its
+// characters can be read back by themselves.
+pub type FieldWriter { field: Field, codes: [Code], prefers_implied: Bool }
+
+pub fn FieldWriter.new(field: Field, codes: [Code], prefers_implied: Bool) -> FieldWriter {
+  FieldWriter { field: Field { ..field, start: 0 }, codes, prefers_implied }
+}
+
+fn FieldWriter.reads_as(self, text: [u8], meant: Value) -> Bool {
+  agrees(read_field(@field, @codes, text), meant)
+}
+
+fn FieldWriter.verbatim(self, text: [u8], meant: Value) -> List<u8>? {
+  filled = try padded(@field, text)
+  if @reads_as(filled, meant) { filled } else { none }
+}
+
+fn FieldWriter.spelled(self, number: Decimal, meant: Value) -> List<u8>? {
+  for spelling in spellings(@field, number, @prefers_implied) {
+    if spelling.render(@field, number) is some(text) and @reads_as(text, meant) { return text }
+  }
+
+  none
+}
+
+// Under F7.1, the code -9999 is written as -9999.0, since Fortran would take -9999 for -999.9. It's
+// written as it was declared if the file's points are implied, or if nothing else fits.
+fn FieldWriter.code(self, code: Code, meant: Value) -> List<u8>? {
+  as_declared = @verbatim(code.text, meant)
+  number = code.number else return as_declared
+  if @prefers_implied and not code.has_point and as_declared is not none { return as_declared }
+  @spelled(number, meant) else as_declared
+}
+
+// Returns the field's characters, or none if it can't hold the value exactly.
+pub fn FieldWriter.write(self, value: Value) -> List<u8>? {
+  match value {
+    :number(number) => @spelled(number, value)
+    :text(text) => @verbatim(text, value)
+    :logical(is_true) => @verbatim(if is_true { "T" } else { "F" }, value)
+    :blank => @verbatim("", value)
+    :overflow => @verbatim("*".repeat(@field.width), value)
+    :missing(code) => @code(Code(code), value)
+    :unreadable => none
+  }
+}

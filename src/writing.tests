@@ -1,0 +1,63 @@
+import ./descriptors
+import ./layout { Layout }
+
+fn field_of(format: Str) -> Field { Layout(descriptors.parse(format)).lines[0].fields[0] }
+
+fn write(format: Str, value: Value, codes: [Str] = [], implied: Bool = false) -> Text? {
+  declared = codes.map(code => Code(code))
+  (try FieldWriter(field_of(format), declared, implied).write(value)).utf8_lossy()
+}
+
+fn number(text: Str) -> Value { :number(Decimal.parse(text) else panic("not a number")) }
+
+test "integers" {
+  expect write("(9X,I4)", number(each("-12", "-12.0", "-1.2E1"))) == " -12"
+  expect write("(SP,I5.3)", number("7")) == " +007"
+  expect write("(I2.0)", number("0")) == " 0"
+  expect write("(I2)", number(each("100", "-10", "1.5", "1E999999999"))) is none
+}
+
+test "F is written as Fortran writes it" {
+  expect write("(F7.2)", number(each("-1.5", "-1.5000"))) == "  -1.50"
+  expect write("(F5.2)", number("0.05")) == " 0.05"
+  expect write("(F4.2)", number("-0.05")) == "-.05"
+  expect write("(F4.0)", number("0")) == "  0."
+  expect write("(F4.1)", number("-0")) == "-0.0"
+  expect write("(2PF6.1)", number("0.125")) == "  12.5"
+}
+
+test "a number that Fortran would round or star gets another exact spelling, or none" {
+  expect write("(F6.1)", number("1.234")) == " 1.234"
+  expect write("(F5.1)", number("1234")) == "1234."
+  expect write("(F5.1)", number("-123.4")) == "-1234"
+  expect write("(F5.3)", number("123.00")) == " 123."
+  expect write("(F5.1)", number(each("123456", "1.23456", "1E-999999999"))) is none
+}
+
+test "the point can be left implied" {
+  expect write("(F5.2)", number("-0.05"), implied: true) == "   -5"
+  expect write("(F5.2)", number("0"), implied: true) == "    0"
+  expect write("(F5.2)", number("1.234"), implied: true) == "1.234"
+}
+
+test "a measurement is never spelled as a missing-value code" {
+  expect write("(F5.1)", number("-9.9"), ["-99"], implied: true) == " -9.9"
+  expect write("(F5.1)", number("-999.9"), ["-9999"]) is none
+}
+
+test "a code is written so that Fortran reads its value, unless points are implied" {
+  expect write("(F7.1)", :missing("-9999"), ["-9999"]) == "-9999.0"
+  expect write("(F7.1)", :missing("-9999"), ["-9999"], implied: true) == "  -9999"
+  expect write("(F7.1)", :missing("-999.9"), ["-999.9"], implied: true) == "  -9999"
+  expect write("(F5.1)", :missing("-9999"), ["-9999"]) == "-9999"
+  expect write("(I3)", :missing("M"), ["M"]) == "  M"
+  expect write("(I3)", :missing("-9999"), ["-9999"]) is none
+}
+
+test "text, logicals, blanks and overflows" {
+  expect write("(A4)", :text(" ab".bytes)) == " ab "
+  expect write("(A4)", :text(each("abcde", "a\nb", "a\r").bytes)) is none
+  expect write("(L2)", :logical(true)) == " T"
+  expect write("(I2)", :blank) == "  "
+  expect write("(I2)", :overflow) == "**"
+}
