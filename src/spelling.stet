@@ -53,12 +53,79 @@ fn fixed(field: Field, real: Real, number: Decimal, prefers_implied: Bool) -> Li
   }
 }
 
+// Unless the descriptor gives the exponent's width, a third digit takes the letter's place.
+fn exponent_text(real: Real, power: Int) -> Text {
+  letter = if real.notation is :double { "D" } else { "E" }
+  signed = "{if power < 0 { "-" } else { "+" }}{power.abs().zero_pad(real.exponent_digits else 2)}"
+  if real.exponent_digits is none and 100 <= power.abs() <= 999 {
+    signed
+  } else {
+    "{letter}{signed}"
+  }
+}
+
+fn with_exponent(field: Field, real: Real, number: Decimal) -> Spelling {
+  is_zero = number.digits.is_empty()
+  scale = field.modes.scale
+  (whole_digits, places) = match real.notation {
+    :scientific => (1, real.places)
+    :engineering =>
+      (if is_zero { 1 } else { (number.magnitude() - 1).floor_mod(3) + 1 }, real.places)
+    else => (scale, if scale > 0 { real.places - scale + 1 } else { real.places })
+  }
+
+  power = if is_zero { 0 } else { number.magnitude() - whole_digits }
+  Spelling {
+    power,
+    places: max(places, places_needed(number, power)),
+    suffix: exponent_text(real, power),
+  }
+}
+
+// G writes a number from 0.1 up to 10^d like F, with blanks where the exponent would be.
+fn general(real: Real, number: Decimal) -> Spelling? {
+  whole_digits = if number.digits.is_empty() { 1 } else { number.magnitude() }
+  if not (0 <= whole_digits <= real.places) { return none }
+  Spelling {
+    power: 0,
+    places: max(real.places - whole_digits, places_needed(number, 0)),
+    suffix: " ".repeat((real.exponent_digits else 2) + 2),
+  }
+}
+
+// Every real descriptor reads these too, though Fortran writes none of them. With them, any number
+// that was read from a field fits that field again.
+pub fn last_resorts(field: Field, number: Decimal) -> List<Spelling> {
+  :real(real) = field.kind else return []
+  var found = fixed(field, real, number, prefers_implied: false)
+  first = number.magnitude()
+  last = first - number.significant().size
+  for letter in ["E", ""] {
+    for power in [first - 1, first, last] {
+      found.push(Spelling {
+        power,
+        places: places_needed(number, power),
+        suffix: "{letter}{power}",
+      })
+    }
+
+    found.push(Spelling { power: last, places: none, suffix: "{letter}{last + real.places}" })
+  }
+
+  found
+}
+
 // Returns the spellings in order of preference. The first is Fortran's own, with more places if the
 // number has them, unless the caller prefers an F field's point to be implied.
 pub fn spellings(field: Field, number: Decimal, prefers_implied: Bool) -> List<Spelling> {
   match field.kind {
     :integer(min_digits) => [Spelling { power: 0, places: none, min_digits }]
-    :real(real) => fixed(field, real, number, prefers_implied)
+    :real(real) if real.notation is :fixed => fixed(field, real, number, prefers_implied)
+    :real(real) if real.notation is :general and general(real, number) is some(plain) => [
+      plain,
+      with_exponent(field, real, number),
+    ]
+    :real(real) => [with_exponent(field, real, number)]
     :text | :logical => []
   }
 }

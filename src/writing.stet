@@ -3,7 +3,7 @@ import ./decimal { Decimal }
 import ./layout { Field }
 import ./missing { Code }
 import ./reading { Value, read_field }
-import ./spelling { spellings }
+import ./spelling { Spelling, last_resorts, spellings }
 
 // Whether reading gave the value that was meant. Any missing-value code stands for any other.
 pub fn agrees(found: Value, meant: Value) -> Bool {
@@ -40,12 +40,17 @@ fn FieldWriter.verbatim(self, text: [u8], meant: Value) -> List<u8>? {
   if @reads_as(filled, meant) { filled } else { none }
 }
 
-fn FieldWriter.spelled(self, number: Decimal, meant: Value) -> List<u8>? {
-  for spelling in spellings(@field, number, @prefers_implied) {
+fn FieldWriter.first_exact(self, choices: [Spelling], number: Decimal, meant: Value) -> List<u8>? {
+  for spelling in choices {
     if spelling.render(@field, number) is some(text) and @reads_as(text, meant) { return text }
   }
 
   none
+}
+
+fn FieldWriter.spelled(self, number: Decimal, meant: Value) -> List<u8>? {
+  @first_exact(spellings(@field, number, @prefers_implied), number, meant)
+    else @first_exact(last_resorts(@field, number), number, meant)
 }
 
 // Under F7.1, the code -9999 is written as -9999.0, since Fortran would take -9999 for -999.9. It's

@@ -61,3 +61,49 @@ test "text, logicals, blanks and overflows" {
   expect write("(I2)", :blank) == "  "
   expect write("(I2)", :overflow) == "**"
 }
+
+test "E, D, ES and EN are written as Fortran writes them" {
+  expect write("(E12.4)", number("-1234")) == " -0.1234E+04"
+  expect write("(E9.4)", number("0.005")) == ".5000E-02"
+  expect write("(E12.4)", number("0")) == "  0.0000E+00"
+  expect write("(E12.4)", number("1E-101")) == "  0.1000-100"
+  expect write("(E12.4E3)", number("12")) == " 0.1200E+002"
+  expect write("(D12.4)", number("12")) == "  0.1200D+02"
+  expect write("(1PE12.4)", number("12.345")) == "  1.2345E+01"
+  expect write("(2PE12.4)", number("12.5")) == "  12.500E+00"
+  expect write("(-1PE12.4)", number("12.5")) == "  0.0125E+03"
+  expect write("(ES12.4)", number("0.0125")) == "  1.2500E-02"
+  expect write("(EN12.3)", number("0.0125")) == "  12.500E-03"
+}
+
+test "G is written like F for a middling number" {
+  expect write("(G12.4)", number("12.5")) == "   12.50    "
+  expect write("(G12.4)", number("0")) == "   0.000    "
+  expect write("(G12.4)", number("0.05")) == "  0.5000E-01"
+  expect write("(G12.4)", number("10000")) == "  0.1000E+05"
+
+  // Fortran would leave the exponent out here, and then read 1.25.
+  expect write("(1PG12.4)", number("12.5")) == "  1.2500E+01"
+}
+
+test "digits that the descriptor has no place for are kept" {
+  expect write("(E12.4)", number("123456")) == "0.123456E+06"
+  expect write("(E8.2)", number("1234.5")) == " 1234.50"
+  expect write("(F6.1)", number("1E20")) == " 1.E20"
+  expect write("(E8.2)", number("1.23456789")) is none
+}
+
+test "any number that's read from a field can be written back to it" {
+  implied = each(false, true)
+  keys = [" ", "0", "1", "9", "-", "+", ".", "E"]
+  for format in ["F4.1", "BZ,F4.0", "-2PF4.6", "SP,1PE4.1", "G4.2", "EN4.0", "SP,I4"] {
+    field = field_of(format)
+    for n in 0..8 * 8 * 8 * 8 {
+      text = [n / 512, n / 64, n / 8, n].map(place => keys[place % 8]).join("")
+      value = read_field(field, [], text)
+      if value is not :number(_) { continue }
+      written = write(format, value, implied: implied) else panic("{format} can't write {text}")
+      expect written.size == 4 and agrees(read_field(field, [], written), value)
+    }
+  }
+}
