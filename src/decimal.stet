@@ -104,8 +104,12 @@ pub fn Numeral.value(self, implied_places: Size = 0, scale: Exponent = 0) -> Dec
   Decimal { is_negative: @is_negative, digits, exponent: (@exponent else -scale) - places }
 }
 
-// Parses a number as a modern program writes it, with nothing implied.
-pub fn Decimal.parse(text: [u8]) -> Decimal? { (try Numeral.parse(text)).value() }
+// Parses a number as a modern program writes it. Nothing is implied, and an exponent needs its E,
+// so 1950-01 isn't a number.
+pub fn Decimal.parse(text: [u8]) -> Decimal? {
+  numeral = try Numeral.parse(text)
+  if numeral.exponent is none or text.has('E') or text.has('e') { numeral.value() } else { none }
+}
 
 // Returns how many digits stand before the point. It's negative if zeros follow the point.
 pub fn Decimal.magnitude(self) -> Int { @digits.size + @exponent }

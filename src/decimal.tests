@@ -42,6 +42,10 @@ test "what isn't a number is refused" {
   expect shown(each("NaN", "1E1.5", "1E+-2", "1E1_0", "1E1000000000", "1 2")) is none
 }
 
+test "a modern number has no other exponent than E" {
+  expect Decimal.parse(each("1950-01", "1D2")) is none
+}
+
 test "numbers are compared by value" {
   expect is_same("1.5", each("1.50", "15E-1", "+01.5"))
   expect not is_same("1.5", each("15", "-1.5", "1.51", "0.15", "0"))

@@ -25,13 +25,6 @@ fn is_touching(field: Field, line: [u8]) -> Bool {
     or (is_word_byte(line, field.end() - 1) and is_word_byte(line, field.end()))
 }
 
-// Other languages know only the letter E.
-fn has_foreign_exponent(written: [u8]) -> Bool {
-  Numeral.parse(written) is some(numeral)
-    and numeral.exponent is not none
-    and not (written.has('E') or written.has('e'))
-}
-
 // `value` is what the field holds, and `word` is what splitting gives in its place.
 pub fn find_hazards(field: Field, line: [u8], value: Value, word: [u8]?) -> List<Hazard> {
   // If nothing is flagged, then splitting gives this field's own characters, and they mean what
@@ -54,11 +47,16 @@ pub fn find_hazards(field: Field, line: [u8], value: Value, word: [u8]?) -> List
     :missing(_) => found.push(:missing)
     :unreadable => found.push(:unreadable)
     :number(number) => {
-      if not is_split and not (Decimal.parse(written) is some(seen) and seen.is_same_as(number)) {
-        found.push(:implied)
+      if not is_split {
+        if not (Numeral.parse(written) is some(seen) and seen.value().is_same_as(number)) {
+          found.push(:implied)
+        }
+
+        if Numeral.parse(written) is not none and Decimal.parse(written) is none {
+          found.push(:exponent)
+        }
       }
 
-      if has_foreign_exponent(written) { found.push(:exponent) }
       if line.size < field.end() { found.push(:truncated) }
     }
     :text(_) | :logical(_) => {}

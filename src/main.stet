@@ -4,6 +4,7 @@ import io
 import system
 import ./audit { Audit }
 import ./descriptors { Count, FormatError, Positive }
+import ./from_csv { FromCsv, Row, Rows, check_header }
 import ./hazards { Hazard }
 import ./layout { Layout, LayoutError }
 import ./missing { MissingError }
@@ -21,14 +22,20 @@ data Options {
 }
 
 type Command =
-  | read(format: Text, file: cli.FileOrDash?, Read)  // convert records to CSV
+  | read(format: Text, file: cli.FileOrDash?, Read)    // convert records to CSV
   // flag what splitting at whitespace gets wrong
+  | write(format: Text, file: cli.FileOrDash?, Write)  // convert CSV to records
   | check(format: Text, file: cli.FileOrDash?, Check)
   | explain(format: Text)  // list the line and the columns of each value
 
 data Read {
   skip: Count = 0,  // skip the first N lines
   no_header: Bool,  // leave out the row of names
+}
+
+data Write {
+  implied: Bool,    // leave the decimal point out of F fields
+  no_header: Bool,  // the first row is data
 }
 
 data Check {
@@ -50,17 +57,22 @@ Options is cli.Cli {
 const data_code: u8 = 1
 const usage_code: u8 = 2
 
-fn schema_for(format: Str, options: Options) -> Schema {
-  shape = Layout(descriptors.parse(format), options.values)
-  count = shape.value_count
-  headings = if options.names is some(list) {
-    names.parse(list, count)
-  } else {
-    names.numbered(count)
-  }
+fn layout_for(format: Str, options: Options) -> Layout {
+  Layout(descriptors.parse(format), options.values)
+}
 
-  codes = missing.assign(options.missing, headings)
-  Schema { layout: shape, names: headings, codes }
+fn given_names(shape: Layout, options: Options) -> List<Text>? {
+  names.parse(try options.names, shape.value_count)
+}
+
+fn schema_for(format: Str, options: Options) -> Schema {
+  shape = layout_for(format, options)
+  headings = given_names(shape, options) else names.numbered(shape.value_count)
+  Schema(shape, headings, options.missing)
+}
+
+fn print_notes(notes: [Text]) {
+  for note in notes { io.print_error("fortfmt: {note}") }
 }
 
 fn each_record<E>(edit input: io.Reader, shape: Layout, skip: Count, handle: fn(Record) fails E) {
@@ -84,7 +96,35 @@ fn read(schema: Schema, take input: io.Reader, options: Read) {
     )
   })
 
-  for note in converter.notes() { io.print_error("fortfmt: {note}") }
+  print_notes(converter.notes())
+}
+
+fn next_row(edit input: io.Reader, edit rows: Rows) -> Row? {
+  while input.read_line() is some(line) {
+    if rows.add(line) is some(row) { return row }
+  }
+
+  rows.finish()
+  none
+}
+
+// The CSV's header names the values, so --missing needs no --names here.
+fn write(format: Str, take input: io.Reader, options: Options, own: Write) {
+  shape = layout_for(format, options)
+  var rows = Rows(shape.value_count), headings = given_names(shape, options)
+  if not own.no_header {
+    header = next_row(edit input, edit rows) else return
+    check_header(header, shape, headings)
+    headings = header.cells
+  }
+
+  schema = Schema(shape, headings else names.numbered(shape.value_count), options.missing)
+  var converter = FromCsv(prefers_implied: own.implied)
+  io.with_stdout(print => {
+    while next_row(edit input, edit rows) is some(row) { print(converter.record(schema, row)) }
+  })
+
+  print_notes(converter.notes())
 }
 
 // Returns true if nothing was flagged.
@@ -102,6 +142,7 @@ fn run(options: Options) -> u8 {
   match options.command {
     :read(format, file, own) =>
       read(schema_for(format, options), io.reader_or_stdin(file?.path()), own)
+    :write(format, file, own) => write(format, io.reader_or_stdin(file?.path()), options, own)
     :check(format, file, own) => {
       if not check(schema_for(format, options), io.reader_or_stdin(file?.path()), own) {
         return data_code

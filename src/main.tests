@@ -149,3 +149,60 @@ test "check exits with 0 unless it flags something that isn't ignored" with scen
     }
   })
 }
+
+test "write fills lines, skipped columns and literals" with scenarios {
+  with_tool(() => {
+    write_file("in", "id,year,ok,a,b,c\r\n\"BERN, CH\",1901.0,true,-1.5,2,3e-1\r\n\r\nX,2,F,0,0,0")
+    expect run_command("write \"(A8,' y',I4,T17,L1,3X/(2F5.1))\" in --values 6") == CommandResult {
+      stdout: lines([
+        "BERN, CH y1901  T", " -1.5  2.0", "  0.3", "X        y   2  F", "  0.0  0.0", "  0.0",
+      ]),
+    }
+
+    expect run_command("write I2") == CommandResult {}
+  })
+}
+
+test "write gives an empty cell its code, and warns if it has none" with scenarios {
+  with_tool(() => {
+    expect run_command(
+      "write '(A6,2I3,I6)' --missing -9999 --missing t=-9",
+      input: "id,n,t_1,t_2\n,,,\nx,1,-9,M\n",
+    )
+      == refused(
+        1,
+        `line 3: t_2 "M" can't be written exactly as I6`,
+        stdout: "          -9 -9999\n",
+      )
+    expect run_command("write I2", input: "a\n1\n\n2\n") == CommandResult {
+      stdout: " 1\n  \n 2\n",
+      stderr: "fortfmt: numbers left blank, which Fortran reads as zero: 1 (see --missing)\n",
+    }
+  })
+}
+
+test "write refuses a row that wouldn't read back" with scenarios {
+  with_tool(() => {
+    expect run_command("write '(I1/F4.1)' --no-header", input: "1,1.234")
+      == refused(1, `line 1: field_2 "1.234" can't be written exactly as F4.1`)
+    expect run_command("write '(I4,T3,I2)' --no-header", input: "1950,50\n1950,51") == refused(
+      1,
+      `line 2: field_1 "1950" shares columns with a value that disagrees`,
+      stdout: "1950\n",
+    )
+    expect run_command("write 2I2", input: "a,b\n1\n")
+      == refused(1, "line 2: the row has 1 cell, and a record has 2")
+    expect run_command("write A9", input: "a\n\"x\n") == refused(1, "line 2: a quote isn't closed")
+  })
+}
+
+test "write doesn't take a row of data for the header" with scenarios {
+  with_tool(() => {
+    expect run_command("write A1,I4", input: "x,1950\n")
+      == refused(1, "line 1: this looks like data, so give --no-header or --names")
+    expect run_command("write A1,I4 --names x,1950", input: "x,1950\ny,1\n")
+      == CommandResult { stdout: "y   1\n" }
+    expect run_command("write 2I1 --names a,b", input: "b,a\n1,2\n")
+      == refused(1, "line 1: the header doesn't match --names")
+  })
+}

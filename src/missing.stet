@@ -7,7 +7,7 @@ pub data MissingError { message: Text }
 pub data Code { text: Text, number: Decimal?, has_point: Bool }
 
 pub fn Code.new(text: Str) -> Code {
-  Code { text, number: Decimal.parse(text), has_point: text.has('.') }
+  Code { text, number: Numeral.parse(text)?.value(), has_point: text.has('.') }
 }
 
 // `written` is a field without the blanks around it, and `value` is its number under the format.

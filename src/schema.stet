@@ -9,6 +9,12 @@ import ./reading { Value, read_field }
 pub data Schema { layout: Layout, names: List<Text>, codes: List<List<Code>> }
   where names.size == layout.value_count and codes.size == layout.value_count
 
+// `missing_codes` holds the arguments of --missing.
+pub fn Schema.new(take layout: Layout, take names: List<Text>, missing_codes: [Text]) -> Schema {
+  codes = missing.assign(missing_codes, names)
+  Schema { layout, names, codes }
+}
+
 pub fn Schema.read(self, field: Field, line: [u8]) -> Value {
   read_field(field, @codes[field.index], line)
 }

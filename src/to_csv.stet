@@ -1,5 +1,6 @@
 // Converts records to rows of CSV.
 import csv
+import ./cells { to_cell }
 import ./records { DataError, Record }
 import ./schema { Schema }
 
@@ -24,31 +25,23 @@ pub fn ToCsv.row(edit self, schema: Schema, record: Record) -> Text fails DataEr
     if not shape.text_past_end(line).is_empty() { @long_lines += 1 }
 
     for field in shape.fields {
-      cell: Text = match schema.read(field, line) {
-        :number(number) => number.text()
-        :text(text) => text.utf8() else fail DataError {
+      value = schema.read(field, line)
+      cell = to_cell(value) else {
+        problem: Text = if value is :text(_) {
+          "isn't UTF-8"
+        } else {
+          "can't be read as {field.descriptor()}"
+        }
+
+        fail DataError {
           line: record.first_line + offset,
-          message: "{schema.describe(field, line)} isn't UTF-8",
-        }
-        :logical(is_true) => if is_true { "T" } else { "F" }
-        :blank => {
-          if field.kind is not :text { @blanks += 1 }
-          ""
-        }
-        :overflow => {
-          @overflows += 1
-          ""
-        }
-        :missing(_) => {
-          @missing += 1
-          ""
-        }
-        :unreadable => fail DataError {
-          line: record.first_line + offset,
-          message: "{schema.describe(field, line)} can't be read as {field.descriptor()}",
+          message: "{schema.describe(field, line)} {problem}",
         }
       }
 
+      if value is :blank and field.kind is not :text { @blanks += 1 }
+      if value is :overflow { @overflows += 1 }
+      if value is :missing(_) { @missing += 1 }
       @writer.write_cell(cell)
     }
   }

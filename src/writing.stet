@@ -1,8 +1,9 @@
 // Writes values into fields and lines. Whatever is written is read back first.
 import ./decimal { Decimal }
-import ./layout { Field }
+import ./layout { Caption, Field }
 import ./missing { Code }
 import ./reading { Value, read_field }
+import ./schema { Schema }
 import ./spelling { Spelling, last_resorts, spellings }
 
 // Whether reading gave the value that was meant. Any missing-value code stands for any other.
@@ -73,4 +74,33 @@ pub fn FieldWriter.write(self, value: Value) -> List<u8>? {
     :missing(code) => @code(Code(code), value)
     :unreadable => none
   }
+}
+
+// `text` is what a FieldWriter made of the value.
+pub data Piece { field: Field, value: Value, text: List<u8> }
+
+// With T or TL, a later field can cover an earlier one.
+pub data Overwritten { field: Field }
+
+fn place(edit line: List<u8>, start: Size, text: [u8]) {
+  line.grow_to(start + text.size, ' ')
+  for offset, c in text { line[start + offset] = c }
+}
+
+pub fn join_line(schema: Schema, captions: [Caption], pieces: [Piece]) -> List<u8>
+    fails Overwritten {
+  claim if succeeds {
+    every piece in pieces { agrees(schema.read(piece.field, result), piece.value) }
+  }
+
+  var line = List<u8>()
+  for caption in captions { place(edit line, caption.start, caption.text) }
+  for piece in pieces { place(edit line, piece.field.start, piece.text) }
+  for piece in pieces {
+    if not agrees(schema.read(piece.field, line), piece.value) {
+      fail Overwritten { field: piece.field }
+    }
+  }
+
+  line
 }

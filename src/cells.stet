@@ -1,0 +1,44 @@
+// How a value looks in a CSV cell.
+import ./decimal { Decimal }
+import ./layout { Field }
+import ./missing { Code }
+import ./reading { Value }
+
+// Returns none if the value has no cell, because it's unreadable or isn't UTF-8.
+pub fn to_cell(value: Value) -> Text? {
+  claim if value is :blank | :overflow | :missing(_) { result == "" }
+  claim if value is :number(number) { result == number.text() }
+
+  match value {
+    :number(number) => number.text()
+    :text(text) => try text.utf8()
+    :logical(is_true) => if is_true { "T" } else { "F" }
+    :blank | :overflow | :missing(_) => ""
+    :unreadable => none
+  }
+}
+
+fn logical(text: Str) -> Value {
+  match text.lower_ascii() {
+    "t" | "true" | ".true." => :logical(true)
+    "f" | "false" | ".false." => :logical(false)
+    else => :unreadable
+  }
+}
+
+// Nothing is implied in a cell, so 125 is 125 whatever the field's descriptor.
+pub fn from_cell(cell: Str, field: Field, codes: [Code]) -> Value {
+  text = cell.trim_chars(" ")
+  if text.is_empty() { return :blank }
+
+  number = Decimal.parse(text)
+  if codes.first_where(code => code.matches(text, number)) is some(code) {
+    return :missing(code.text)
+  }
+
+  match field.kind {
+    :text => :text(cell.trim_end_chars(" ").bytes)
+    :logical => logical(text)
+    :integer(_) | :real(_) => :number(number else return :unreadable)
+  }
+}

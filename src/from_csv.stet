@@ -1,0 +1,116 @@
+// Converts rows of CSV to records.
+import csv
+import system
+import ./cells { from_cell }
+import ./decimal { Decimal }
+import ./layout { Field, Layout }
+import ./reading { Value }
+import ./records { DataError }
+import ./schema { Schema, quoted }
+import ./writing { FieldWriter, Piece, join_line }
+
+pub data Row { line: Int, cells: List<Text> }
+
+// Parses CSV a line at a time into rows that each have `width` cells.
+pub type Rows { reader: csv.LineReader, width: Size }
+
+pub fn Rows.new(width: Size) -> Rows {
+  var reader = csv.line_reader(',')
+  reader.max_row_bytes = system.no_limit
+  Rows { reader, width }
+}
+
+fn Rows.outcome(self, step: csv.LineResult) -> Row? {
+  match step {
+    :need_input => none
+    :invalid(reason) => fail DataError { line: @reader.error_line(), message: "{reason.message()}" }
+    :row if @reader.row.size == @width => Row { line: @reader.line, cells: @reader.row }
+    :row => fail DataError {
+      line: @reader.line,
+      message: "the row has {@reader.row.size.with_noun("cell", "cells")}, and a record has {@width}",
+    }
+  }
+}
+
+// Returns the row that this line completes, if it does. With only one column, a blank line is a row
+// whose cell is empty, and skipping it would move every later value up.
+pub fn Rows.add(edit self, line: [u8]) -> Row? fails DataError {
+  is_empty_cell = @width == 1 and line.is_empty() and not @reader.is_mid_row()
+  step = @reader.add_line(if is_empty_cell { `""` } else { line })
+  @outcome(step)
+}
+
+pub fn Rows.finish(edit self) fails DataError {
+  step = @reader.end()
+  _ = @outcome(step)
+}
+
+// Makes sure that the first row is a header, since taking data for one would lose a record.
+pub fn check_header(header: Row, layout: Layout, names: [Text]?) fails DataError {
+  if names is some(expected) {
+    if header.cells == expected { return }
+    fail DataError { line: header.line, message: "the header doesn't match --names" }
+  }
+
+  for line in layout.lines {
+    for field in line.fields {
+      heading = header.cells[field.index].trim()
+      if field.is_number() and (heading.is_empty() or Decimal.parse(heading) is not none) {
+        fail DataError {
+          line: header.line,
+          message: "this looks like data, so give --no-header or --names",
+        }
+      }
+    }
+  }
+}
+
+pub type FromCsv { prefers_implied: Bool, blank_numbers: Size = 0 }
+
+pub fn FromCsv.new(prefers_implied: Bool) -> FromCsv { FromCsv { prefers_implied } }
+
+fn refusal(schema: Schema, field: Field, row: Row, problem: Str) -> DataError {
+  cell = quoted(row.cells[field.index])
+  DataError { line: row.line, message: "{schema.names[field.index]} {cell} {problem}" }
+}
+
+// Fortran reads blanks as zero, so an empty cell gets the first of its codes that fits.
+fn FromCsv.piece(edit self, schema: Schema, field: Field, row: Row) -> Piece {
+  codes = schema.codes[field.index]
+  writer = FieldWriter(field, codes, @prefers_implied)
+  value = from_cell(row.cells[field.index], field, codes)
+  if value is :blank and field.kind is not :text {
+    for code in codes {
+      stand_in: Value = :missing(code.text)
+      if writer.write(stand_in) is some(text) { return Piece { field, value: stand_in, text } }
+    }
+
+    if field.is_number() { @blank_numbers += 1 }
+  }
+
+  text = writer.write(value)
+    else fail refusal(schema, field, row, "can't be written exactly as {field.descriptor()}")
+  Piece { field, value, text }
+}
+
+// Returns the record's lines.
+pub fn FromCsv.record(edit self, schema: Schema, row: Row) -> List<u8> fails DataError {
+  var record = List<u8>()
+  for shape in schema.layout.lines {
+    pieces = shape.fields.map(field => @piece(schema, field, row))
+    line = join_line(schema, shape.captions, pieces) catch e {
+      fail refusal(schema, e.field, row, "shares columns with a value that disagrees")
+    }
+
+    record.extend(line)
+    record.push('\n')
+  }
+
+  record
+}
+
+// Returns what the user should know about the records so far.
+pub fn FromCsv.notes(self) -> List<Text> {
+  if @blank_numbers == 0 { return [] }
+  ["numbers left blank, which Fortran reads as zero: {@blank_numbers} (see --missing)"]
+}
