@@ -4,6 +4,19 @@ import ./layout { Field }
 import ./missing { Code }
 import ./reading { Value }
 
+// Returns a mark that says why there's no measurement, which `from_cell` turns back into the same
+// value. No program takes one for a number.
+pub fn reason(value: Value) -> Text? {
+  claim if result is some(mark) { mark.bytes[0] == '<' }
+
+  match value {
+    :blank => "<blank>"
+    :overflow => "<overflow>"
+    :missing(code) => "<missing {code}>"
+    :number(_) | :text(_) | :logical(_) | :unreadable => none
+  }
+}
+
 // Returns none if the value has no cell, because it's unreadable or isn't UTF-8.
 pub fn to_cell(value: Value) -> Text? {
   claim if value is :blank | :overflow | :missing(_) { result == "" }
@@ -27,9 +40,15 @@ fn logical(text: Str) -> Value {
 }
 
 // Nothing is implied in a cell, so 125 is 125 whatever the field's descriptor.
-pub fn from_cell(cell: Str, field: Field, codes: [Code]) -> Value {
+// Returns none for an empty cell.
+pub fn from_cell(cell: Str, field: Field, codes: [Code]) -> Value? {
   text = cell.trim_chars(" ")
-  if text.is_empty() { return :blank }
+  if text.is_empty() { return none }
+  if text.strip_prefix("<missing ")?.strip_suffix(">") is some(code) { return :missing(code) }
+  if field.kind is not :text {
+    if text == "<blank>" { return :blank }
+    if text == "<overflow>" { return :overflow }
+  }
 
   number = Decimal.parse(text)
   if codes.first_where(code => code.matches(text, number)) is some(code) {

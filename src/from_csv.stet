@@ -4,6 +4,7 @@ import system
 import ./cells { from_cell }
 import ./decimal { Decimal }
 import ./layout { Field, Layout }
+import ./missing { Code }
 import ./reading { Value }
 import ./records { DataError }
 import ./schema { Schema, quoted }
@@ -75,22 +76,26 @@ fn refusal(schema: Schema, field: Field, row: Row, problem: Str) -> DataError {
 }
 
 // Fortran reads blanks as zero, so an empty cell gets the first of its codes that fits.
+fn FromCsv.stand_in(edit self, field: Field, codes: [Code], writer: FieldWriter) -> Value {
+  if field.kind is :text { return :blank }
+  if codes.first_where(code => writer.write(:missing(code.text)) is not none) is some(code) {
+    return :missing(code.text)
+  }
+
+  if field.is_number() { @blank_numbers += 1 }
+  :blank
+}
+
 fn FromCsv.piece(edit self, schema: Schema, field: Field, row: Row) -> Piece {
   codes = schema.codes[field.index]
   writer = FieldWriter(field, codes, @prefers_implied)
-  value = from_cell(row.cells[field.index], field, codes)
-  if value is :blank and field.kind is not :text {
-    for code in codes {
-      stand_in: Value = :missing(code.text)
-      if writer.write(stand_in) is some(text) { return Piece { field, value: stand_in, text } }
-    }
-
-    if field.is_number() { @blank_numbers += 1 }
+  value = from_cell(row.cells[field.index], field, codes) else @stand_in(field, codes, writer)
+  if writer.write(value) is some(text) { return Piece { field, value, text } }
+  if value is :missing(mark) and not codes.any(code => code.text == mark) {
+    fail refusal(schema, field, row, "needs its code to be declared with --missing")
   }
 
-  text = writer.write(value)
-    else fail refusal(schema, field, row, "can't be written exactly as {field.descriptor()}")
-  Piece { field, value, text }
+  fail refusal(schema, field, row, "can't be written exactly as {field.descriptor()}")
 }
 
 // Returns the record's lines.

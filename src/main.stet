@@ -31,6 +31,7 @@ type Command =
 data Read {
   skip: Count = 0,  // skip the first N lines
   no_header: Bool,  // leave out the row of names
+  reasons: Bool,    // write <blank>, <overflow> or <missing CODE> in place of an empty cell
 }
 
 data Write {
@@ -85,7 +86,7 @@ fn each_record<E>(edit input: io.Reader, shape: Layout, skip: Count, handle: fn(
 }
 
 fn read(schema: Schema, take input: io.Reader, options: Read) {
-  var converter = ToCsv()
+  var converter = ToCsv(gives_reasons: options.reasons)
   io.with_stdout(print => {
     if not options.no_header { print(converter.header(schema)) }
     each_record(

@@ -206,3 +206,15 @@ test "write doesn't take a row of data for the header" with scenarios {
       == refused(1, "line 1: the header doesn't match --names")
   })
 }
+
+test "with --reasons, blanks, overflows and each code survive the round trip" with scenarios {
+  with_tool(() => {
+    records = "M ****    \n  -999-888\n"
+    rows = "<missing M>,<overflow>,<blank>\n,<missing -999>,<missing -888>\n"
+    options = "'(A2,2I4)' --no-header --missing -999,-888,M"
+    expect run_command("read {options} --reasons", input: records) == CommandResult { stdout: rows }
+    expect run_command("write {options}", input: rows) == CommandResult { stdout: records }
+    expect run_command("write I4 --no-header", input: "<missing -999>")
+      == refused(1, `line 1: field_1 "<missing -999>" needs its code to be declared with --missing`)
+  })
+}

@@ -1,10 +1,11 @@
 // Converts records to rows of CSV.
 import csv
-import ./cells { to_cell }
+import ./cells { reason, to_cell }
 import ./records { DataError, Record }
 import ./schema { Schema }
 
 pub type ToCsv {
+  gives_reasons: Bool,
   writer: csv.Writer = csv.Writer.for_programs(',', line_ending: :lf),
   blanks: Size = 0,
   overflows: Size = 0,
@@ -12,7 +13,7 @@ pub type ToCsv {
   long_lines: Size = 0,
 }
 
-pub fn ToCsv.new() -> ToCsv { ToCsv {} }
+pub fn ToCsv.new(gives_reasons: Bool) -> ToCsv { ToCsv { gives_reasons } }
 
 pub fn ToCsv.header(edit self, schema: Schema) -> Text {
   @writer.write_row(schema.names)
@@ -26,6 +27,12 @@ pub fn ToCsv.row(edit self, schema: Schema, record: Record) -> Text fails DataEr
 
     for field in shape.fields {
       value = schema.read(field, line)
+      is_empty_text = value is :blank and field.kind is :text
+      if @gives_reasons and not is_empty_text and reason(value) is some(mark) {
+        @writer.write_cell(mark)
+        continue
+      }
+
       cell = to_cell(value) else {
         problem: Text = if value is :text(_) {
           "isn't UTF-8"
@@ -39,7 +46,7 @@ pub fn ToCsv.row(edit self, schema: Schema, record: Record) -> Text fails DataEr
         }
       }
 
-      if value is :blank and field.kind is not :text { @blanks += 1 }
+      if value is :blank and not is_empty_text { @blanks += 1 }
       if value is :overflow { @overflows += 1 }
       if value is :missing(_) { @missing += 1 }
       @writer.write_cell(cell)
