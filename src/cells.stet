@@ -4,6 +4,24 @@ import ./layout { Field }
 import ./missing { Code }
 import ./reading { Value }
 
+// How the records' text is encoded. The CSV is always UTF-8.
+pub type Encoding = utf8 | latin1
+
+fn Encoding.decode(self, bytes: [u8]) -> Text? {
+  match self {
+    :utf8 => try bytes.utf8()
+    :latin1 => Text.from_latin1(bytes)
+  }
+}
+
+fn Encoding.encode(self, text: Str) -> List<u8>? {
+  if self is :utf8 { return copy text.bytes }
+
+  var bytes = List<u8>()
+  for c in text.chars { bytes.push(try u8.of(Int(c))) }
+  bytes
+}
+
 // Returns a mark that says why there's no measurement, which `from_cell` turns back into the same
 // value. No program takes one for a number.
 pub fn reason(value: Value) -> Text? {
@@ -18,13 +36,13 @@ pub fn reason(value: Value) -> Text? {
 }
 
 // Returns none if the value has no cell, because it's unreadable or isn't UTF-8.
-pub fn to_cell(value: Value) -> Text? {
+pub fn to_cell(value: Value, encoding: Encoding) -> Text? {
   claim if value is :blank | :overflow | :missing(_) { result == "" }
   claim if value is :number(number) { result == number.text() }
 
   match value {
     :number(number) => number.text()
-    :text(text) => try text.utf8()
+    :text(text) => encoding.decode(text)
     :logical(is_true) => if is_true { "T" } else { "F" }
     :blank | :overflow | :missing(_) => ""
     :unreadable => none
@@ -41,7 +59,7 @@ fn logical(text: Str) -> Value {
 
 // Nothing is implied in a cell, so 125 is 125 whatever the field's descriptor.
 // Returns none for an empty cell.
-pub fn from_cell(cell: Str, field: Field, codes: [Code]) -> Value? {
+pub fn from_cell(cell: Str, field: Field, codes: [Code], encoding: Encoding) -> Value? {
   text = cell.trim_chars(" ")
   if text.is_empty() { return none }
   if text.strip_prefix("<missing ")?.strip_suffix(">") is some(code) { return :missing(code) }
@@ -56,7 +74,7 @@ pub fn from_cell(cell: Str, field: Field, codes: [Code]) -> Value? {
   }
 
   match field.kind {
-    :text => :text(cell.trim_end_chars(" ").bytes)
+    :text => :text(encoding.encode(cell.trim_end_chars(" ")) else return :unreadable)
     :logical => logical(text)
     :integer(_) | :real(_) => :number(number else return :unreadable)
   }

@@ -1,7 +1,7 @@
 // Converts rows of CSV to records.
 import csv
 import system
-import ./cells { from_cell }
+import ./cells { Encoding, from_cell }
 import ./decimal { Decimal }
 import ./layout { Field, Layout }
 import ./missing { Code }
@@ -66,9 +66,11 @@ pub fn check_header(header: Row, layout: Layout, names: [Text]?) fails DataError
   }
 }
 
-pub type FromCsv { prefers_implied: Bool, blank_numbers: Size = 0 }
+pub type FromCsv { encoding: Encoding, prefers_implied: Bool, blank_numbers: Size = 0 }
 
-pub fn FromCsv.new(prefers_implied: Bool) -> FromCsv { FromCsv { prefers_implied } }
+pub fn FromCsv.new(encoding: Encoding, prefers_implied: Bool) -> FromCsv {
+  FromCsv { encoding, prefers_implied }
+}
 
 fn refusal(schema: Schema, field: Field, row: Row, problem: Str) -> DataError {
   cell = quoted(row.cells[field.index])
@@ -89,7 +91,8 @@ fn FromCsv.stand_in(edit self, field: Field, codes: [Code], writer: FieldWriter)
 fn FromCsv.piece(edit self, schema: Schema, field: Field, row: Row) -> Piece {
   codes = schema.codes[field.index]
   writer = FieldWriter(field, codes, @prefers_implied)
-  value = from_cell(row.cells[field.index], field, codes) else @stand_in(field, codes, writer)
+  value =
+    from_cell(row.cells[field.index], field, codes, @encoding) else @stand_in(field, codes, writer)
   if writer.write(value) is some(text) { return Piece { field, value, text } }
   if value is :missing(mark) and not codes.any(code => code.text == mark) {
     fail refusal(schema, field, row, "needs its code to be declared with --missing")

@@ -3,6 +3,7 @@ import cli
 import io
 import system
 import ./audit { Audit }
+import ./cells { Encoding }
 import ./descriptors { Count, FormatError, Positive }
 import ./from_csv { FromCsv, Row, Rows, check_header }
 import ./hazards { Hazard }
@@ -29,14 +30,16 @@ type Command =
   | explain(format: Text)  // list the line and the columns of each value
 
 data Read {
+  encoding: Encoding = :utf8,  // how the records' text is encoded
   skip: Count = 0,  // skip the first N lines
   no_header: Bool,  // leave out the row of names
-  reasons: Bool,    // write <blank>, <overflow> or <missing CODE> in place of an empty cell
+  reasons: Bool,  // write <blank>, <overflow> or <missing CODE> in place of an empty cell
 }
 
 data Write {
-  implied: Bool,    // leave the decimal point out of F fields
-  no_header: Bool,  // the first row is data
+  encoding: Encoding = :utf8,  // how to encode the records' text
+  implied: Bool,               // leave the decimal point out of F fields
+  no_header: Bool,             // the first row is data
 }
 
 data Check {
@@ -46,7 +49,8 @@ data Check {
 }
 
 Check is cli.Cli { skip as "--skip N", ignore as "--ignore" }
-Read is cli.Cli { skip as "--skip N" }
+Read is cli.Cli { skip as "--skip N", encoding as "--encoding" }
+Write is cli.Cli { encoding as "--encoding" }
 
 Options is cli.Cli {
   names as "--names LIST",
@@ -86,7 +90,7 @@ fn each_record<E>(edit input: io.Reader, shape: Layout, skip: Count, handle: fn(
 }
 
 fn read(schema: Schema, take input: io.Reader, options: Read) {
-  var converter = ToCsv(gives_reasons: options.reasons)
+  var converter = ToCsv(options.encoding, gives_reasons: options.reasons)
   io.with_stdout(print => {
     if not options.no_header { print(converter.header(schema)) }
     each_record(
@@ -120,7 +124,7 @@ fn write(format: Str, take input: io.Reader, options: Options, own: Write) {
   }
 
   schema = Schema(shape, headings else names.numbered(shape.value_count), options.missing)
-  var converter = FromCsv(prefers_implied: own.implied)
+  var converter = FromCsv(own.encoding, prefers_implied: own.implied)
   io.with_stdout(print => {
     while next_row(edit input, edit rows) is some(row) { print(converter.record(schema, row)) }
   })

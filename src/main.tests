@@ -87,7 +87,7 @@ test "read stops at a record that it can't convert" with scenarios {
     expect run_command("read '(I2/2I2)' --no-header", input: " 1\n 2 3\n 4\n 5 x\n")
       == refused(1, "line 4: field_3 (columns 3-4) \" x\" can't be read as I2", stdout: "1,2,3\n")
     expect run_command("read '(A1)' --no-header", input: [0xfc])
-      == refused(1, "line 1: field_1 (column 1) \"\u{fffd}\" isn't UTF-8")
+      == refused(1, "line 1: field_1 (column 1) \"\u{fffd}\" isn't UTF-8, so try --encoding latin1")
     expect run_command("read '(I2)' nowhere") == refused(2, "\"nowhere\": no such file or folder")
   })
 }
@@ -216,5 +216,15 @@ test "with --reasons, blanks, overflows and each code survive the round trip" wi
     expect run_command("write {options}", input: rows) == CommandResult { stdout: records }
     expect run_command("write I4 --no-header", input: "<missing -999>")
       == refused(1, `line 1: field_1 "<missing -999>" needs its code to be declared with --missing`)
+  })
+}
+
+test "Latin-1 text takes one column for each character" with scenarios {
+  with_tool(() => {
+    write_file("in", concat(["Z", [0xfc], "rich1"]))
+    options = "'(A6,I1)' --no-header --encoding latin1"
+    expect run_command("read {options} in") == CommandResult { stdout: "Zürich,1\n" }
+    expect run_command("write {options}", input: "Łódź,1")
+      == refused(1, `line 1: field_1 "Łódź" can't be written exactly as A6`)
   })
 }

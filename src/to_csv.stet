@@ -1,10 +1,11 @@
 // Converts records to rows of CSV.
 import csv
-import ./cells { reason, to_cell }
+import ./cells { Encoding, reason, to_cell }
 import ./records { DataError, Record }
 import ./schema { Schema }
 
 pub type ToCsv {
+  encoding: Encoding,
   gives_reasons: Bool,
   writer: csv.Writer = csv.Writer.for_programs(',', line_ending: :lf),
   blanks: Size = 0,
@@ -13,7 +14,9 @@ pub type ToCsv {
   long_lines: Size = 0,
 }
 
-pub fn ToCsv.new(gives_reasons: Bool) -> ToCsv { ToCsv { gives_reasons } }
+pub fn ToCsv.new(encoding: Encoding, gives_reasons: Bool) -> ToCsv {
+  ToCsv { encoding, gives_reasons }
+}
 
 pub fn ToCsv.header(edit self, schema: Schema) -> Text {
   @writer.write_row(schema.names)
@@ -33,9 +36,9 @@ pub fn ToCsv.row(edit self, schema: Schema, record: Record) -> Text fails DataEr
         continue
       }
 
-      cell = to_cell(value) else {
+      cell = to_cell(value, @encoding) else {
         problem: Text = if value is :text(_) {
-          "isn't UTF-8"
+          "isn't UTF-8, so try --encoding latin1"
         } else {
           "can't be read as {field.descriptor()}"
         }
