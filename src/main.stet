@@ -24,16 +24,15 @@ data Options {
 
 type Command =
   | read(format: Text, file: cli.FileOrDash?, Read)    // convert records to CSV
-  // flag what splitting at whitespace gets wrong
   | write(format: Text, file: cli.FileOrDash?, Write)  // convert CSV to records
-  | check(format: Text, file: cli.FileOrDash?, Check)
-  | explain(format: Text)  // list the line and the columns of each value
+  | check(format: Text, file: cli.FileOrDash?, Check)  // flag what splitting at blanks gets wrong
+  | explain(format: Text)                              // list where each value lies
 
 data Read {
   encoding: Encoding = :utf8,  // how the records' text is encoded
-  skip: Count = 0,  // skip the first N lines
-  no_header: Bool,  // leave out the row of names
-  reasons: Bool,  // write <blank>, <overflow> or <missing CODE> in place of an empty cell
+  skip: Count = 0,             // skip the first N lines
+  no_header: Bool,             // leave out the row of names
+  reasons: Bool,               // write <blank>, <overflow> or <missing CODE>, not an empty cell
 }
 
 data Write {
