@@ -57,7 +57,7 @@ pub fn find_hazards(field: Field, line: [u8], value: Value, word: [u8]?) -> List
         }
       }
 
-      if line.size < field.end() { found.push(:truncated) }
+      if field.is_cut_short(line) { found.push(:truncated) }
     }
     :text(_) | :logical(_) => {}
   }

@@ -37,6 +37,8 @@ pub fn Field.text_in(self, line: [u8]) -> [u8] {
   line[min(@start, line.size)..min(@end(), line.size)]
 }
 
+pub fn Field.is_cut_short(self, line: [u8]) -> Bool { line.size < @end() }
+
 // Returns the columns as people count them, from 1.
 pub fn Field.columns(self) -> Text {
   if @width == 1 { "{@end()}" } else { "{@start + 1}-{@end()}" }

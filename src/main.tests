@@ -71,6 +71,15 @@ test "read leaves blanks and overflows empty, and says what the CSV doesn't show
   })
 }
 
+test "read warns of a line that ends inside a number" with scenarios {
+  with_tool(() => {
+    expect run_command("read '(I5)' --no-header --missing -9999", input: "-99") == CommandResult {
+      stdout: "-99\n",
+      stderr: "fortfmt: numbers cut short by the end of their line: 1\n",
+    }
+  })
+}
+
 test "read leaves missing values empty" with scenarios {
   with_tool(() => {
     options = "--names 'id,2(t)' --missing -9999 --missing t=99"

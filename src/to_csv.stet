@@ -11,6 +11,7 @@ pub type ToCsv {
   blanks: Size = 0,
   overflows: Size = 0,
   missing: Size = 0,
+  truncated: Size = 0,
   long_lines: Size = 0,
 }
 
@@ -52,6 +53,7 @@ pub fn ToCsv.row(edit self, schema: Schema, record: Record) -> Text fails DataEr
       if value is :blank and not is_empty_text { @blanks += 1 }
       if value is :overflow { @overflows += 1 }
       if value is :missing(_) { @missing += 1 }
+      if value is :number(_) and field.is_cut_short(line) { @truncated += 1 }
       @writer.write_cell(cell)
     }
   }
@@ -67,6 +69,10 @@ pub fn ToCsv.notes(self) -> List<Text> {
     .filter(((count, _)) => count > 0)
     .map(((count, reason)) => "{count} {reason}")
   if not empty.is_empty() { notes.push("cells left empty: {empty.join(", ")}") }
+  if @truncated > 0 {
+    notes.push("numbers cut short by the end of their line: {@truncated}")
+  }
+
   if @long_lines > 0 {
     notes.push("lines with text past the format's last column: {@long_lines}")
   }
