@@ -75,11 +75,20 @@ pub fn read_field(field: Field, codes: [Code], line: [u8]) -> Value {
   value = read_as_fortran(field, line)
   if codes.is_empty() or value is :blank { return value }
 
-  written = field.text_in(line).trim_chars(" ")
+  text = field.text_in(line)
+  written = text.trim_chars(" ")
   meant: Decimal? = if value is :number(number) { number } else { none }
   if codes.first_where(code => code.matches(written, meant)) is some(code) {
-    :missing(code.text)
-  } else {
-    value
+    return :missing(code.text)
   }
+
+  // A code may also have blanks inside it, or under BZ in place of its zeros.
+  if meant is not none and (field.modes.blanks_are_zeros or written.has(' ')) {
+    compact = without_blanks(field, text)
+    if codes.first_where(code => code.matches(compact, meant)) is some(code) {
+      return :missing(code.text)
+    }
+  }
+
+  value
 }

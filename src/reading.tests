@@ -63,6 +63,11 @@ test "a code matches what's written, or what it means" {
   expect read("(I4)", " NaN", ["-99", "NaN"]) == "missing NaN"
 }
 
+test "a code is found through the blanks in it" {
+  expect read("(F6.1)", "- 9999", ["-9999"]) == "missing -9999"
+  expect read("(BZ,F5.1)", each("-99  ", "-99"), ["-9900"]) == "missing -9900"
+}
+
 test "a measurement that only looks like a code is kept" {
   expect read("(F5.1)", each(" -9.9", "  -99"), ["-99.0"]) == "-9.9"
   expect read("(F5.1)", " -9.9", ["-99"]) == "-9.9"
