@@ -69,8 +69,10 @@ pub fn Audit.summary(self) -> Text {
   var rows = List<List<Text>>()
   for hazard in Hazard.all {
     count = @counts[Int(hazard)]
-    if count > 0 { rows.push(["{count}", hazard.name, hazard.meaning]) }
+    if count > 0 {
+      rows.push([count.with_commas(), hazard.name, hazard.meaning])
+    }
   }
 
-  "{@flagged_values} of {@values.with_noun("value", "values")} flagged\n{unicode.format_table(rows, [:right])}"
+  "{@flagged_values.with_commas()} of {@values.with_noun("value", "values")} flagged\n{unicode.format_table(rows, [:right])}"
 }
