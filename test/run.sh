@@ -18,8 +18,37 @@ expect_text() {
   grep -qF -- "$2" "$1" || { echo "expected '$2' in $1, but got: $(cat "$1")"; exit 1; }
 }
 
-expect_exit 0 "$PROGRAM" explain '(A8,I4)'
-expect_text out 9-12
+# 50,000 months of daily values, laid out as in GHCN-Daily, come back byte for byte.
+format='(A11,I4,I2.2,A4,31(F5.1,3A1))'
+awk 'BEGIN {
+  for (month = 0; month < 50000; month++) {
+    printf "USC00011084%04d%02dTMAX", 1900 + month % 120, 1 + month % 12
+    for (day = 0; day < 30; day++) printf "%5d  6", (month * 31 + day) % 801 - 400
+    print "-9999   "
+  }
+}' > daily
+expect_exit 0 "$PROGRAM" read "$format" daily --missing -9999
+expect_text err 'cells left empty: 50000 missing'
+mv out daily.csv
+expect_exit 0 "$PROGRAM" write "$format" daily.csv --missing -9999 --implied
+cmp daily out
+expect_exit 1 "$PROGRAM" check "$format" daily --missing -9999 --summary
+expect_text out '50,000  missing'
+
+# So does one record that holds a quarter-degree grid of the globe.
+awk 'BEGIN { for (n = 1; n <= 1036800; n++) printf "%8.2f%s", n % 9000 / 100, n % 10 ? "" : "\n" }' > grid
+"$PROGRAM" read '(10F8.2)' --values 1036800 grid | "$PROGRAM" write '(10F8.2)' --values 1036800 > out
+cmp grid out
+
+# The widest field that a format may have.
+echo 1.5 > cell
+expect_exit 0 "$PROGRAM" write '(F100000000.1)' --no-header cell
+mv out wide
+expect_exit 0 "$PROGRAM" read '(F100000000.1)' --no-header wide
+cmp cell out
+
+expect_exit 2 "$PROGRAM" read '(I4)' missing
+expect_text err 'no such file or folder'
 
 expect_exit 0 "$PROGRAM" --help
 expect_text out usage
