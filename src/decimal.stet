@@ -137,34 +137,11 @@ pub fn Decimal.digit_for(self, power: Int) -> u8 {
   if @exponent <= power < @magnitude() { @digits[@magnitude() - 1 - power] } else { '0' }
 }
 
-// The first and the last significant digits aren't zeros, so the other number has them too.
-proof fn same_digits_line_up(a: Decimal, b: Decimal) {
-  require has_same_digits(a, b)
-
-  claim a.digits.size == 0 or (b.digits.size > 0 and a.magnitude() <= b.magnitude())
-  claim a.digits.size == 0
-    or a.magnitude() - a.significant().size >= b.magnitude() - b.significant().size
-
-  prove a.digit(a.magnitude() - 1) == b.digit(a.magnitude() - 1)
-  prove a.digit(a.magnitude() - a.significant().size)
-    == b.digit(a.magnitude() - a.significant().size)
-}
-
 // 1.5 is the same as 1.50 and 15E-1, but -0 isn't the same as 0.
 pub fn Decimal.is_same_as(self, other: Decimal) -> Bool {
   claim result == (@is_negative == other.is_negative and has_same_digits(self, other))
 
   (mine, theirs) = (@significant(), other.significant())
-  prove if has_same_digits(self, other) {
-    mine == theirs and (@digits.is_empty() or @magnitude() == other.magnitude())
-  } by {
-    same_digits_line_up(self, other)
-    same_digits_line_up(other, self)
-    prove mine.size == theirs.size
-    prove every at in 0..mine.size { mine[at] == theirs[at] } by {
-      prove @digit(@magnitude() - 1 - at) == other.digit(@magnitude() - 1 - at)
-    }
-  }
 
   @is_negative == other.is_negative
     and mine == theirs
