@@ -154,6 +154,17 @@ const max_leading_zeros = 12
 // Returns the number for a CSV cell. It has an exponent if it's tiny, or if it would otherwise need
 // trailing zeros that were never measured.
 pub fn Decimal.text(self) -> Text {
+  // Without an exponent, the cell has each digit at its place, down to the last one measured.
+  claim if -max_leading_zeros <= @exponent <= 0 {
+    sign = if @is_negative { 1 } else { 0 }
+    point = sign + max(@magnitude(), 1)
+    (not @is_negative or result[0] == '-')
+      and result.size == (if @exponent == 0 { point } else { point + 1 - @exponent })
+      and (@exponent == 0 or result[point] == '.')
+      and every at in sign..point { result[at] == @digit(point - 1 - at) }
+      and every at in point + 1..result.size { result[at] == @digit(point - at) }
+  }
+
   var out = List<u8>()
   if @is_negative { out.push('-') }
   digits: [u8] = if @digits.is_empty() { "0" } else { @digits }

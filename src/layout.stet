@@ -34,6 +34,9 @@ pub fn Field.is_number(self) -> Bool { @kind is :integer(_) | :real(_) }
 
 // Returns the field's columns. A line that ends early gives fewer, and the rest count as blanks.
 pub fn Field.text_in(self, line: [u8]) -> [u8] {
+  claim every offset in 0..@width { result.get(offset) == line.get(@start + offset) }
+  claim result.size <= @width
+
   line[min(@start, line.size)..min(@end(), line.size)]
 }
 

@@ -61,6 +61,14 @@ pub fn read_field(field: Field, codes: [Code], line: [u8]) -> Value {
     result is :blank | :overflow | :missing(_)
   }
 
+  // A number is read under its own field's implied places and scale factor.
+  claim if codes.is_empty()
+      and not field.modes.blanks_are_zeros
+      and field.kind is :real(real)
+      and Numeral.parse(columns.filter(c => c != ' ')) is some(numeral) {
+    result is :number(number) and number == numeral.value(real.places, field.modes.scale)
+  }
+
   // A declared code never comes out, whether it's the field's characters or its value.
   claim if codes.any(code => code.text.bytes == columns.trim_chars(" ")) {
     result is :blank | :missing(_)
