@@ -7,8 +7,9 @@ SPEC.md is a short brief. These are the decisions that the owner is likeliest to
   since a made-up zero spoils an average.
 - **Is a missing-value code what's punched, or what it means?** Under `F5.1`, `-9999` means -999.9,
   and documentation quotes either. Both are matched.
-- **What if a value is too long for its field?** Fortran rounds it, or writes asterisks. Here it's
-  refused, since digits have to be carried exactly.
+- **What if a value is too long for its field?** Fortran rounds it, or writes asterisks. Here it gets
+  another exact spelling that the same format reads, or is refused, since digits have to be carried
+  exactly. There's no option to round.
 
 ## Rules that must always hold
 1. Every value is read from the line and the columns where Fortran would read it.
@@ -17,3 +18,49 @@ SPEC.md is a short brief. These are the decisions that the owner is likeliest to
 4. A declared missing-value code, an overflowed field or a blank never comes out as a measurement.
 5. What's written reads back as the same values. A row that wouldn't is refused.
 6. Every value that a whitespace-splitting reader would get wrong is flagged.
+
+## Other rules
+
+### Formats
+- Case, blanks, the outer parentheses and a leading `100 FORMAT` don't matter. A comma may be left
+  out, except between a number and the next descriptor.
+- Every descriptor needs a width above 0, so a bare `A` is refused. So are `B`, `O`, `Z`, `$` and `*`.
+- A record has at most 100,000,000 columns and 10,000,000 descriptors once it's unrolled, and groups
+  nest under 100 deep. One record is held in memory, which takes up to 4 GB at those limits.
+
+### Reading
+- Columns count bytes. Lines end in LF or CR LF, and a short one is padded with blanks.
+- A literal in the format skips its columns, whatever they hold.
+- Blanks inside a number are ignored, or are zeros under `BZ`. A lone sign or point, a comma, a tab,
+  NaN and an exponent of more than nine digits are unreadable, unless they're declared as codes.
+- Text loses its trailing blanks, and asterisks in it are just text. A logical becomes T or F.
+- A number keeps its trailing zeros and the sign of its zero. It gets an exponent if it would
+  otherwise need zeros that weren't measured (1.2E+5), or more than 12 after the point.
+- A blank line is a record. But blank lines at the end that don't fill a record are ignored, and the
+  last record may lack lines that hold no values. Any other unfinished record is an error.
+- `read` notes on standard error the empty cells, the numbers that their line cuts short and the
+  lines with text past the format. They don't change the exit code.
+
+### Missing-value codes
+- A code matches a field's characters or its value, exactly, with -0 different from 0. A code with a
+  point doesn't match digits that have none, except by value: under `F5.1`, the field `-99` is
+  missing if the code is -99, and is -9.9 if the code is -99.0.
+- A code with no name applies to text and logical fields too.
+
+### Writing
+- The header gives the names. It has to equal `--names` if that's given. Otherwise it's refused as
+  data if a number's column has an empty or numeric heading.
+- Values come back the same, but bytes may not. A number is spelled as Fortran would, so trailing
+  and leading zeros follow the descriptor, and skipped columns are blank.
+- If that spelling would lose digits or not fit, it's given more or fewer places, an implied point
+  or an exponent. A spelling that would read as a code is never used for a measurement.
+- An empty number or logical cell gets the first of its codes that fits, or else blanks, with a
+  warning for numbers. A code is written as a value (-9999.0) if that fits, unless `--implied` is
+  given and the code has no point.
+- A cell's exponent needs an E. Text is left-justified, and is refused if it's too long or has a
+  line break. Fields that share columns have to agree.
+- Blank lines in the CSV are skipped, unless it has one column, where each is an empty cell.
+
+### Checking
+- The splitting reader takes each line's nth word for that line's nth value. Text fields are flagged
+  as well as numbers, and both of two touching values are.
