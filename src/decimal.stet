@@ -13,17 +13,36 @@ pub type Decimal {
   pub readonly digits: List<u8>,
   pub readonly exponent: Int,
 }
-  claim @digits.first() != '0'
+  claim @digits.all(c => c.is_digit()) and @digits.first() != '0'
   claim @exponent.abs() <= 1 << 57
 
 Decimal is Equal
 
 // A number as it's written, before a format gives it a meaning. `fraction` is none if there's no
 // decimal point.
-pub data Numeral { is_negative: Bool, whole: [u8], fraction: [u8]?, exponent: Exponent? }
+pub type Numeral {
+  pub readonly is_negative: Bool,
+  pub readonly whole: [u8],
+  pub readonly fraction: [u8]?,
+  pub readonly exponent: Exponent?,
+}
+  claim @whole.all(c => c.is_digit()) and (@fraction else []).all(c => c.is_digit())
 
 spec fn mantissa(numeral: Numeral) -> [u8] {
   if numeral.fraction is some(fraction) { numeral.whole + ['.'] + fraction } else { numeral.whole }
+}
+
+// One digit or more, with at most one point.
+spec fn is_mantissa(text: [u8]) -> Bool {
+  text.any(c => c.is_digit())
+    and every at, c in text { c.is_digit() or (c == '.' and not text[..at].has('.')) }
+}
+
+// Returns the power of ten that an exponent such as E5, d-05 or +100 stands for.
+spec fn written_power(text: [u8]) -> Int? {
+  first = try text.first()
+  if first is '+' | '-' { return parsed_int(text) }
+  if first.upper_ascii() is 'E' | 'D' | 'Q' { parsed_int(text[1..]) } else { none }
 }
 
 // Returns the digit that's worth 10^`power`, if the last of `digits` is worth 10^`exponent`.
@@ -32,6 +51,8 @@ spec fn digit_worth(power: Int, digits: [u8], exponent: Int) -> u8 {
 }
 
 fn without_sign(text: [u8]) -> [u8] {
+  claim result == (text.strip_prefix("+") else text.strip_prefix("-") else text)
+
   if text.first() is some('+' | '-') { text[1..] } else { text }
 }
 
@@ -52,16 +73,29 @@ pub fn Numeral.parse(text: [u8]) -> Numeral? {
   claim if text.all(c => c == '*') { result is none }
 
   // The parts are the text's own digits, in order, up to the exponent or the end.
-  claim if result is some(numeral) {
-    numeral.whole.all(c => c.is_digit()) and (numeral.fraction else []).all(c => c.is_digit())
-  }
-
   claim if result is some(numeral) { without_sign(text).starts_with(mantissa(numeral)) }
   claim if result is some(numeral) {
     (numeral.exponent is none) == (without_sign(text).size == mantissa(numeral).size)
   }
 
   claim if result is some(numeral) { numeral.is_negative == (text[0] == '-') }
+  claim if result is some(numeral) { numeral.whole.size + (numeral.fraction else []).size > 0 }
+
+  // The exponent is all the rest of the text.
+  claim if result is some(numeral) and numeral.exponent is some(power) {
+    written_power(without_sign(text)[mantissa(numeral).size..]) is some(written)
+      and written == power
+  }
+
+  // Every number is accepted, if its exponent has at most nine digits.
+  claim every size in 0..=without_sign(text).size {
+    rest = without_sign(text)[size..]
+    if is_mantissa(without_sign(text)[..size])
+        and (rest.is_empty()
+          or (written_power(rest) is some(power) and power.abs() < 1_000_000_000)) {
+      result is not none
+    }
+  }
 
   unsigned = without_sign(text)
   point = unsigned.skip(0, digit_set)
@@ -94,6 +128,9 @@ pub fn Numeral.value(self, implied_places: Size = 0, scale: Exponent = 0) -> Dec
 
   claim result.is_negative == @is_negative
 
+  // It's known to the last digit that was written, so no trailing zero is lost or made up.
+  claim result.exponent == (@exponent else -scale) - (@fraction?.size else implied_places)
+
   var digits = copy @whole, places = implied_places
   if @fraction is some(fraction) {
     digits.extend(fraction)
@@ -107,6 +144,14 @@ pub fn Numeral.value(self, implied_places: Size = 0, scale: Exponent = 0) -> Dec
 // Parses a number as a modern program writes it. Nothing is implied, and an exponent needs its E,
 // so 1950-01 isn't a number.
 pub fn Decimal.parse(text: [u8]) -> Decimal? {
+  claim if result is some(number) {
+    Numeral.parse(text) is some(numeral) and number == numeral.value(0, 0)
+  }
+
+  claim (result is not none)
+    == (Numeral.parse(text) is some(numeral)
+      and (numeral.exponent is none or text.any(c => c is 'E' | 'e')))
+
   numeral = try Numeral.parse(text)
   if numeral.exponent is none or text.has('E') or text.has('e') { numeral.value() } else { none }
 }
