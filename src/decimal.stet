@@ -1,5 +1,6 @@
 // Exact decimal numbers. The digits stay characters from input to output, so there's no limit on
 // how many there are, and nothing passes through binary floating point.
+part proofs/decimal
 
 pub const digit_set = ascii_set("0123456789")
 
@@ -193,12 +194,28 @@ pub fn Decimal.is_same_as(self, other: Decimal) -> Bool {
     and (@digits.is_empty() or @magnitude() == other.magnitude())
 }
 
+// Whether any program would take the cell for this number, known to the same last digit. A cell is
+// an optional minus, digits with an optional point, and then an optional exponent after an E.
+pub spec fn spells(cell: [u8], number: Decimal) -> Bool {
+  (before, after) = (cell.strip_prefix("-") else cell).cut('E')
+  (whole, fraction) = before.cut('.')
+  digits = whole + (fraction else [])
+  power = parsed_int(after else "0") else return false
+
+  cell.starts_with("-") == number.is_negative
+    and whole.size > 0
+    and digits.trim_start_chars("0") == number.digits
+    and power - (fraction else []).size == number.exponent
+}
+
 // Past this many zeros after the point, a number is easier to read with an exponent.
 const max_leading_zeros = 12
 
 // Returns the number for a CSV cell. It has an exponent if it's tiny, or if it would otherwise need
 // trailing zeros that were never measured.
 pub fn Decimal.text(self) -> Text {
+  claim spells(result.bytes, self)
+
   // Without an exponent, the cell has each digit at its place, down to the last one measured.
   claim if -max_leading_zeros <= @exponent <= 0 {
     sign = if @is_negative { 1 } else { 0 }
@@ -229,6 +246,18 @@ pub fn Decimal.text(self) -> Text {
     out.extend(digits[point..])
   }
 
+  spec has_exponent = @exponent > 0 or point < -max_leading_zeros
+  spec padded = if has_exponent or point > 0 {
+    digits
+  } else {
+    repeated_byte('0', 1 - point) + digits
+  }
+
+  spec split = if has_exponent { 1 } else { max(point, 1) }
+  spec power = if has_exponent { power_text(point - 1) } else { [] }
+  prove out == joined(@is_negative, padded[..split], padded[split..], power)
+  prove (padded[..split] + padded[split..]).trim_start_chars("0") == @digits
+  proof parts_spell(self, padded[..split], padded[split..], power)
   out.into_text() else panic("a number's digits are ASCII")
 }
 

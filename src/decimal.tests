@@ -57,3 +57,12 @@ test "a number's text reads back with the same digits" (n: Int, exponent: i8) {
   number = Decimal.parse("{n}E{exponent}") else panic("it's a number")
   expect Decimal.parse(number.text()) == number
 }
+
+test "a cell has an exponent only for zeros that weren't measured, or too many that were" {
+  expect shown("1", places: 13) == "0.0000000000001"
+  expect shown("10", places: 15) == "1.0E-14"
+  expect shown("1234567890123450", places: 15) == "1.234567890123450"
+  expect shown("-0", places: 20) == "-0E-20"
+  expect shown("0E1") == "0E+1"
+  expect shown("100E999999999") == "1.00E+1000000001"
+}
