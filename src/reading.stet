@@ -12,8 +12,30 @@ pub type Value =
   | missing(code: Text)
   | unreadable
 
+// The characters that Fortran makes a number of. It pads a short line with blanks and drops the
+// leading ones. It drops the others too, unless BZ makes zeros of them.
+pub spec fn punched(field: Field, columns: [u8]) -> [u8] {
+  if not field.modes.blanks_are_zeros { return columns.filter(c => c != ' ') }
+
+  padded = columns + repeated_byte(' ', max(field.width - columns.size, 0))
+  padded.trim_start_chars(" ").map(c => if c == ' ' { '0' } else { c })
+}
+
+// Whether the columns hold a number that the field's descriptor can read.
+pub spec fn holds_number(field: Field, columns: [u8]) -> Bool {
+  columns.any(c => c.is_digit())
+    and Numeral.parse(punched(field, columns)) is some(numeral)
+    and match field.kind {
+      :real(_) => true
+      :integer(_) => numeral.fraction is none and numeral.exponent is none
+      :text | :logical => false
+    }
+}
+
 // Blanks in a number are ignored. Under BZ, those after its first character are zeros.
 fn without_blanks(field: Field, text: [u8]) -> List<u8> {
+  claim if text.any(c => c != ' ') and text.size <= field.width { result == punched(field, text) }
+
   if not field.modes.blanks_are_zeros { return text.filter(c => c != ' ') }
 
   var filled = text[text.skip(0, " ")..].map(c => if c == ' ' { '0' } else { c })
@@ -61,12 +83,44 @@ pub fn read_field(field: Field, codes: [Code], line: [u8]) -> Value {
     result is :blank | :overflow | :missing(_)
   }
 
-  // A number is read under its own field's implied places and scale factor.
-  claim if codes.is_empty()
-      and not field.modes.blanks_are_zeros
-      and field.kind is :real(real)
-      and Numeral.parse(columns.filter(c => c != ' ')) is some(numeral) {
-    result is :number(number) and number == numeral.value(real.places, field.modes.scale)
+  // Every number is read, unless it's a code, and nothing else is taken for one.
+  claim if holds_number(field, columns) {
+    result is :number(_) | :missing(_)
+  } else {
+    result is not :number(_)
+  }
+
+  // A real is read under its own field's implied places and scale factor, and an integer under
+  // neither, whatever codes are declared.
+  claim if result is :number(number) {
+    Numeral.parse(punched(field, columns)) is some(numeral)
+      and if field.kind is :real(real) {
+        number == numeral.value(real.places, field.modes.scale)
+      } else {
+        number == numeral.value(0, 0)
+      }
+  }
+
+  // Text loses only its trailing blanks.
+  claim if field.kind is :text { result is :text(_) | :blank | :missing(_) }
+  claim if result is :text(text) { field.kind is :text and text == columns.trim_end_chars(" ") }
+
+  // A logical is its first letter, which may follow a period.
+  claim if result is :logical(is_true) {
+    word = columns.trim_chars(" ")
+    field.kind is :logical
+      and (word.strip_prefix(".") else word).first() is some(letter)
+      and letter.upper_ascii() == (if is_true { 'T' } else { 'F' })
+  }
+
+  // Nothing is called missing unless one of the field's own codes matches it.
+  claim if result is :missing(text) {
+    meant: Decimal? = if read_as_fortran(field, line) is :number(number) { number } else { none }
+    codes.any(
+      code => code.text == text
+        and (code.matches(columns.trim_chars(" "), meant)
+          or (meant is not none and code.matches(punched(field, columns), meant)))
+    )
   }
 
   // A declared code never comes out, whether it's the field's characters or its value.

@@ -30,6 +30,14 @@ test "blanks in a number are ignored, or are zeros under BZ" {
   expect read("(BZ,F5.1)", "- 12") == "-12.0"
 }
 
+test "a scale factor and implied places apply under BZ, and with codes declared" {
+  codes = each(List<Str>(), ["-9999", "M"])
+  expect read("(BZ,2PF5.1)", each(" 125 ", " 125"), codes) == "1.250"
+  expect read("(BZ,-1PE6.1)", "1.25  ", codes) == "12.500"
+  expect read("(BZ,2PE7.1)", " 125E1 ", codes) == "1.25E+11"
+  expect read("(BZ,2P,I5.3)", " 125 ", codes) == "1250"
+}
+
 test "blanks and asterisks aren't numbers" {
   expect read(each("(2X,I3)", "(BZ,2X,F3.1)", "(2X,A3)", "(2X,L3)"), each("", "12", "12   6"))
     == "blank"
