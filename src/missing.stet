@@ -4,16 +4,42 @@ import ./decimal { Decimal, Numeral }
 pub data MissingError { message: Text }
 
 // A code needn't be a number, since some files use M or NaN.
-pub data Code { text: Text, number: Decimal?, has_point: Bool }
+pub type Code {
+  pub readonly text: Text,
+  pub readonly number: Decimal?,
+  pub readonly has_point: Bool,
+}
+  // It's a number if Fortran would read one, as it does 1D20. Nothing is implied in it.
+  claim if Numeral.parse(@text) is some(numeral) {
+    @number == numeral.value(0, 0)
+  } else {
+    @number is none
+  }
+  claim @has_point == @text.bytes.has('.')
 
 pub fn Code.new(text: Str) -> Code {
+  claim result.text == text
+
   Code { text, number: Numeral.parse(text)?.value(), has_point: text.has('.') }
+}
+
+pub spec fn Code.is_value_of(self, value: Decimal?) -> Bool {
+  @number is some(declared) and value is some(meant) and meant.is_same_as(declared)
+}
+
+// Whether the characters are another spelling of the code, as -9999. and -09999 are of -9999.
+pub spec fn Code.is_spelled_by(self, written: [u8]) -> Bool {
+  Numeral.parse(written) is some(numeral)
+    and @is_value_of(numeral.value(0, 0))
+    and (numeral.fraction is not none or not @has_point)
 }
 
 // `written` is a field without the blanks around it, and `value` is its number under the format.
 // Documentation quotes either one, so under F5.1 the field -9999 matches both -9999 and -999.9.
 // But -99.0 means just that value, and doesn't match the field -99, which is -9.9.
 pub fn Code.matches(self, written: [u8], value: Decimal?) -> Bool {
+  claim result == (written == @text.bytes or @is_value_of(value) or @is_spelled_by(written))
+
   if written == @text.bytes { return true }
   number = @number else return false
   if value is some(meant) and meant.is_same_as(number) { return true }
@@ -22,7 +48,37 @@ pub fn Code.matches(self, written: [u8], value: Decimal?) -> Bool {
 }
 
 // A group's name, such as temp, covers temp_1, temp_2 and so on.
+pub spec fn selects(selector: [u8], name: [u8]) -> Bool {
+  name == selector
+    or (name.strip_prefix(selector + ['_']) is some(number)
+      and number.size > 0
+      and number.all(c => c.is_digit())
+      and value_of_digits(number, 10) < 1 << 64)
+}
+
+pub spec fn applies_to(declaration: [u8], name: [u8]) -> Bool {
+  not declaration.has('=')
+    or declaration.cut('=').0.parts(',').any(selector => selects(selector.trim(), name))
+}
+
+pub spec fn listed_codes(declaration: [u8]) -> List<List<u8>> {
+  (declaration.cut('=').1 else declaration).parts(',').map(code => code.trim())
+}
+
+// The codes that are declared for a name, in the order given.
+pub spec fn declared_for(declarations: [Text], name: [u8]) -> List<List<u8>> {
+  declarations.flat_map(declaration => if applies_to(declaration.bytes, name) {
+    listed_codes(declaration.bytes)
+  } else {
+    []
+  })
+}
+
+pub spec fn texts(codes: [Code]) -> List<List<u8>> { codes.map(code => code.text.bytes) }
+
 fn covers(selector: Str, name: Str) -> Bool {
+  claim result == selects(selector.bytes, name.bytes)
+
   name == selector
     or (name.cut_last('_') is (stem, some(number))
       and stem == selector
@@ -33,8 +89,20 @@ fn covers(selector: Str, name: Str) -> Bool {
 pub fn assign(declarations: [Text], names: [Text]) -> List<List<Code>> fails MissingError {
   claim if succeeds { result.size == names.size }
 
+  // Each name gets all of its own codes, and no others.
+  claim if succeeds {
+    every index, name in names {
+      texts(result[index]) == declared_for(declarations, name.bytes)
+    }
+  }
+
   var assigned = List.filled(names.size, List<Code>())
-  for declaration in declarations {
+  for done, declaration in declarations {
+    invariant assigned.size == names.size
+    invariant every index, name in names {
+      texts(assigned[index]) == declared_for(declarations[..done], name.bytes)
+    }
+
     (before, after) = declaration.cut('=')
     codes = (after else before).split(',').map(text => Code(text.trim()))
     if codes.any(code => code.text.is_empty()) { fail MissingError { message: "a code is empty" } }
@@ -50,7 +118,17 @@ pub fn assign(declarations: [Text], names: [Text]) -> List<List<Code>> fails Mis
       fail MissingError { message: "no value is named \"{unknown}\"" }
     }
 
+    prove texts(codes) == listed_codes(declaration.bytes)
+    spec earlier = assigned
     for index, name in names {
+      invariant assigned.size == names.size
+      invariant every at in index..names.size { assigned[at] == earlier[at] }
+      invariant every at in 0..index {
+        texts(assigned[at]) == declared_for(declarations[..done + 1], names[at].bytes)
+      }
+
+      prove applies_to(declaration.bytes, name.bytes)
+        == (after is none or selectors.any(selector => covers(selector, name)))
       if after is none or selectors.any(selector => covers(selector, name)) {
         assigned[index].extend(codes)
       }
@@ -58,4 +136,27 @@ pub fn assign(declarations: [Text], names: [Text]) -> List<List<Code>> fails Mis
   }
 
   assigned
+}
+
+// No member of a group is left out, however many it has.
+pub proof fn group_covers_each_member(stem: Str, number: Size) {
+  claim selects(stem.bytes, "{stem}_{number}".bytes)
+
+  decimal_back(number)
+}
+
+pub proof fn is_declared(declarations: [Text], declaration: Text, name: [u8], code: [u8]) {
+  require declarations.has(declaration),
+    applies_to(declaration.bytes, name),
+    listed_codes(declaration.bytes).has(code)
+
+  claim declared_for(declarations, name).has(code)
+
+  if declarations.find(declaration) is some(at) {
+    prove declarations == declarations[..at] + [declaration] + declarations[at + 1..]
+    prove declared_for(declarations, name)
+      == declared_for(declarations[..at], name)
+        + listed_codes(declaration.bytes)
+        + declared_for(declarations[at + 1..], name)
+  }
 }

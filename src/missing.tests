@@ -1,3 +1,5 @@
+import ./names
+
 fn codes_by_name(declarations: [Text]) -> List<Text> {
   assign(declarations, ["id", "t_1", "t_2", "t_max"])
     .map(codes => codes.map(code => code.text).join(" "))
@@ -11,4 +13,15 @@ test "a code is for every value, or for those that it names" {
 test "a declaration that would do nothing is refused" {
   expect codes_by_name(["t,rain=-99"]) fails MissingError { message: "no value is named \"rain\"" }
   expect codes_by_name([each("", "t=", "1,,2")]) fails MissingError { message: "a code is empty" }
+}
+
+test "a group's code reaches each of its members, whatever it's called" {
+  (stem, other) = each(("t", "t_max"), ("t_max", "t"), ("t_2m", "t"), ("t", "tt"), ("t_0", "t"))
+  headings = names.parse("year,366({stem},{other})", 733)
+  for index, codes in assign(["{stem}=-9999"], headings) { expect codes.size == index % 2 }
+}
+
+test "a code is a number in any of Fortran's spellings" {
+  expect Code(each("1D20", "1q+20", "1+20", "1e20")).number == Decimal.parse("1E20")
+  expect Code(each("M", "NaN", "-", "***")).number is none
 }

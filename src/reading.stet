@@ -134,6 +134,17 @@ pub fn read_field(field: Field, codes: [Code], line: [u8]) -> Value {
     }
   }
 
+  // Nor does another spelling of it, even one with blanks inside it or in place of its zeros.
+  claim if codes.any(code => code.is_spelled_by(columns.trim_chars(" "))) {
+    result is :blank | :missing(_)
+  }
+
+  claim if result is :number(_) {
+    every code in codes {
+      code.text.bytes != punched(field, columns) and not code.is_spelled_by(punched(field, columns))
+    }
+  }
+
   value = read_as_fortran(field, line)
   if codes.is_empty() or value is :blank { return value }
 
@@ -144,6 +155,8 @@ pub fn read_field(field: Field, codes: [Code], line: [u8]) -> Value {
     return :missing(code.text)
   }
 
+  proof trims_like_filter(text)
+
   // A code may also have blanks inside it, or under BZ in place of its zeros.
   if meant is not none and (field.modes.blanks_are_zeros or written.has(' ')) {
     compact = without_blanks(field, text)
@@ -153,4 +166,14 @@ pub fn read_field(field: Field, codes: [Code], line: [u8]) -> Value {
   }
 
   value
+}
+
+proof fn trims_like_filter(text: [u8]) {
+  claim text.trim_chars(" ").has(' ') or text.filter(c => c != ' ') == text.trim_chars(" ")
+
+  end = text.skip_back(" ")
+  start = text[..end].skip(0, " ")
+  prove text == text[..start] + text[start..end] + text[end..]
+  prove text[..start].filter(c => c != ' ') == []
+  prove text[end..].filter(c => c != ' ') == []
 }

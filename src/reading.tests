@@ -67,6 +67,7 @@ test "a code matches what's written, or what it means" {
   expect read("(F7.1)", each("-9999", "-999.90", "-9 999"), ["-999.9"]) == "missing -999.9"
   expect read("(1PF7.1)", each("-999.90", "-9999."), ["-999.9"]) == "missing -999.9"
   expect read("(E10.3)", " 0.100E+21", ["1e20"]) == "missing 1e20"
+  expect read("(E10.3)", " 0.100E+21", ["1D20"]) == "missing 1D20"
   expect read(each("(BZ,I5)", "(A5)", "(L5)"), "-99", ["-99"]) == "missing -99"
   expect read("(I4)", " NaN", ["-99", "NaN"]) == "missing NaN"
 }

@@ -2,7 +2,7 @@
 import printf
 import unicode
 import ./layout { Field, Layout }
-import ./missing { Code }
+import ./missing { Code, applies_to, declared_for, listed_codes, texts }
 import ./reading { Value, read_field }
 
 // `names` and `codes` have an entry for each value.
@@ -11,12 +11,45 @@ pub data Schema { layout: Layout, names: List<Text>, codes: List<List<Code>> }
 
 // `missing_codes` holds the arguments of --missing.
 pub fn Schema.new(take layout: Layout, take names: List<Text>, missing_codes: [Text]) -> Schema {
+  claim if succeeds { result.layout == old layout and result.names == old names }
+  claim if succeeds {
+    every index, name in result.names {
+      texts(result.codes[index]) == declared_for(missing_codes, name.bytes)
+    }
+  }
+
   codes = missing.assign(missing_codes, names)
   Schema { layout, names, codes }
 }
 
 pub fn Schema.read(self, field: Field, line: [u8]) -> Value {
   read_field(field, @codes[field.index], line)
+}
+
+// A field that holds a code that --missing gave for its name never comes out as a value.
+pub proof fn declared_code_is_never_a_value(
+  layout: Layout,
+  names: List<Text>,
+  missing_codes: [Text],
+  declaration: Text,
+  field: Field,
+  line: [u8],
+) {
+  require missing_codes.has(declaration), field.index < names.size
+  require applies_to(declaration.bytes, names[field.index].bytes)
+  require listed_codes(declaration.bytes).has(field.text_in(line).trim_chars(" "))
+
+  claim if Schema(layout, names, missing_codes) returns schema
+      and schema.read(field, line) returns value {
+    value is :blank | :missing(_)
+  }
+
+  written = field.text_in(line).trim_chars(" ")
+  missing.is_declared(missing_codes, declaration, names[field.index].bytes, written)
+  if Schema(layout, names, missing_codes) returns schema {
+    prove texts(schema.codes[field.index]).has(written)
+    prove schema.codes[field.index].any(code => code.text.bytes == written)
+  }
 }
 
 // Quotes a piece of the input so that it's safe to print.
