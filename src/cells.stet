@@ -68,7 +68,8 @@ pub fn from_cell(cell: Str, field: Field, codes: [Code], encoding: Encoding) -> 
     if text == "<overflow>" { return :overflow }
   }
 
-  number = Decimal.parse(text)
+  // As in reading, only a number's field has a value for a code to equal.
+  number = if field.is_number() { Decimal.parse(text) } else { none }
   if codes.first_where(code => code.matches(text, number)) is some(code) {
     return :missing(code.text)
   }

@@ -205,6 +205,14 @@ test "write refuses a row that wouldn't read back" with scenarios {
   })
 }
 
+test "write keeps a text that read doesn't take for a code" with scenarios {
+  with_tool(() => {
+    options = "A5 --no-header --missing -99.0"
+    expect run_command("read {options}", input: "-99  \n") == CommandResult { stdout: "-99\n" }
+    expect run_command("write {options}", input: "-99\n") == CommandResult { stdout: "-99  \n" }
+  })
+}
+
 test "write doesn't take a row of data for the header" with scenarios {
   with_tool(() => {
     expect run_command("write A1,I4", input: "x,1950\n")
