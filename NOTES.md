@@ -29,7 +29,8 @@ SPEC.md is a short brief. These are the decisions that the owner is likeliest to
   nest under 100 deep. One record is held in memory, which takes up to 4 GB at those limits.
 
 ### Reading
-- Columns count bytes. Lines end in LF or CR LF, and a short one is padded with blanks.
+- Columns count bytes. Lines end in LF or CR LF, and a short one is padded with blanks. A UTF-8
+  byte-order mark at the start of the file is dropped.
 - A literal in the format skips its columns, whatever they hold.
 - Blanks inside a number are ignored, or are zeros under `BZ`. A lone sign or point, a comma, a tab,
   NaN and an exponent of more than nine digits are unreadable, unless they're declared as codes.
@@ -59,6 +60,7 @@ SPEC.md is a short brief. These are the decisions that the owner is likeliest to
   given and the code has no point.
 - A cell's exponent needs an E. Text is left-justified, and is refused if it's too long or has a
   line break. Fields that share columns have to agree.
+- The first record is refused if it would start with the bytes of a byte-order mark.
 - Blank lines in the CSV are skipped, unless it has one column, where each is an empty cell.
 
 ### Checking

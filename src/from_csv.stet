@@ -66,7 +66,12 @@ pub fn check_header(header: Row, layout: Layout, names: [Text]?) fails DataError
   }
 }
 
-pub type FromCsv { encoding: Encoding, prefers_implied: Bool, blank_numbers: Size = 0 }
+pub type FromCsv {
+  encoding: Encoding,
+  prefers_implied: Bool,
+  is_first_record: Bool = true,
+  blank_numbers: Size = 0,
+}
 
 pub fn FromCsv.new(encoding: Encoding, prefers_implied: Bool) -> FromCsv {
   FromCsv { encoding, prefers_implied }
@@ -112,6 +117,14 @@ pub fn FromCsv.record(edit self, schema: Schema, row: Row) -> List<u8> fails Dat
 
     record.extend(line)
     record.push('\n')
+  }
+
+  // Every column of the file's first line would move left by three.
+  if replace(edit @is_first_record, false) and record.starts_with("\u{feff}") {
+    fail DataError {
+      line: row.line,
+      message: "the record would start with a byte-order mark, which reading drops",
+    }
   }
 
   record

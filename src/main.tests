@@ -205,6 +205,18 @@ test "write refuses a row that wouldn't read back" with scenarios {
   })
 }
 
+test "write doesn't start a file with bytes that read drops as a byte-order mark" with scenarios {
+  with_tool(() => {
+    message = "the record would start with a byte-order mark, which reading drops"
+    expect run_command("write A4,2I4", input: "a,b,c\n\u{feff}x,1234,5678\n")
+      == refused(1, "line 2: {message}")
+    expect run_command("write A4 --no-header --encoding latin1", input: "ï»¿x\n")
+      == refused(1, "line 1: {message}")
+    expect run_command("write A4", input: "a\nx\n\u{feff}x\n")
+      == CommandResult { stdout: "x   \n\u{feff}x\n" }
+  })
+}
+
 test "write keeps a text that read doesn't take for a code" with scenarios {
   with_tool(() => {
     options = "A5 --no-header --missing -99.0"
