@@ -7,6 +7,14 @@ import ./reading { Value }
 // How the records' text is encoded. The CSV is always UTF-8.
 pub type Encoding = utf8 | latin1
 
+// Whether the bytes are this text. In Latin-1, each is the number of one character.
+spec fn Encoding.stores(self, text: Str, bytes: [u8]) -> Bool {
+  match self {
+    :utf8 => bytes == text.bytes
+    :latin1 => bytes.map(byte => Int(byte)) == text.char_list().map(c => Int(c))
+  }
+}
+
 fn Encoding.decode(self, bytes: [u8]) -> Text? {
   match self {
     :utf8 => try bytes.utf8()
@@ -15,6 +23,8 @@ fn Encoding.decode(self, bytes: [u8]) -> Text? {
 }
 
 fn Encoding.encode(self, text: Str) -> List<u8>? {
+  claim if result is some(bytes) { @stores(text, bytes) }
+
   if self is :utf8 { return copy text.bytes }
 
   var bytes = List<u8>()
@@ -57,9 +67,43 @@ fn logical(text: Str) -> Value {
   }
 }
 
+// Whether a field that's read as `value` says what the cell does.
+pub spec fn stands_for(value: Value, cell: Str, codes: [Code], encoding: Encoding) -> Bool {
+  text = cell.trim_chars(" ")
+  match value {
+    :number(number) => Decimal.parse(text) is some(given) and number.is_same_as(given)
+    :text(bytes) => encoding.stores(cell.trim_end_chars(" "), bytes)
+    :logical(true) =>
+      text.lower_ascii() == "t" or text.lower_ascii() == "true" or text.lower_ascii() == ".true."
+    :logical(false) =>
+      text.lower_ascii() == "f" or text.lower_ascii() == "false" or text.lower_ascii() == ".false."
+    :blank => text.is_empty() or text == "<blank>"
+    :overflow => text == "<overflow>"
+    :missing(_) => text.is_empty()
+      or text.starts_with("<missing ")
+      or codes.any(
+        code => code.text.bytes == text
+          or code.is_spelled_by(text)
+          or code.is_value_of(Decimal.parse(text))
+      )
+    :unreadable => false
+  }
+}
+
 // Nothing is implied in a cell, so 125 is 125 whatever the field's descriptor.
 // Returns none for an empty cell.
 pub fn from_cell(cell: Str, field: Field, codes: [Code], encoding: Encoding) -> Value? {
+  claim (result is none) == cell.bytes.all(c => c == ' ')
+  claim if result is some(value) {
+    value is :unreadable or stands_for(value, cell, codes, encoding)
+  }
+
+  // A text is only taken for a code if reading would take it for one.
+  claim if not field.is_number() and result is some(:missing(_)) {
+    cell.trim_chars(" ").starts_with("<missing ")
+      or codes.any(code => code.matches(cell.trim_chars(" "), none))
+  }
+
   text = cell.trim_chars(" ")
   if text.is_empty() { return none }
   if text.strip_prefix("<missing ")?.strip_suffix(">") is some(code) { return :missing(code) }

@@ -1,9 +1,9 @@
 // Converts rows of CSV to records.
 import csv
 import system
-import ./cells { Encoding, from_cell }
+import ./cells { Encoding, from_cell, stands_for }
 import ./decimal { Decimal }
-import ./layout { Field, Layout }
+import ./layout { Field, Layout, Line }
 import ./missing { Code }
 import ./reading { Value }
 import ./records { DataError }
@@ -93,7 +93,24 @@ fn FromCsv.stand_in(edit self, field: Field, codes: [Code], writer: FieldWriter)
   :blank
 }
 
+spec fn says_its_cell(
+  value: Value,
+  schema: Schema,
+  field: Field,
+  row: Row,
+  encoding: Encoding,
+) -> Bool {
+  row.cells.get(field.index) is some(cell)
+    and schema.codes.get(field.index) is some(codes)
+    and stands_for(value, cell, codes, encoding)
+}
+
 fn FromCsv.piece(edit self, schema: Schema, field: Field, row: Row) -> Piece {
+  claim @encoding == old @encoding
+  claim if succeeds {
+    result.field == field and says_its_cell(result.value, schema, field, row, @encoding)
+  }
+
   codes = schema.codes[field.index]
   writer = FieldWriter(field, codes, @prefers_implied)
   value =
@@ -106,16 +123,36 @@ fn FromCsv.piece(edit self, schema: Schema, field: Field, row: Row) -> Piece {
   fail refusal(schema, field, row, "can't be written exactly as {field.descriptor()}")
 }
 
+fn FromCsv.line(edit self, schema: Schema, shape: Line, row: Row) -> List<u8> fails DataError {
+  // Each field of the line reads back as what its own cell says.
+  claim if succeeds {
+    every field in shape.fields {
+      says_its_cell(schema.read(field, result), schema, field, row, @encoding)
+    }
+  }
+
+  var pieces = List<Piece>()
+  pieces.reserve(shape.fields.size)
+  for done, field in shape.fields {
+    invariant @encoding == old @encoding and pieces.size == done
+    invariant every at, piece in pieces {
+      piece.field == shape.fields[at]
+        and says_its_cell(piece.value, schema, piece.field, row, @encoding)
+    }
+
+    pieces.push(@piece(schema, field, row))
+  }
+
+  join_line(schema, shape.captions, pieces) catch e {
+    fail refusal(schema, e.field, row, "shares columns with a value that disagrees")
+  }
+}
+
 // Returns the record's lines.
 pub fn FromCsv.record(edit self, schema: Schema, row: Row) -> List<u8> fails DataError {
   var record = List<u8>()
   for shape in schema.layout.lines {
-    pieces = shape.fields.map(field => @piece(schema, field, row))
-    line = join_line(schema, shape.captions, pieces) catch e {
-      fail refusal(schema, e.field, row, "shares columns with a value that disagrees")
-    }
-
-    record.extend(line)
+    record.extend(@line(schema, shape, row))
     record.push('\n')
   }
 
