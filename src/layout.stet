@@ -16,7 +16,15 @@ pub data Caption { start: Count, text: List<u8> }
 // `width` reaches the last column that the format reads or skips.
 pub data Line { fields: List<Field> = [], captions: List<Caption> = [], width: Count = 0 }
 
-pub data Layout { lines: List<Line>, value_count: Size } where lines.size > 0
+// The fields' indexes, in the order that they're read.
+pub spec fn indexes(lines: [Line]) -> List<Int> {
+  lines.flat_map(line => line.fields.map(field => Int(field.index)))
+}
+
+pub type Layout { pub readonly lines: List<Line>, pub readonly value_count: Size }
+  where lines.size > 0
+  // Each value has one field, and they come in order, so an index finds its name, codes and cell.
+  claim indexes(@lines) == range_list(0, @value_count)
 
 pub table LayoutError | message: Str {
   no_values           | "it has no descriptor that holds a value"
@@ -73,6 +81,9 @@ type Walker {
   column: Count = 0,
   modes: Modes = Modes {},
 }
+  claim @placed <= @wanted
+  claim indexes(@lines) + @line.fields.map(field => Int(field.index)) == range_list(0, @placed)
+  claim every method { @wanted == old @wanted }
 
 fn Walker.move_to(edit self, column: Size) {
   if @finished_columns + column > max_columns { fail LayoutError.too_many_columns }
@@ -151,6 +162,8 @@ fn count_values(items: [Item]) -> Size {
 // A record holds `value_count` values, or by default one pass through the format. If the format
 // runs out first, it starts a new line and goes back to its last outer group, or to its start.
 pub fn Layout.new(items: [Item], value_count: Positive? = none) -> Layout fails LayoutError {
+  claim if succeeds and value_count is some(wanted) { result.value_count == wanted }
+
   per_pass = count_values(items)
   if per_pass == 0 { fail LayoutError.no_values }
 
