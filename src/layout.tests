@@ -53,54 +53,143 @@ test "a format that can't describe a record is refused" {
 }
 
 type Small = Int where 1 <= it <= 4
-type Piece = value(Small) | skip(Small) | back(Small) | tab(Small) | slash | open(Small) | close
+type Scale = Int where -2 <= it <= 2
+type Wanted = Int where 1 <= it <= 30
 
-// The model writes the groups out in full, and then follows the format with a line and a column.
-test "matches a simple model" (pieces: List<Piece>) {
-  var format = "(I1,", flat: List<Piece> = [:value(1)], groups = List<(Int, Int)>()
+type Piece =
+  | value(Small)
+  | values(times: Small, width: Small)
+  | skip(Small)
+  | right(Small)
+  | back(Small)
+  | tab(Small)
+  | literal(Small)
+  | slashes(Small)
+  | colon
+  | scale(Scale)
+  | zeros(Bool)
+  | plus(Bool)
+  | open(Small)
+  | close
+
+fn Piece.spelled(self) -> Text {
+  match self {
+    :value(n) => "I{n},"
+    :values(times, n) => "{times}F{n}.1,"
+    :skip(n) => "{n}X,"
+    :right(n) => "TR{n},"
+    :back(n) => "TL{n},"
+    :tab(n) => "T{n},"
+    :literal(n) => "'{"x".repeat(n)}',"
+    :slashes(n) => if n == 1 { "/" } else { "{n}/" }
+    :colon => ":"
+    :scale(k) => "{k}P,"
+    :zeros(is_on) => if is_on { "BZ," } else { "BN," }
+    :plus(is_on) => if is_on { "SP," } else { "SS," }
+    :open(n) => "{n}("
+    :close => "),"
+  }
+}
+
+// `flat` is the format with its repeats written out, and `restart` is where in it the last outer
+// group begins.
+data Unrolled { format: Text, flat: List<Piece> = [], restart: Int = 0 }
+
+fn unroll(pieces: List<Piece>) -> Unrolled {
+  var out = Unrolled { format: "(" }, groups = List<(Int, Int)>()
   for piece in pieces + [:close, :close, :close] {
     if piece is :open(_) and groups.size == 3 or piece is :close and groups.is_empty() { continue }
-    format += match piece {
-      :value(n) => "I{n},"
-      :skip(n) => "{n}X,"
-      :back(n) => "TL{n},"
-      :tab(n) => "T{n},"
-      :slash => "/"
-      :open(n) => "{n}("
-      :close => "),"
-    }
-
+    out.format += piece.spelled()
     if piece is :open(n) {
-      groups.push((flat.size, n))
+      if groups.is_empty() { out.restart = out.flat.size }
+      groups.push((out.flat.size, n))
     } else if piece is :close and groups.pop() is some((from, times)) {
-      body = copy flat[from..]
-      for _ in 1..times { flat.extend(body) }
+      body = copy out.flat[from..]
+      for _ in 1..times { out.flat.extend(body) }
+    } else if piece is :values(times, width) {
+      out.flat.grow_by(times, :value(width))
     } else {
-      flat.push(piece)
+      out.flat.push(piece)
     }
   }
 
-  var expected = List<(Int, Int, Int)>(), line = 0, column = 1
-  for piece in flat {
-    if piece is :value(n) { expected.push((line, column, n)) }
-    if piece is :slash { line += 1 }
-    column = match piece {
-      :value(n) | :skip(n) => column + n
-      :back(n) => max(column - n, 1)
-      :tab(n) => n
-      else => 1
+  out.format += ")"
+  out
+}
+
+// A value's line from 0, its column from 1, its width and its modes.
+type Place = (Int, Int, Int, Modes)
+
+// Follows the format as Fortran does for a READ of `wanted` values. Returns where they are, and how
+// many lines it takes.
+fn follow(format: Unrolled, wanted: Int) -> (List<Place>, Int) {
+  var places = List<Place>(), at = 0, line = 0, column = 1, modes = Modes {}
+  loop {
+    next = format.flat.get(at)
+    if places.size == wanted and next is none | some(:value(_) | :colon) { break }
+
+    at += 1
+    match next {
+      none => (at, line, column) = (format.restart, line + 1, 1)
+      some(:value(n)) => {
+        places.push((line, column, n, modes))
+        column += n
+      }
+      some(:skip(n) | :right(n) | :literal(n)) => column += n
+      some(:back(n)) => column = max(column - n, 1)
+      some(:tab(n)) => column = n
+      some(:slashes(n)) => (line, column) = (line + n, 1)
+      some(:scale(k)) => modes.scale = k
+      some(:zeros(is_on)) => modes.blanks_are_zeros = is_on
+      some(:plus(is_on)) => modes.shows_plus = is_on
+      some(:colon) => {}
+      some(:values(_, _) | :open(_) | :close) => panic("these were written out")
     }
   }
 
-  layout = layout_of("{format})")
-  var found = List<(Int, Int, Int)>()
-  for number, each_line in layout.lines {
-    for field in each_line.fields {
+  (places, line + 1)
+}
+
+fn expect_as_modeled(pieces: List<Piece>, values: Positive?) {
+  model = unroll(pieces)
+  per_pass = model.flat.count(piece => piece is :value(_))
+  wanted = values else per_pass
+  if per_pass == 0 {
+    expect layout_of(model.format, values) fails LayoutError.no_values
+    return
+  }
+
+  if wanted > per_pass and not model.flat[model.restart..].any(piece => piece is :value(_)) {
+    expect layout_of(model.format, values) fails LayoutError.nothing_to_repeat
+    return
+  }
+
+  layout = layout_of(model.format, values)
+  var found = List<Place>()
+  for number, line in layout.lines {
+    for field in line.fields {
       expect field.index == found.size
-      found.push((number, field.start + 1, field.width))
+      found.push((number, field.start + 1, field.width, field.modes))
     }
   }
 
-  expect found == expected
-  expect (layout.lines.size, layout.value_count) == (line + 1, expected.size)
+  expect (found, layout.lines.size) == follow(model, wanted)
+  expect layout.value_count == wanted
+}
+
+test "matches a simple model" (pieces: List<Piece>, values: Wanted?) {
+  expect_as_modeled(pieces, values)
+  expect_as_modeled([Piece.value(1)] + pieces, none)
+}
+
+// Few drawn formats have a value in their last group, so these are given such a group.
+test "matches the model when the format goes back to its last group" (
+  before: List<Piece>,
+  times: Small,
+  inside: (Piece, Piece, Piece),
+  after: Piece,
+  values: Wanted,
+) {
+  group: List<Piece> = [:open(times), inside.0, :value(2), inside.1, inside.2, :close]
+  expect_as_modeled(before + group + [after], values)
 }
