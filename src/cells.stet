@@ -1,5 +1,5 @@
 // How a value looks in a CSV cell.
-import ./decimal { Decimal }
+import ./decimal { Decimal, spells }
 import ./layout { Field }
 import ./missing { Code }
 import ./reading { Value }
@@ -16,6 +16,8 @@ spec fn Encoding.stores(self, text: Str, bytes: [u8]) -> Bool {
 }
 
 fn Encoding.decode(self, bytes: [u8]) -> Text? {
+  claim if result is some(text) { @stores(text, bytes) }
+
   match self {
     :utf8 => try bytes.utf8()
     :latin1 => Text.from_latin1(bytes)
@@ -30,6 +32,19 @@ fn Encoding.encode(self, text: Str) -> List<u8>? {
   var bytes = List<u8>()
   for c in text.chars { bytes.push(try u8.of(Int(c))) }
   bytes
+}
+
+// Whether the cell gives the value. What isn't a measurement is empty, or a mark if `has_marks`.
+pub spec fn shows(cell: Str, value: Value, encoding: Encoding, has_marks: Bool) -> Bool {
+  match value {
+    :number(number) => spells(cell.bytes, number)
+    :text(bytes) => encoding.stores(cell, bytes)
+    :logical(is_true) => cell == if is_true { "T" } else { "F" }
+    :blank => cell == "" or (has_marks and cell == "<blank>")
+    :overflow => cell == if has_marks { "<overflow>" } else { "" }
+    :missing(code) => if has_marks { cell == "<missing {code}>" } else { cell == "" }
+    :unreadable => false
+  }
 }
 
 // Returns a mark that says why there's no measurement, which `from_cell` turns back into the same

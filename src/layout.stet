@@ -180,3 +180,15 @@ pub fn Layout.new(items: [Item], value_count: Positive? = none) -> Layout fails 
 
   Layout { lines: take walker.lines, value_count: walker.wanted }
 }
+
+pub proof fn index_is_position(layout: Layout, line: Int, at: Int) {
+  require 0 <= line < layout.lines.size, 0 <= at < layout.lines[line].fields.size
+
+  claim layout.lines[line].fields[at].index == indexes(layout.lines[..line]).size + at
+
+  lines = layout.lines
+  prove lines == lines[..line] + [lines[line]] + lines[line + 1..]
+  prove indexes(lines)
+    == indexes(lines[..line]) + indexes([lines[line]]) + indexes(lines[line + 1..])
+  prove indexes(lines)[indexes(lines[..line]).size + at] == lines[line].fields[at].index
+}

@@ -91,7 +91,7 @@ fn each_record<E>(edit input: io.Reader, shape: Layout, skip: Count, handle: fn(
 fn read(schema: Schema, take input: io.Reader, options: Read) {
   var converter = ToCsv(options.encoding, gives_reasons: options.reasons)
   io.with_stdout(print => {
-    if not options.no_header { print(converter.header(schema)) }
+    if not options.no_header { print(to_csv.header(schema)) }
     each_record(
       edit input,
       schema.layout,

@@ -1,13 +1,13 @@
 // Converts records to rows of CSV.
 import csv
-import ./cells { Encoding, reason, to_cell }
+import ./cells { Encoding, reason, shows, to_cell }
+import ./layout { Field, indexes }
 import ./records { DataError, Record }
 import ./schema { Schema }
 
 pub type ToCsv {
   encoding: Encoding,
   gives_reasons: Bool,
-  writer: csv.Writer = csv.Writer.for_programs(',', line_ending: :lf),
   blanks: Size = 0,
   overflows: Size = 0,
   missing: Size = 0,
@@ -19,47 +19,111 @@ pub fn ToCsv.new(encoding: Encoding, gives_reasons: Bool) -> ToCsv {
   ToCsv { encoding, gives_reasons }
 }
 
-pub fn ToCsv.header(edit self, schema: Schema) -> Text {
-  @writer.write_row(schema.names)
-  @writer.take_text()
+fn new_writer() -> csv.Writer { csv.Writer.for_programs(',', line_ending: :lf) }
+
+// A claim can't call a method that edits the writer, so it calls this.
+fn with_cell(take writer: csv.Writer, cell: Str) -> csv.Writer {
+  writer.write_cell(cell)
+  writer
+}
+
+// Ends the row, and returns its text.
+fn finished(take writer: csv.Writer) -> Text { writer.take_text() }
+
+// The writer once it has been given these cells, and no others.
+spec fn writer_of(cells: [Text]) -> csv.Writer {
+  last = cells.last() else return new_writer()
+  with_cell(writer_of(cells[..cells.size - 1]), last)
+}
+
+pub fn header(schema: Schema) -> Text {
+  var writer = new_writer()
+  writer.write_row(schema.names)
+  finished(writer)
+}
+
+fn ToCsv.cell(edit self, schema: Schema, field: Field, line: [u8], line_number: Int) -> Text
+    fails DataError {
+  claim @encoding == old @encoding and @gives_reasons == old @gives_reasons
+  claim if succeeds {
+    shows(result, schema.read(field, line), @encoding, @gives_reasons)
+  }
+
+  value = schema.read(field, line)
+  is_empty_text = value is :blank and field.kind is :text
+  if @gives_reasons and not is_empty_text and reason(value) is some(mark) { return mark }
+
+  cell = to_cell(value, @encoding) else {
+    problem: Text = if value is :text(_) {
+      "isn't UTF-8, so try --encoding latin1"
+    } else {
+      "can't be read as {field.descriptor()}"
+    }
+
+    fail DataError { line: line_number, message: "{schema.describe(field, line)} {problem}" }
+  }
+
+  if value is :blank and not is_empty_text { @blanks += 1 }
+  if value is :overflow { @overflows += 1 }
+  if value is :missing(_) { @missing += 1 }
+  if value is :number(_) and field.is_cut_short(line) { @truncated += 1 }
+  cell
+}
+
+// Whether each field's value is in the cell that's under its name.
+spec fn ToCsv.has_fields(self, cells: [Text], schema: Schema, fields: [Field], line: [u8]) -> Bool {
+  every field in fields {
+    cells.get(field.index) is some(cell)
+      and schema.read(field, line) returns _
+      and shows(cell, schema.read(field, line), @encoding, @gives_reasons)
+  }
+}
+
+spec fn ToCsv.has_lines(self, cells: [Text], schema: Schema, lines: [List<u8>]) -> Bool {
+  every offset, line in lines {
+    schema.layout.lines.get(offset) is some(shape)
+      and @has_fields(cells, schema, shape.fields, line)
+  }
 }
 
 pub fn ToCsv.row(edit self, schema: Schema, record: Record) -> Text fails DataError {
-  for offset, line in record.lines {
-    shape = schema.layout.lines[offset]
-    if not shape.text_past_end(line).is_empty() { @long_lines += 1 }
+  require record.lines.size == schema.layout.lines.size
 
-    for field in shape.fields {
-      value = schema.read(field, line)
-      is_empty_text = value is :blank and field.kind is :text
-      if @gives_reasons and not is_empty_text and reason(value) is some(mark) {
-        @writer.write_cell(mark)
-        continue
-      }
-
-      cell = to_cell(value, @encoding) else {
-        problem: Text = if value is :text(_) {
-          "isn't UTF-8, so try --encoding latin1"
-        } else {
-          "can't be read as {field.descriptor()}"
-        }
-
-        fail DataError {
-          line: record.first_line + offset,
-          message: "{schema.describe(field, line)} {problem}",
-        }
-      }
-
-      if value is :blank and not is_empty_text { @blanks += 1 }
-      if value is :overflow { @overflows += 1 }
-      if value is :missing(_) { @missing += 1 }
-      if value is :number(_) and field.is_cut_short(line) { @truncated += 1 }
-      @writer.write_cell(cell)
+  // The row is what the CSV library makes of one cell for each name, which shows what that name's
+  // field holds.
+  claim if succeeds {
+    any cells: List<Text> {
+      result == finished(writer_of(cells))
+        and cells.size == schema.names.size
+        and (old self).has_lines(cells, schema, record.lines)
     }
   }
 
-  @writer.end_row()
-  @writer.take_text()
+  var writer = new_writer()
+  spec var cells = List<Text>()
+  for offset, line in record.lines {
+    invariant @encoding == old @encoding and @gives_reasons == old @gives_reasons
+    invariant identical(writer, writer_of(cells))
+      and cells.size == indexes(schema.layout.lines[..offset]).size
+    invariant (old self).has_lines(cells, schema, record.lines[..offset])
+
+    shape = schema.layout.lines[offset]
+    if not shape.text_past_end(line).is_empty() { @long_lines += 1 }
+    for done, field in shape.fields {
+      invariant @encoding == old @encoding and @gives_reasons == old @gives_reasons
+      invariant identical(writer, writer_of(cells))
+        and cells.size == indexes(schema.layout.lines[..offset]).size + done
+      invariant (old self).has_lines(cells, schema, record.lines[..offset])
+      invariant (old self).has_fields(cells, schema, shape.fields[..done], line)
+
+      proof layout.index_is_position(schema.layout, offset, done)
+      cell = @cell(schema, field, line, record.first_line + offset)
+      writer.write_cell(cell)
+      spec cells = cells + [cell]
+    }
+  }
+
+  finished(writer)
 }
 
 // Returns what the user should know about the rows so far, which the CSV doesn't show.
