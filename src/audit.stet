@@ -1,6 +1,8 @@
 // The check command's report: a line for each flagged value, and then a count of each hazard.
 import unicode
+import ./decimal { Decimal }
 import ./hazards { Hazard, find_hazards }
+import ./layout { Field }
 import ./reading { Value }
 import ./records { Record }
 import ./schema { Schema, quoted }
@@ -26,14 +28,51 @@ fn comparison(value: Value, word: [u8]?) -> Text {
   }
 }
 
+// Whether the line's nth word is the text of the nth field, and means what that field holds.
+spec fn splits_right(schema: Schema, fields: [Field], line: [u8]) -> Bool {
+  every position, field in fields {
+    line.word_list().get(position) is some(word)
+      and word == field.text_in(line).trim_chars(" ")
+      and schema.read(field, line) returns _
+      and match schema.read(field, line) {
+        :number(number) => Decimal.parse(word) is some(seen) and seen.is_same_as(number)
+        :text(_) | :logical(_) => true
+        :blank | :overflow | :missing(_) | :unreadable => false
+      }
+  }
+}
+
+spec fn all_split_right(schema: Schema, lines: [List<u8>]) -> Bool {
+  every offset, line in lines {
+    schema.layout.lines.get(offset) is some(shape) and splits_right(schema, shape.fields, line)
+  }
+}
+
+spec fn Audit.has_passed(self) -> Bool { @ignored.is_empty() and @is_clean() }
+
 // Returns the report's lines for this record.
 pub fn Audit.add(edit self, schema: Schema, record: Record) -> Text {
+  // With nothing ignored, a file only passes if splitting gets all of every record right.
+  claim if @has_passed() {
+    (old self).has_passed() and all_split_right(schema, record.lines)
+  }
+
   var report = ""
   for offset, line in record.lines {
+    invariant if @has_passed() {
+      (old self).has_passed() and all_split_right(schema, record.lines[..offset])
+    }
+
     shape = schema.layout.lines[offset]
     line_number = record.first_line + offset
     words = line.words().list()
     for position, field in shape.fields {
+      invariant if @has_passed() {
+        (old self).has_passed()
+          and all_split_right(schema, record.lines[..offset])
+          and splits_right(schema, shape.fields[..position], line)
+      }
+
       value = schema.read(field, line)
       word = words.get(position)
       var found = find_hazards(field, line, value, word)
@@ -42,7 +81,12 @@ pub fn Audit.add(edit self, schema: Schema, record: Record) -> Text {
       if found.is_empty() { continue }
 
       @flagged_values += 1
-      for hazard in found { @counts[Int(hazard)] += 1 }
+      for done, hazard in found {
+        invariant done == 0 or not @is_clean()
+
+        @counts[Int(hazard)] += 1
+      }
+
       if @lists_values {
         kinds = found.map(hazard => hazard.name).join(", ")
         report.add(
