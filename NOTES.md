@@ -10,6 +10,8 @@ SPEC.md is a short brief. These are the decisions that the owner is likeliest to
 - **What if a value is too long for its field?** Fortran rounds it, or writes asterisks. Here it gets
   another exact spelling that the same format reads, or is refused, since digits have to be carried
   exactly. There's no option to round.
+- **Does splitting get a right-justified text wrong?** `read` keeps the blank in ` RIO`, and
+  splitting gives `RIO`. `check` counts that as right, or it would flag every padded station id.
 
 ## Rules that must always hold
 1. Every value is read from the line and the columns where Fortran would read it.
@@ -66,3 +68,5 @@ SPEC.md is a short brief. These are the decisions that the owner is likeliest to
 ### Checking
 - The splitting reader takes each line's nth word for that line's nth value. Text fields are flagged
   as well as numbers, and both of two touching values are.
+- It splits at a space, tab, CR or form feed. Python's `split` also splits at a vertical tab and at
+  Unicode spaces, such as a no-break space, and a text with one of those inside isn't flagged.

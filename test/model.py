@@ -11,6 +11,7 @@ from decimal import Decimal, InvalidOperation
 
 rng = random.Random(1950)
 CODE = "-999"
+VALUE_LETTERS = set("IFEDGA")
 
 
 def run(*arguments, text, codes=(0,)):
@@ -24,6 +25,10 @@ def make_format(depth=0):
     """Returns a format, and its descriptors written out in full as (letter, width, places)."""
     parts, flat = [], []
     for _ in range(rng.randint(1, 3)):
+        if rng.random() < 0.3:
+            letter, scale = rng.choice(["BZ", "BZ", "BN", "P", "P", ":"]), rng.randint(-2, 2)
+            parts.append(f"{scale}P" if letter == "P" else letter)
+            flat.append((letter, 0, scale))
         times, letter = rng.randint(1, 3), rng.choice("IFFEDGAX/(" if depth < 2 else "IFEAX")
         width, places = rng.choice([4, 6, 9, 12, 40]), rng.randint(0, 3)
         if letter == "(":
@@ -39,15 +44,16 @@ def make_format(depth=0):
     return f"({','.join(parts)})", flat
 
 
-def make_field(letter, width, places):
+def make_field(letter, width, places, scale, blanks_are_zeros):
     """Returns a field's characters, and its value: a Decimal, a text, or None."""
     if letter == "A":
-        word = rng.choice(["", "OSLO", "A B", 'x,"y'])
+        word = rng.choice(["", "OSLO", "A B", " RIO", 'x,"y'])
         return word.ljust(width), word or None
     if rng.random() < 0.15:
         return rng.choice(["", "*" * width, CODE]).rjust(width), None
     while True:
         digits = "".join(rng.choices("012345678", k=rng.randint(1, width)))
+        padding = " " * rng.choice([0, 0, 0, 1, 2])
         sign, text, exponent = rng.choice(["", "-"]), digits, 0
         if letter != "I":
             exponent = -places
@@ -57,21 +63,47 @@ def make_field(letter, width, places):
             if rng.random() < 0.3:
                 power = rng.randint(-320, 320)
                 text += rng.choice(["E", "D", ""]) + f"{power:+}"
-                exponent += power
-        if len(sign + text) <= width:
-            return (sign + text).rjust(width), Decimal(f"{sign}{digits}E{exponent}")
+                exponent, padding = exponent + power, ""
+            else:
+                exponent -= scale
+        if blanks_are_zeros:
+            digits += "0" * len(padding)
+            exponent -= len(padding) if "." in text else 0
+        if len(sign + text + padding) <= width:
+            return (sign + text + padding).rjust(width), Decimal(f"{sign}{digits}E{exponent}")
+
+
+def count_values(flat):
+    return sum(letter in VALUE_LETTERS for letter, _, _ in flat)
+
+
+def run_format(group, count):
+    """Returns the descriptors that (I4,group) runs through for a record of `count` values."""
+    flat, rest = [], [("I", 4, 0)] + group
+    while True:
+        for step in rest:
+            if (step[0] in VALUE_LETTERS or step[0] == ":") and count_values(flat) == count:
+                return flat
+            flat.append(step)
+        if count_values(flat) == count:
+            return flat
+        rest = [("/", 1, 0)] + group
 
 
 def make_record(flat):
     """Returns the record's lines, each with its text and its (first column, value) pairs."""
-    lines = [["", []]]
+    lines, scale, blanks_are_zeros = [["", []]], 0, False
     for letter, width, places in flat:
-        if letter == "/":
+        if letter == "P":
+            scale = places
+        elif letter in ("BZ", "BN"):
+            blanks_are_zeros = letter == "BZ"
+        elif letter == "/":
             lines.append(["", []])
         elif letter == "X":
             lines[-1][0] += " "
-        else:
-            text, value = make_field(letter, width, places)
+        elif letter in VALUE_LETTERS:
+            text, value = make_field(letter, width, places, scale, blanks_are_zeros)
             lines[-1][1].append((len(lines[-1][0]) + 1, value))
             lines[-1][0] += text
     return lines
@@ -90,34 +122,41 @@ def cells(text):
     return [cell for row in list(csv.reader(io.StringIO(text)))[1:] for cell in row]
 
 
-for _ in range(300):
-    form, flat = make_format()
-    form, flat = f"(I4,{form})", [("I", 4, 0)] + flat
+for _ in range(600):
+    form, group = make_format()
+    form, count, options = f"(I4,{form})", 1 + count_values(group), []
+    if rng.random() < 0.5:
+        count = rng.randint(1, 1 + 3 * count_values(group))
+        options = ["--values", str(count)]
+    flat = run_format(group, count)
     lines = [line for _ in range(8) for line in make_record(flat)]
     text = "".join(line + "\n" for line, _ in lines)
     values = [value for _, fields in lines for _, value in fields]
 
     # Reading gives every digit, trailing zeros included.
-    table = run("read", form, text=text).stdout
+    table = run("read", form, *options, text=text).stdout
     for cell, value in zip(cells(table), values, strict=True):
         assert means(cell, value), (form, cell, value)
         if isinstance(value, Decimal):
             assert Decimal(cell).as_tuple() == value.as_tuple(), (form, cell, value)
 
     # What's written reads back as the same values.
-    for options in [(), ("--implied",)]:
-        again = run("read", form, text=run("write", form, *options, text=table).stdout).stdout
+    for style in [(), ("--implied",)]:
+        written = run("write", form, *options, *style, text=table).stdout
+        again = run("read", form, *options, text=written).stdout
         for cell, value in zip(cells(again), values, strict=True):
-            assert means(cell, value), (form, options, cell, value)
+            assert means(cell, value), (form, style, cell, value)
 
     # A value is flagged if splitting gets it wrong. One that splitting gets right is flagged
     # only if a neighbor touches it, or if the word came from another field by luck.
-    report = run("check", form, text=text, codes=(0, 1)).stdout
+    report = run("check", form, *options, text=text, codes=(0, 1)).stdout
     flagged = {(int(line), int(column)): hazards for line, column, hazards
                in re.findall(r'^line (\d+): \w+ \(columns (\d+)-\d+\) ".*": ([a-z, ]+) \(', report, re.M)}
     for number, (line, fields) in enumerate(lines, 1):
         words = line.split()
         for position, (column, value) in enumerate(fields):
+            if isinstance(value, str):
+                value = value.lstrip()  # Losing the blanks before a text isn't a hazard.
             is_right = value is not None and position < len(words) and means(words[position], value)
             if not is_right:
                 assert (number, column) in flagged, (form, line, column)
