@@ -29,6 +29,17 @@ pub fn Gatherer.add(edit self, layout: Layout, take line: List<u8>) -> Record? {
 // Ends the input. Editors add and remove blank lines at the end of a file, so those don't start a
 // record, and the last record may lack lines that hold no values.
 pub fn Gatherer.finish(take self, layout: Layout) -> Record? fails DataError {
+  // No text is dropped, and no value is read from a line that the file doesn't have.
+  claim if succeeds {
+    given = old @partial.lines
+    if result is some(record) {
+      given.is_prefix_of(record.lines)
+        and every offset, shape in layout.lines { offset < given.size or shape.fields.is_empty() }
+    } else {
+      given.all(line => line.trim().is_empty())
+    }
+  }
+
   var last = take @partial
   if last.lines.all(line => line.trim().is_empty()) { return none }
   if layout.lines[last.lines.size..].any(line => not line.fields.is_empty()) {
