@@ -36,6 +36,9 @@ fn Rows.outcome(self, step: csv.LineResult) -> Row? {
 // Returns the row that this line completes, if it does. With only one column, a blank line is a row
 // whose cell is empty, and skipping it would move every later value up.
 pub fn Rows.add(edit self, line: [u8]) -> Row? fails DataError {
+  // No cell is left without a field.
+  claim if succeeds and result is some(row) { row.cells.size == @width }
+
   is_empty_cell = @width == 1 and line.is_empty() and not @reader.is_mid_row()
   step = @reader.add_line(if is_empty_cell { `""` } else { line })
   @outcome(step)

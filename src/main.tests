@@ -168,6 +168,8 @@ test "write fills lines, skipped columns and literals" with scenarios {
       ]),
     }
 
+    expect run_command("write \"(T5,I1,T2,'ab'//I1)\" --no-header", input: "1,2")
+      == CommandResult { stdout: " ab 1\n\n2\n" }
     expect run_command("write I2") == CommandResult {}
   })
 }
@@ -183,6 +185,8 @@ test "write gives an empty cell its code, and warns if it has none" with scenari
         `line 3: t_2 "M" can't be written exactly as I6`,
         stdout: "          -9 -9999\n",
       )
+    expect run_command("write L2,A2 --no-header --missing M", input: ",\n")
+      == CommandResult { stdout: " M  \n" }
     expect run_command("write I2", input: "a\n1\n\n2\n") == CommandResult {
       stdout: " 1\n  \n 2\n",
       stderr: "fortfmt: numbers left blank, which Fortran reads as zero: 1 (see --missing)\n",
@@ -201,6 +205,10 @@ test "write refuses a row that wouldn't read back" with scenarios {
     )
     expect run_command("write 2I2", input: "a,b\n1\n")
       == refused(1, "line 2: the row has 1 cell, and a record has 2")
+    expect run_command("write 2I2", input: "a,b\n1,2,3\n")
+      == refused(1, "line 2: the row has 3 cells, and a record has 2")
+    expect run_command("write A9 --no-header", input: "\"x\n\ny\"\n")
+      == refused(1, "line 1: field_1 \"x\u{fffd}\u{fffd}y\" can't be written exactly as A9")
     expect run_command("write A9", input: "a\n\"x\n") == refused(1, "line 2: a quote isn't closed")
   })
 }
@@ -227,7 +235,7 @@ test "write keeps a text that read doesn't take for a code" with scenarios {
 
 test "write doesn't take a row of data for the header" with scenarios {
   with_tool(() => {
-    expect run_command("write A1,I4", input: "x,1950\n")
+    expect run_command("write A1,I4", input: each("x,1950\n", "x,\n"))
       == refused(1, "line 1: this looks like data, so give --no-header or --names")
     expect run_command("write A1,I4 --names x,1950", input: "x,1950\ny,1\n")
       == CommandResult { stdout: "y   1\n" }

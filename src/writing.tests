@@ -78,6 +78,7 @@ test "E, D, ES and EN are written as Fortran writes them" {
 
 test "G is written like F for a middling number" {
   expect write("(G12.4)", number("12.5")) == "   12.50    "
+  expect write("(G12.4E3)", number("12.5")) == "  12.50     "
   expect write("(G12.4)", number("0")) == "   0.000    "
   expect write("(G12.4)", number("0.05")) == "  0.5000E-01"
   expect write("(G12.4)", number("10000")) == "  0.1000E+05"

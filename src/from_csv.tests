@@ -1,0 +1,22 @@
+import ./descriptors
+import ./records { Record }
+import ./to_csv { ToCsv }
+import ./writing { agrees }
+
+test "whatever read gives, write takes back as the same value" {
+  format = each("A3", "L3", "I3", "BZ,I3", "F3.1", "BZ,1PF3.1", "E3.0")
+  codes: List<Text> = each([], ["9"], ["9.0", "-9"], ["1D1"], ["M", "*"])
+  schema = Schema(Layout(descriptors.parse(format)), ["x"], codes)
+  field = schema.layout.lines[0].fields[0]
+  keys = [" ", "0", "1", "9", "-", ".", "t", "F", "M", "*"]
+  var reader = ToCsv(:utf8, gives_reasons: true), writer = FromCsv(:utf8, prefers_implied: false)
+  for n in 0..1000 {
+    line = [n / 100, n / 10, n].map(place => keys[place % 10]).join("")
+    value = schema.read(field, line)
+    if value is :unreadable { continue }
+
+    cells = csv.rows(reader.row(schema, Record { first_line: 1, lines: [copy line.bytes] }), ',')[0]
+    written = writer.record(schema, Row { line: 1, cells }) catch e { panic("{line}: {e.message}") }
+    expect agrees(schema.read(field, written), value)
+  }
+}
