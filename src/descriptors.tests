@@ -16,8 +16,10 @@ test "descriptors that hold a value" {
     expect parse("({notation.letters}12.4)") == [real(notation, 12, 4)]
   }
 
-  expect parse("(E12.4E3)")
-    == [:value(:real(Real { notation: :exponential, places: 4, exponent_digits: 3 }), 12)]
+  for notation in [Notation.exponential, :scientific, :engineering, :general] {
+    expect parse("({notation.letters}12.4E3)")
+      == [:value(:real(Real { notation, places: 4, exponent_digits: 3 }), 12)]
+  }
 }
 
 test "repeats and nested groups" {
@@ -32,6 +34,7 @@ test "moves and modes" {
   expect parse("(I1/:,2/)") == [integer(1), :next_line, :stop_if_done, :repeat(2, :next_line)]
   expect parse("(BN,BZ)") == [:blanks_are_zeros(false), :blanks_are_zeros(true)]
   expect parse("(SP,SS,S)") == [:shows_plus(true), :shows_plus(false), :shows_plus(false)]
+  expect parse("(+2P)") == [:scale(2)]
   expect parse("(-2P,0P,1P2F5.1)")
     == [:scale(-2), :scale(0), :scale(1), :repeat(2, real(:fixed, 5, 1))]
 }

@@ -15,6 +15,7 @@ fn hazards(format: Str, line: Str) -> List<Text> {
 
 test "a line that splits correctly has no hazards" {
   expect hazards("(A4,I4,F6.1,E9.2,L2)", "AB  1901 -12.5 0.12E+03 T") == ["", "", "", "", ""]
+  expect hazards("(I2,1X,I2)", "12\t34") == ["", ""]
   expect hazards("(F3.1,F4.0)", "  0  12") == ["", ""]
 }
 

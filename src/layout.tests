@@ -44,6 +44,11 @@ test "modes last across groups, lines and a return to the start" {
     == ["F4.1", "BZ,2PF4.1", "I2.2", "2PF4.1"]
 }
 
+test "a field is described as a format would give it" {
+  format = each("I5", "BZ,I5.3", "-1PES12.4E3", "BZ,2PD9.2", "A8", "L2")
+  expect layout_of(format).lines[0].fields[0].descriptor() == format
+}
+
 test "a format that can't describe a record is refused" {
   expect layout_of(each("", "()", "(3X/'a')")) fails LayoutError.no_values
   expect layout_of("(I1,2(1X))", 2) fails LayoutError.nothing_to_repeat

@@ -152,6 +152,12 @@ test "check exits with 0 unless it flags something that isn't ignored" with scen
       == CommandResult { stdout: "0 of 2 values flagged\n" }
     expect run_command("check F2.1 --ignore implied --ignore extra", input: " 1 x\n")
       == CommandResult { stdout: "0 of 1 value flagged\n" }
+    expect run_command("check F2.1 --ignore extra --ignore touching --summary", input: "12x\n")
+      == CommandResult {
+        exit_code: 1,
+        stdout: "1 of 1 value flagged\n1  implied  an implied point, a scale factor or BZ changes the number\n",
+      }
+
     expect run_command("check 2F2.1 --ignore implied --summary", input: " 1\n") == CommandResult {
       exit_code: 1,
       stdout: "1 of 2 values flagged\n1  blank  the field is empty, so splitting skips it\n",

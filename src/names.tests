@@ -6,6 +6,7 @@ fn refusal(text: Str, count: Size) -> Text {
 test "a group numbers its names" {
   expect parse("year, 2(temp, flag),note", 6)
     == ["year", "temp_1", "flag_1", "temp_2", "flag_2", "note"]
+  expect parse("8784(hour)", 8784).last() == "hour_8784"
   expect parse("höhe,1(co2)", 2) == ["höhe", "co2_1"]
 }
 

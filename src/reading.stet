@@ -83,6 +83,9 @@ pub fn read_field(field: Field, codes: [Code], line: [u8]) -> Value {
     result is :blank | :overflow | :missing(_)
   }
 
+  // Only asterisks are an overflow, so a damaged number isn't passed over as one.
+  claim if result is :overflow { field.is_number() and columns.all(c => c is '*' | ' ') }
+
   // Every number is read, unless it's a code, and nothing else is taken for one.
   claim if holds_number(field, columns) {
     result is :number(_) | :missing(_)
