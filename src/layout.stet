@@ -187,8 +187,6 @@ pub proof fn index_is_position(layout: Layout, line: Int, at: Int) {
   claim layout.lines[line].fields[at].index == indexes(layout.lines[..line]).size + at
 
   lines = layout.lines
-  prove lines == lines[..line] + [lines[line]] + lines[line + 1..]
   prove indexes(lines)
     == indexes(lines[..line]) + indexes([lines[line]]) + indexes(lines[line + 1..])
-  prove indexes(lines)[indexes(lines[..line]).size + at] == lines[line].fields[at].index
 }

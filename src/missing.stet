@@ -141,8 +141,6 @@ pub fn assign(declarations: [Text], names: [Text]) -> List<List<Code>> fails Mis
 // No member of a group is left out, however many it has.
 pub proof fn group_covers_each_member(stem: Str, number: Size) {
   claim selects(stem.bytes, "{stem}_{number}".bytes)
-
-  decimal_back(number)
 }
 
 pub proof fn is_declared(declarations: [Text], declaration: Text, name: [u8], code: [u8]) {
@@ -151,12 +149,4 @@ pub proof fn is_declared(declarations: [Text], declaration: Text, name: [u8], co
     listed_codes(declaration.bytes).has(code)
 
   claim declared_for(declarations, name).has(code)
-
-  if declarations.find(declaration) is some(at) {
-    prove declarations == declarations[..at] + [declaration] + declarations[at + 1..]
-    prove declared_for(declarations, name)
-      == declared_for(declarations[..at], name)
-        + listed_codes(declaration.bytes)
-        + declared_for(declarations[at + 1..], name)
-  }
 }

@@ -46,10 +46,6 @@ pub proof fn declared_code_is_never_a_value(
 
   written = field.text_in(line).trim_chars(" ")
   missing.is_declared(missing_codes, declaration, names[field.index].bytes, written)
-  if Schema(layout, names, missing_codes) returns schema {
-    prove texts(schema.codes[field.index]).has(written)
-    prove schema.codes[field.index].any(code => code.text.bytes == written)
-  }
 }
 
 // Quotes a piece of the input so that it's safe to print.

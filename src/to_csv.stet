@@ -102,7 +102,6 @@ pub fn ToCsv.row(edit self, schema: Schema, record: Record) -> Text fails DataEr
   var writer = new_writer()
   spec var cells = List<Text>()
   for offset, line in record.lines {
-    invariant @encoding == old @encoding and @gives_reasons == old @gives_reasons
     invariant identical(writer, writer_of(cells))
       and cells.size == indexes(schema.layout.lines[..offset]).size
     invariant (old self).has_lines(cells, schema, record.lines[..offset])
@@ -110,10 +109,8 @@ pub fn ToCsv.row(edit self, schema: Schema, record: Record) -> Text fails DataEr
     shape = schema.layout.lines[offset]
     if not shape.text_past_end(line).is_empty() { @long_lines += 1 }
     for done, field in shape.fields {
-      invariant @encoding == old @encoding and @gives_reasons == old @gives_reasons
       invariant identical(writer, writer_of(cells))
         and cells.size == indexes(schema.layout.lines[..offset]).size + done
-      invariant (old self).has_lines(cells, schema, record.lines[..offset])
       invariant (old self).has_fields(cells, schema, shape.fields[..done], line)
 
       proof layout.index_is_position(schema.layout, offset, done)

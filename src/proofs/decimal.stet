@@ -35,6 +35,5 @@ proof fn parts_spell(number: Decimal, whole: [u8], fraction: [u8], power: [u8]) 
   prove (cell.strip_prefix("-") else cell)
     == if power.is_empty() { before } else { before + ['E'] + power }
   cuts_at(before, 'E', power)
-  cuts_at(whole, '.', fraction)
   prove before.cut('.').0 == whole and (before.cut('.').1 else []) == fraction
 }
