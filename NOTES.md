@@ -48,7 +48,9 @@ SPEC.md is a short brief. These are the decisions that the owner is likeliest to
 - A code matches a field's characters or its value, exactly, with -0 different from 0. A code with a
   point doesn't match digits that have none, except by value: under `F5.1`, the field `-99` is
   missing if the code is -99, and is -9.9 if the code is -99.0.
-- A code with no name applies to text and logical fields too.
+- A code with no name applies to text and logical fields too. Only their characters are matched, in
+  `write` as in `read`, so the text `-99` isn't the code -99.0.
+- A code for `t` also applies to `t_1`, `t_2` and so on, but not to `t_max` or `t_max_1`.
 
 ### Writing
 - The header gives the names. It has to equal `--names` if that's given. Otherwise it's refused as
@@ -62,6 +64,7 @@ SPEC.md is a short brief. These are the decisions that the owner is likeliest to
   given and the code has no point.
 - A cell's exponent needs an E. Text is left-justified, and is refused if it's too long or has a
   line break. Fields that share columns have to agree.
+- A cell such as `<missing M>` stands for that code in any column, even one of text.
 - The first record is refused if it would start with the bytes of a byte-order mark.
 - Blank lines in the CSV are skipped, unless it has one column, where each is an empty cell.
 

@@ -70,22 +70,38 @@ record, after printing those before it. NOTES.md has the finer rules.
 
 ## What's proved, and what's tested
 
-Proved, for all inputs:
-- A numeral keeps its sign and every digit, each at the place that the point gives it. A written
-  point overrides the implied one. A real field is read with its own places and scale factor, though
-  that's only tested under `BZ` or with codes declared. Parsing an exponent is only tested.
-- A number with up to 12 decimal places is printed with exactly its digits. Printing one with more,
-  or with an exponent, is only tested.
-- A blank field, a number's field of asterisks, a field that's spelled like one of its codes and a
-  number that equals one are never read as measurements, and their cells are empty without
-  `--reasons`. Finding a field's codes, and matching other spellings of them, are only tested.
-- If `check` finds no hazard in a value, then the word in its place is the field's own text, and
-  means the same number. Finding that word, naming the hazards and the report are only tested.
+Proved, for all inputs on which the code doesn't panic or run out of memory:
+- **Numbers.** Every number in a field is read, unless it's one of the field's codes. It keeps its
+  sign, its exponent and every digit, each at the place that the point gives it. A written point
+  overrides the implied one. A real field is read with its own places and scale factor, and an
+  integer with neither, under `BN` or `BZ` and whatever codes are declared.
+- **Text and logicals.** A text loses only its trailing blanks. A logical that's read has the value
+  of its first letter. That every logical is accepted is only tested.
+- **Codes.** Each name gets exactly the codes that were declared for it, for its group or for all
+  values. A code is a number if Fortran would read it as one. A blank field, a number's field of
+  asterisks, a field that's a spelling of one of its codes and a number that equals one are never
+  read as measurements. Nothing is called missing unless one of its own codes matches. Expanding
+  `12(t)` into names, and accepting a valid `--missing`, are only tested.
+- **Rows.** The row that `read` makes of a record has one cell for each name, in order, which holds
+  that field's value. A number's cell has exactly its digits, with or without an exponent. A value
+  that isn't a measurement has an empty cell, or a mark with `--reasons`. The proof stops at the
+  cells that the CSV library is given, so quoting and printing them are only tested.
+- **The end of a file.** An unfinished record is never dropped if it has any text, and never read if
+  a line with a value is lacking.
+- **Checking.** If `check` finds no hazard in a value, then the word in its place is the field's own
+  text, without the blanks around it, and means the same number. If it finds none in a record, with
+  nothing ignored, that holds of each line's nth word and nth field. Naming the hazards, `--ignore`,
+  the report and the exit code are only tested.
 
 Checked on every call: `write` reads each line back with the program's own reader, and refuses the
-row unless every value is the same.
+row unless every value is the same. It's proved that a line that passes says what the row's cells
+do: the same number, text or logical, and no measurement for an empty cell. Any missing-value code
+counts as any other there. Choosing the code, joining the lines, and that a row that fits is
+accepted are only tested.
 
-Only tested: parsing formats, finding each field's line and columns, the CSV itself and the
-spellings that `write` chooses. The tests include a model of the layout, and a comparison with
-Python's decimals and `split` on random formats. The expected output comes from the Fortran
+Only tested: parsing formats, finding each field's line, columns and modes, gathering lines into
+records, parsing CSV, passing on the command line's options and the spellings that `write` chooses.
+The tests include models of the layout and of gathering, round trips of short fields, and a
+comparison with Python's decimals and `split` on random formats. The layout's model and that
+comparison both draw `--values`, `:`, `kP` and `BZ`. The expected output comes from the Fortran
 standard's rules, and hasn't been compared with a Fortran compiler's.
