@@ -71,10 +71,11 @@ record, after printing those before it. NOTES.md has the finer rules.
 ## What's proved, and what's tested
 
 Proved, for all inputs on which the code doesn't panic or run out of memory:
-- **Numbers.** Every number in a field is read, unless it's one of the field's codes. It keeps its
-  sign, its exponent and every digit, each at the place that the point gives it. A written point
-  overrides the implied one. A real field is read with its own places and scale factor, and an
-  integer with neither, under `BN` or `BZ` and whatever codes are declared.
+- **Numbers.** Every number that a field's descriptor allows is read, unless it's one of the field's
+  codes or its exponent has over nine digits. It keeps its sign, its exponent and every digit, each
+  at the place that the point gives it. A written point overrides the implied one. A real field is
+  read with its own places and scale factor, and an integer with neither, under `BN` or `BZ` and
+  whatever codes are declared.
 - **Text and logicals.** A text loses only its trailing blanks. A logical that's read has the value
   of its first letter. That every logical is accepted is only tested.
 - **Codes.** Each name gets exactly the codes that were declared for it, for its group or for all
