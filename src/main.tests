@@ -271,3 +271,10 @@ test "Latin-1 text takes one column for each character" with scenarios {
       == refused(1, `line 1: field_1 "Łódź" can't be written exactly as A6`)
   })
 }
+
+test "a second name in one --missing isn't taken for a code" with scenarios {
+  with_tool(() => {
+    expect run_command("read 2I5 --names t,rain --missing t=-99,rain=-9", input: "  -99   -9\n")
+      == refused(2, `--missing: "rain=-9" needs a --missing of its own`)
+  })
+}
