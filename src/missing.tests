@@ -25,3 +25,11 @@ test "a code is a number in any of Fortran's spellings" {
   expect Code(each("1D20", "1q+20", "1+20", "1e20")).number == Decimal.parse("1E20")
   expect Code(each("M", "NaN", "-", "***")).number is none
 }
+
+test "however two declarations are joined, each name gets its codes or the whole is refused" {
+  first = each("-99", "M,-99", "id=-99", "id,t_max=M,-99", "id==")
+  second = each("t=-9", "t_1,t_2=-9,M", "t = -9", "t==")
+  joined = "{first}{each(",", ", ", " ", ";")}{second}"
+  found = codes_by_name([joined]) catch _ { return }
+  expect found == codes_by_name([first, second])
+}
