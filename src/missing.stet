@@ -85,6 +85,9 @@ fn covers(selector: Str, name: Str) -> Bool {
       and number.to_u64() is not none)
 }
 
+// In `t=-99,rain=-9`, the last part is meant for rain, and isn't a code for t. But === may be one.
+fn is_declaration(text: Str) -> Bool { text.has('=') and text.bytes.any(c => c != '=') }
+
 // Returns the codes for each name. A declaration is `CODE,…` for all of them, or `NAME,…=CODE,…`.
 pub fn assign(declarations: [Text], names: [Text]) -> List<List<Code>> fails MissingError {
   claim if succeeds { result.size == names.size }
@@ -106,6 +109,9 @@ pub fn assign(declarations: [Text], names: [Text]) -> List<List<Code>> fails Mis
     (before, after) = declaration.cut('=')
     codes = (after else before).split(',').map(text => Code(text.trim()))
     if codes.any(code => code.text.is_empty()) { fail MissingError { message: "a code is empty" } }
+    if codes.first_where(code => is_declaration(code.text)) is some(code) {
+      fail MissingError { message: "\"{code.text}\" needs a --missing of its own" }
+    }
 
     selectors: List<Str> = if after is none {
       []

@@ -26,10 +26,9 @@ test "a code is a number in any of Fortran's spellings" {
   expect Code(each("M", "NaN", "-", "***")).number is none
 }
 
-test "however two declarations are joined, each name gets its codes or the whole is refused" {
+test "two declarations are accepted apart, and refused however they're joined" {
   first = each("-99", "M,-99", "id=-99", "id,t_max=M,-99", "id==")
   second = each("t=-9", "t_1,t_2=-9,M", "t = -9", "t==")
-  joined = "{first}{each(",", ", ", " ", ";")}{second}"
-  found = codes_by_name([joined]) catch _ { return }
-  expect found == codes_by_name([first, second])
+  expect codes_by_name([first, second])[1] != ""
+  expect codes_by_name(["{first}{each(",", ", ", " ", ";")}{second}"]) fails MissingError { .. }
 }
