@@ -278,3 +278,11 @@ test "a second name in one --missing isn't taken for a code" with scenarios {
       == refused(2, `--missing: "rain=-9" needs a --missing of its own`)
   })
 }
+
+test "in Latin-1, a degree sign in the format skips one column" with scenarios {
+  with_tool(() => {
+    write_file("in", concat([" 12.5", [0xb0], "C1901"]))
+    expect run_command("read \"(F5.1,'°C',I4)\" in --no-header --encoding latin1")
+      == CommandResult { stdout: "12.5,1901\n" }
+  })
+}
