@@ -286,3 +286,32 @@ test "in Latin-1, a degree sign in the format skips one column" with scenarios {
       == CommandResult { stdout: "12.5,1901\n" }
   })
 }
+
+test "every command treats é in Latin-1 as it does x" with scenarios {
+  with_tool(() => {
+    format = each("(A2,'x',I4)", "(A2,1Hx,I4)", "(A2,'xxx',TL2,I4)", "('x',T1,A2,'x',I4)")
+    command = each("read", "write", "check", "explain")
+    arguments = "\"{format}\" --names a,b"
+    input = if command == "write" { "a,b\nx,1901\n" } else { "x x1901\n" }
+    letter: [u8] = if command == "write" { "é" } else { [0xe9] }
+    var accented = run_command(
+      "{command} {arguments.replace("x", "é")} --encoding latin1",
+      input: input.bytes.replace("x", letter),
+    )
+
+    // Only the CSV has é in UTF-8. The byte for it anywhere else is shown as U+FFFD.
+    accented.stdout = accented.stdout.replace(if command == "read" { "é" } else { "\u{fffd}" }, "x")
+    expect accented == run_command("{command} {arguments}", input: input)
+  })
+}
+
+test "in Latin-1, what can't be matched or written as it's given is refused" with scenarios {
+  with_tool(() => {
+    command = each("read", "write", "check", "explain")
+    expect run_command("{command} \"('°',I4,'€')\" --encoding latin1")
+      == refused(2, "the format, at character 10: Latin-1 doesn't have this character")
+    expect run_command("{command} I4 --missing -9,· --encoding latin1")
+      == refused(2, "a missing-value code has to be ASCII with --encoding latin1 (see --help)")
+    expect run_command("{command} I4 --names é --missing é=-9 --encoding latin1").exit_code == 0
+  })
+}
