@@ -50,6 +50,7 @@ SPEC.md is a short brief. These are the decisions that the owner is likeliest to
   missing if the code is -99, and is -9.9 if the code is -99.0.
 - A code with no name applies to text and logical fields too. Only their characters are matched, in
   `write` as in `read`, so the text `-99` isn't the code -99.0.
+- With `--encoding latin1`, a code that isn't ASCII is refused.
 - One `--missing` has one list of names, so `t=-99,rain=-9` is refused. A code can only have `=` in
   it if it has nothing else.
 - A code for `t` also applies to `t_1`, `t_2` and so on, but not to `t_max` or `t_max_1`.

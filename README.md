@@ -48,9 +48,9 @@ rain_3  3     1-6      F6.1        -99.9
 | `--names LIST` | all | Names the values. `2(t,flag)` stands for `t_1,flag_1,t_2,flag_2`. |
 | `--missing CODES` | all | Declares codes for every value (`-9999,M`), or for some (`t,rain=-99.9`). May be repeated. |
 | `--values N` | all | A record has N values. If the format runs out, it goes on from its last group on a new line, as in Fortran. The default is one pass. |
+| `--encoding latin1` | all | The records are in Latin-1, not UTF-8, so a literal such as `'°C'` takes two columns. |
 | `--skip N` | read, check | Skips the file's first N lines. |
 | `--no-header` | read, write | The CSV has no row of names. |
-| `--encoding latin1` | read, write | The records' text is Latin-1, not UTF-8. |
 | `--reasons` | read | Gives `<blank>`, `<overflow>` or `<missing -9999>` in place of an empty cell. `write` turns them back. |
 | `--implied` | write | Leaves the decimal point out of F fields. |
 | `--ignore HAZARD` | check | Leaves a hazard out of the report. May be repeated. |

@@ -24,7 +24,7 @@ fn Encoding.decode(self, bytes: [u8]) -> Text? {
   }
 }
 
-fn Encoding.encode(self, text: Str) -> List<u8>? {
+pub fn Encoding.encode(self, text: Str) -> List<u8>? {
   claim if result is some(bytes) { @stores(text, bytes) }
 
   if self is :utf8 { return copy text.bytes }

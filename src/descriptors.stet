@@ -227,7 +227,7 @@ fn Parser.skip_keyword(edit self) {
 }
 
 // The outer parentheses may be left out.
-pub fn parse(text: Str) -> List<Item> fails FormatError {
+pub fn parse(text: [u8]) -> List<Item> fails FormatError {
   var parser = Parser { text }
   parser.skip_keyword()
   items = parser.items() catch TooDeep(_) { fail parser.error("groups are nested too deeply") }

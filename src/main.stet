@@ -16,11 +16,14 @@ import ./to_csv { ToCsv }
 
 // Reads and writes fixed-width data by its Fortran format, such as '(A8,I4,12F5.1)'.
 data Options {
-  names: Text?,         // name the values, as in 'id,year,12(temp,flag)'
-  values: Positive?,    // a record has N values, and the format repeats to hold them
-  missing: List<Text>,  // declare missing-value codes, as in -9999,M or temp=-99.9
+  names: Text?,                // name the values, as in 'id,year,12(temp,flag)'
+  values: Positive?,           // a record has N values, and the format repeats to hold them
+  missing: List<Text>,         // declare missing-value codes, as in -9999,M or temp=-99.9
+  encoding: Encoding = :utf8,  // how the records' text is encoded
   command: Command,
 }
+  where encoding is :utf8 or missing.all(text => (text.cut('=').1 else text).is_ascii()),
+    "a missing-value code has to be ASCII with --encoding latin1"
 
 type Command =
   | read(format: Text, file: cli.FileOrDash?, Read)    // convert records to CSV
@@ -29,16 +32,14 @@ type Command =
   | explain(format: Text)                              // list where each value lies
 
 data Read {
-  encoding: Encoding = :utf8,  // how the records' text is encoded
-  skip: Count = 0,             // skip the first N lines
-  no_header: Bool,             // leave out the row of names
-  reasons: Bool,               // write <blank>, <overflow> or <missing CODE>, not an empty cell
+  skip: Count = 0,  // skip the first N lines
+  no_header: Bool,  // leave out the row of names
+  reasons: Bool,    // write <blank>, <overflow> or <missing CODE>, not an empty cell
 }
 
 data Write {
-  encoding: Encoding = :utf8,  // how to encode the records' text
-  implied: Bool,               // leave the decimal point out of F fields
-  no_header: Bool,             // the first row is data
+  implied: Bool,    // leave the decimal point out of F fields
+  no_header: Bool,  // the first row is data
 }
 
 data Check {
@@ -48,21 +49,28 @@ data Check {
 }
 
 Check is cli.Cli { skip as "--skip N", ignore as "--ignore" }
-Read is cli.Cli { skip as "--skip N", encoding as "--encoding" }
-Write is cli.Cli { encoding as "--encoding" }
+Read is cli.Cli { skip as "--skip N" }
+Write is cli.Cli
 
 Options is cli.Cli {
   names as "--names LIST",
   values as "--values N",
   missing as "--missing CODES",
+  encoding as "--encoding",
   command as "COMMAND"
 }
 
 const data_code: u8 = 1
 const usage_code: u8 = 2
 
+// A literal takes a column for each of its bytes, so the format is encoded as the records are.
 fn layout_for(format: Str, options: Options) -> Layout {
-  Layout(descriptors.parse(format), options.values)
+  encoded = options.encoding.encode(format) else {
+    at = format.char_list().find_where(c => Int(c) > 0xff) else panic("only Latin-1 lacks any")
+    fail FormatError { position: at + 1, message: "Latin-1 doesn't have this character" }
+  }
+
+  Layout(descriptors.parse(encoded), options.values)
 }
 
 fn given_names(shape: Layout, options: Options) -> List<Text>? {
@@ -88,8 +96,8 @@ fn each_record<E>(edit input: io.Reader, shape: Layout, skip: Count, handle: fn(
   if gatherer.finish(shape) is some(record) { handle(record) }
 }
 
-fn read(schema: Schema, take input: io.Reader, options: Read) {
-  var converter = ToCsv(options.encoding, gives_reasons: options.reasons)
+fn read(schema: Schema, take input: io.Reader, encoding: Encoding, options: Read) {
+  var converter = ToCsv(encoding, gives_reasons: options.reasons)
   io.with_stdout(print => {
     if not options.no_header { print(to_csv.header(schema)) }
     each_record(
@@ -123,7 +131,7 @@ fn write(format: Str, take input: io.Reader, options: Options, own: Write) {
   }
 
   schema = Schema(shape, headings else names.numbered(shape.value_count), options.missing)
-  var converter = FromCsv(own.encoding, prefers_implied: own.implied)
+  var converter = FromCsv(options.encoding, prefers_implied: own.implied)
   io.with_stdout(print => {
     while next_row(edit input, edit rows) is some(row) { print(converter.record(schema, row)) }
   })
@@ -145,7 +153,7 @@ fn check(schema: Schema, take input: io.Reader, options: Check) -> Bool {
 fn run(options: Options) -> u8 {
   match options.command {
     :read(format, file, own) =>
-      read(schema_for(format, options), io.reader_or_stdin(file?.path()), own)
+      read(schema_for(format, options), io.reader_or_stdin(file?.path()), options.encoding, own)
     :write(format, file, own) => write(format, io.reader_or_stdin(file?.path()), options, own)
     :check(format, file, own) => {
       if not check(schema_for(format, options), io.reader_or_stdin(file?.path()), own) {
