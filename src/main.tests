@@ -315,3 +315,13 @@ test "in Latin-1, what can't be matched or written as it's given is refused" wit
     expect run_command("{command} I4 --names é --missing é=-9 --encoding latin1").exit_code == 0
   })
 }
+
+test "a station id isn't taken for a code that it only equals as a number" with scenarios {
+  with_tool(() => {
+    options = "A6,I4 --no-header --missing 9999"
+    expect run_command("read {options}", input: "009999  12\n")
+      == CommandResult { stdout: "009999,12\n" }
+    expect run_command("write {options}", input: "009999,12\n")
+      == CommandResult { stdout: "009999  12\n" }
+  })
+}
