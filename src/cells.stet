@@ -113,10 +113,10 @@ pub fn from_cell(cell: Str, field: Field, codes: [Code], encoding: Encoding) -> 
     value is :unreadable or stands_for(value, cell, codes, encoding)
   }
 
-  // A text is only taken for a code if reading would take it for one.
+  // As in reading, a text or a logical is only taken for a code if it's the code letter for letter.
   claim if not field.is_number() and result is some(:missing(_)) {
     cell.trim_chars(" ").starts_with("<missing ")
-      or codes.any(code => code.matches(cell.trim_chars(" "), none))
+      or codes.any(code => code.text == cell.trim_chars(" "))
   }
 
   text = cell.trim_chars(" ")

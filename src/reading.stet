@@ -108,6 +108,12 @@ pub fn read_field(field: Field, codes: [Code], line: [u8]) -> Value {
   claim if field.kind is :text { result is :text(_) | :blank | :missing(_) }
   claim if result is :text(text) { field.kind is :text and text == columns.trim_end_chars(" ") }
 
+  // A text or a logical is only missing if it's the code letter for letter, so an id of 009999
+  // isn't lost to the code 9999.
+  claim if not field.is_number() and result is :missing(text) {
+    text.bytes == columns.trim_chars(" ")
+  }
+
   // A logical is its first letter, which may follow a period.
   claim if result is :logical(is_true) {
     word = columns.trim_chars(" ")
