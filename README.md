@@ -80,9 +80,10 @@ Proved, for all inputs on which the code doesn't panic or run out of memory:
   of its first letter. That every logical is accepted is only tested.
 - **Codes.** Each name gets exactly the codes that were declared for it, for its group or for all
   values. A code is a number if Fortran would read it as one. A blank field, a number's field of
-  asterisks, a field that's a spelling of one of its codes and a number that equals one are never
-  read as measurements. Nothing is called missing unless one of its own codes matches. Expanding
-  `12(t)` into names, and accepting a valid `--missing`, are only tested.
+  asterisks, a field that holds one of its codes and a number that spells or equals one are never
+  read as measurements. Nothing is called missing unless one of its own codes matches, and a text or
+  a logical has to match letter for letter. Expanding `12(t)` into names, and which `--missing`
+  options are accepted, are only tested.
 - **Rows.** The row that `read` makes of a record has one cell for each name, in order, which holds
   that field's value. A number's cell has exactly its digits, with or without an exponent. A value
   that isn't a measurement has an empty cell, or a mark with `--reasons`. The proof stops at the

@@ -2,7 +2,7 @@
 import ./decimal { Decimal, spells }
 import ./layout { Field }
 import ./missing { Code }
-import ./reading { Value }
+import ./reading { Value, is_code }
 
 // How the records' text is encoded. The CSV is always UTF-8.
 pub type Encoding = utf8 | latin1
@@ -127,9 +127,8 @@ pub fn from_cell(cell: Str, field: Field, codes: [Code], encoding: Encoding) -> 
     if text == "<overflow>" { return :overflow }
   }
 
-  // As in reading, only a number's field has a value for a code to equal.
   number = if field.is_number() { Decimal.parse(text) } else { none }
-  if codes.first_where(code => code.matches(text, number)) is some(code) {
+  if codes.first_where(code => is_code(field, code, text, number)) is some(code) {
     return :missing(code.text)
   }
 

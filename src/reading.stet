@@ -74,6 +74,11 @@ fn read_as_fortran(field: Field, line: [u8]) -> Value {
   }
 }
 
+// Only a number has other spellings, or a value for a code to equal.
+pub fn is_code(field: Field, code: Code, written: [u8], value: Decimal?) -> Bool {
+  if field.is_number() { code.matches(written, value) } else { written == code.text.bytes }
+}
+
 pub fn read_field(field: Field, codes: [Code], line: [u8]) -> Value {
   spec columns = field.text_in(line)
 
@@ -143,8 +148,9 @@ pub fn read_field(field: Field, codes: [Code], line: [u8]) -> Value {
     }
   }
 
-  // Nor does another spelling of it, even one with blanks inside it or in place of its zeros.
-  claim if codes.any(code => code.is_spelled_by(columns.trim_chars(" "))) {
+  // Nor does another spelling of it in a number's field, even one with blanks inside it or in place
+  // of its zeros.
+  claim if field.is_number() and codes.any(code => code.is_spelled_by(columns.trim_chars(" "))) {
     result is :blank | :missing(_)
   }
 
@@ -160,7 +166,7 @@ pub fn read_field(field: Field, codes: [Code], line: [u8]) -> Value {
   text = field.text_in(line)
   written = text.trim_chars(" ")
   meant: Decimal? = if value is :number(number) { number } else { none }
-  if codes.first_where(code => code.matches(written, meant)) is some(code) {
+  if codes.first_where(code => is_code(field, code, written, meant)) is some(code) {
     return :missing(code.text)
   }
 
