@@ -325,3 +325,12 @@ test "a station id isn't taken for a code that it only equals as a number" with 
       == CommandResult { stdout: "009999  12\n" }
   })
 }
+
+test "write doesn't take a first row of marks for the header" with scenarios {
+  with_tool(() => {
+    expect run_command(
+      "write A4,2I5 --missing -9999",
+      input: "BERN,<missing -9999>,<blank>\nOSLO,1,2\n",
+    ) == refused(1, "line 1: this looks like data, so give --no-header or --names")
+  })
+}
