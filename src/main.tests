@@ -334,3 +334,24 @@ test "write doesn't take a first row of marks for the header" with scenarios {
     ) == refused(1, "line 1: this looks like data, so give --no-header or --names")
   })
 }
+
+test "write takes no row of data for the header, if it has a column that isn't text"
+    with scenarios {
+  with_tool(() => {
+    numbers = ["1", " -1e1", "", "<blank>", "<overflow>", "<missing M>", "M"]
+    (format, cell) =
+      each(numbers.map(text => ("F5.1", text)) + [("L1", "T"), ("L1", "false"), ("L1", "")])
+    (others, before) = each(("A4", "BERN"), ("I4", "M"), ("L4", "true"))
+    command = "write {others},{format} --missing M"
+    expect run_command("{command} --no-header", input: "{before},{cell}\n").exit_code == 0
+    expect run_command(command, input: "{before},{cell}\n")
+      == refused(1, "line 1: this looks like data, so give --no-header or --names")
+  })
+}
+
+test "a heading may be a code or a logical, if the rest shows that it's a header" with scenarios {
+  with_tool(() => {
+    expect run_command("write 2I2,L2 --missing M", input: "Y,M,T\n1,2,F\n")
+      == CommandResult { stdout: " 1 2 F\n" }
+  })
+}
