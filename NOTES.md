@@ -57,7 +57,8 @@ SPEC.md is a short brief. These are the decisions that the owner is likeliest to
 
 ### Writing
 - The header gives the names. It has to equal `--names` if that's given. Otherwise it's refused as
-  data if a number's column has an empty or numeric heading.
+  data if a number's heading is empty, numeric or a mark such as `<blank>`, or if every heading of a
+  number or a logical is a code or a logical. If all the columns are text, it's always the header.
 - Values come back the same, but bytes may not. A number is spelled as Fortran would, so trailing
   and leading zeros follow the descriptor, and skipped columns are blank.
 - If that spelling would lose digits or not fit, it's given more or fewer places, an implied point

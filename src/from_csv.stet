@@ -2,7 +2,6 @@
 import csv
 import system
 import ./cells { Encoding, from_cell, stands_for }
-import ./decimal { Decimal }
 import ./layout { Field, Layout, Line }
 import ./missing { Code }
 import ./reading { Value }
@@ -49,22 +48,30 @@ pub fn Rows.finish(edit self) fails DataError {
   _ = @outcome(step)
 }
 
+fn Row.has_value_for(self, field: Field, codes: [Code]) -> Bool {
+  from_cell(@cells[field.index].trim(), field, codes, :utf8) is not some(:unreadable)
+}
+
+// One number's cell shows that a row is data. A code or a logical, such as M or T, may be a
+// heading, so those only count if no other cell shows a header. A text never shows either.
+fn Row.looks_like_data(self, layout: Layout, codes: [Code]) -> Bool {
+  fields = layout.lines.flat_map(line => line.fields.filter(field => field.kind is not :text))
+  fields.any(field => field.is_number() and @has_value_for(field, []))
+    or (not fields.is_empty() and fields.all(field => @has_value_for(field, codes)))
+}
+
 // Makes sure that the first row is a header, since taking data for one would lose a record.
-pub fn check_header(header: Row, layout: Layout, names: [Text]?) fails DataError {
+// `codes` are those that are declared for every value.
+pub fn check_header(header: Row, layout: Layout, names: [Text]?, codes: [Code]) fails DataError {
   if names is some(expected) {
     if header.cells == expected { return }
     fail DataError { line: header.line, message: "the header doesn't match --names" }
   }
 
-  for line in layout.lines {
-    for field in line.fields {
-      heading = header.cells[field.index].trim()
-      if field.is_number() and (heading.is_empty() or Decimal.parse(heading) is not none) {
-        fail DataError {
-          line: header.line,
-          message: "this looks like data, so give --no-header or --names",
-        }
-      }
+  if header.looks_like_data(layout, codes) {
+    fail DataError {
+      line: header.line,
+      message: "this looks like data, so give --no-header or --names",
     }
   }
 }

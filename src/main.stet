@@ -126,7 +126,7 @@ fn write(format: Str, take input: io.Reader, options: Options, own: Write) {
   var rows = Rows(shape.value_count), headings = given_names(shape, options)
   if not own.no_header {
     header = next_row(edit input, edit rows) else return
-    check_header(header, shape, headings)
+    check_header(header, shape, headings, missing.for_every_value(options.missing))
     headings = header.cells
   }
 

@@ -144,6 +144,11 @@ pub fn assign(declarations: [Text], names: [Text]) -> List<List<Code>> fails Mis
   assigned
 }
 
+// Returns the codes that are declared with no name.
+pub fn for_every_value(declarations: [Text]) -> List<Code> fails MissingError {
+  assign(declarations.filter(declaration => not declaration.has('=')), ["any"])[0]
+}
+
 // No member of a group is left out, however many it has.
 pub proof fn group_covers_each_member(stem: Str, number: Size) {
   claim selects(stem.bytes, "{stem}_{number}".bytes)
