@@ -355,3 +355,12 @@ test "a heading may be a code or a logical, if the rest shows that it's a header
       == CommandResult { stdout: " 1 2 F\n" }
   })
 }
+
+test "write doesn't cut a code down to another code" with scenarios {
+  with_tool(() => {
+    expect run_command(
+      "write F6.1 --no-header --implied --missing -99.9,-99.99",
+      input: "<missing -99.99>\n",
+    ) == CommandResult { stdout: "-99.99\n" }
+  })
+}
