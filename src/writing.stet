@@ -93,6 +93,15 @@ pub fn join_line(schema: Schema, captions: [Caption], pieces: [Piece]) -> List<u
     every piece in pieces { agrees(schema.read(piece.field, result), piece.value) }
   }
 
+  // A code is never replaced by another: its field would be missing if it were the only code.
+  claim if succeeds {
+    every piece in pieces {
+      if piece.value is :missing(code) {
+        read_field(piece.field, [Code(code)], result) is :missing(_)
+      }
+    }
+  }
+
   var line = List<u8>()
   for caption in captions { place(edit line, caption.start, caption.text) }
   for piece in pieces { place(edit line, piece.field.start, piece.text) }

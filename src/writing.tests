@@ -108,3 +108,16 @@ test "any number that's read from a field can be written back to it" {
     }
   }
 }
+
+test "a code is written as itself or not at all, whatever other codes there are" {
+  (format, implied) =
+    (each("I3", "I6", "F4.0", "F4.1", "F6.1", "1PF6.1", "E8.1"), each(false, true))
+  texts = ["-99", "-99.9", "-99.99", "-999", "-9.9", "0", "0.01", "M"]
+  for code in texts {
+    written = write(format, :missing(code), texts, implied)
+    expect written == write(format, :missing(code), [code], implied)
+    if written is some(text) {
+      expect read_field(field_of(format), [Code(code)], text) == Value.missing(code)
+    }
+  }
+}
