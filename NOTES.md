@@ -48,6 +48,7 @@ SPEC.md is a short brief. These are the decisions that the owner is likeliest to
 - A code matches a field's characters or its value, exactly, with -0 different from 0. A code with a
   point doesn't match digits that have none, except by value: under `F5.1`, the field `-99` is
   missing if the code is -99, and is -9.9 if the code is -99.0.
+- If a field matches several codes, `--reasons` names the one that was declared first.
 - A code with no name applies to text and logical fields too. They're matched letter for letter, in
   `write` as in `read`, so the text `009999` isn't the code 9999, and nor is `9999.0`.
 - With `--encoding latin1`, a code that isn't ASCII is refused.

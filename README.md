@@ -97,9 +97,9 @@ Proved, for all inputs on which the code doesn't panic or run out of memory:
 
 Checked on every call: `write` reads each line back with the program's own reader, and refuses the
 row unless every value is the same. It's proved that a line that passes says what the row's cells
-do: the same number, text or logical, and no measurement for an empty cell. Any missing-value code
-counts as any other there. Choosing the code, joining the lines, and that a row that fits is
-accepted are only tested.
+do: the same number, text or logical, and no measurement for an empty cell. It's also proved that the
+field for a code holds that code, and not just any. Finding which code a cell stands for, joining
+the lines, and that a row that fits is accepted are only tested.
 
 Only tested: parsing formats, finding each field's line, columns and modes, gathering lines into
 records, parsing CSV, passing on the command line's options and the spellings that `write` chooses.

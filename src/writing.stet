@@ -17,6 +17,17 @@ pub fn agrees(found: Value, meant: Value) -> Bool {
   }
 }
 
+// Whether the field reads back as the value. A field can match several codes, and reading names
+// only the first, so the code that was meant is also tried by itself.
+fn holds(field: Field, codes: [Code], line: [u8], meant: Value) -> Bool {
+  agrees(read_field(field, codes, line), meant)
+    and if meant is :missing(code) {
+      read_field(field, [Code(code)], line) is :missing(_)
+    } else {
+      true
+    }
+}
+
 // Text goes at the left of its field, and all else at the right.
 fn padded(field: Field, text: [u8]) -> List<u8>? {
   if text.size > field.width or text.has('\n') or text.has('\r') { return none }
@@ -33,7 +44,7 @@ pub fn FieldWriter.new(field: Field, codes: [Code], prefers_implied: Bool) -> Fi
 }
 
 fn FieldWriter.reads_as(self, text: [u8], meant: Value) -> Bool {
-  agrees(read_field(@field, @codes, text), meant)
+  holds(@field, @codes, text, meant)
 }
 
 fn FieldWriter.verbatim(self, text: [u8], meant: Value) -> List<u8>? {
@@ -106,7 +117,7 @@ pub fn join_line(schema: Schema, captions: [Caption], pieces: [Piece]) -> List<u
   for caption in captions { place(edit line, caption.start, caption.text) }
   for piece in pieces { place(edit line, piece.field.start, piece.text) }
   for piece in pieces {
-    if not agrees(schema.read(piece.field, line), piece.value) {
+    if not holds(piece.field, schema.codes[piece.field.index], line, piece.value) {
       fail Overwritten { field: piece.field }
     }
   }
