@@ -364,3 +364,18 @@ test "write doesn't cut a code down to another code" with scenarios {
     ) == CommandResult { stdout: "-99.99\n" }
   })
 }
+
+test "check flags a name with a no-break space in it, and the value that it shifts" with scenarios {
+  with_tool(() => {
+    expect run_command("check A9,I3", input: "SAN\u{a0}JOSE 12\n") == CommandResult {
+      exit_code: 1,
+      stdout: lines([
+        "line 1: field_1 (columns 1-9) \"SAN\u{a0}JOSE\": split (splitting gives \"SAN\")",
+        `line 1: field_2 (columns 10-12) " 12": shifted (it's 12, and splitting gives "JOSE")`,
+        "2 of 2 values flagged",
+        "1  split    a blank inside the value makes two words of it",
+        "1  shifted  splitting puts another word, or none, in this value's place",
+      ]),
+    }
+  })
+}
