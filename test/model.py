@@ -162,3 +162,23 @@ for _ in range(600):
                 assert (number, column) in flagged, (form, line, column)
             elif line[column - 1:].split()[0] == words[position] and (number, column) in flagged:
                 assert "touching" in flagged[number, column], (form, line, column)
+
+# Whatever character a text or a skipped column holds, a value is flagged just if Python's split gets
+# it wrong, or one that only knows ASCII's blanks does.
+spaces = [chr(n) for n in range(0x110000) if chr(n).isspace()]
+for encoding, characters in [("utf8", [*map(chr, range(0x300)), *spaces, "\u200b", "\U0001f321"]),
+                             ("latin1", map(chr, range(0x100)))]:
+    lines = [(name.encode(encoding).ljust(8) + gap.encode(encoding).rjust(4) + b"12", name)
+             for c in characters if c != "\n"
+             for name, gap in [(f"A{c}B", ""), ("AB", f"{c} "), ("AB", f"{c}")]]
+    done = subprocess.run([os.environ["PROGRAM"], "check", "(A8,4X,I2)", "--encoding", encoding],
+                          input=b"".join(line + b"\n" for line, _ in lines), capture_output=True)
+    assert done.returncode == 1, done.stderr
+    flagged = {(int(line), int(field))
+               for line, field in re.findall(rb"^line (\d+): field_(\d)", done.stdout, re.M)}
+    for number, (line, name) in enumerate(lines, 1):
+        readers = [line.decode(encoding).split(),
+                   [word.decode(encoding) for word in re.findall(rb"[^ \t\r\f]+", line)]]
+        for position, value in enumerate([name, "12"]):
+            is_wrong = any(words[position] != value for words in readers)
+            assert ((number, position + 1) in flagged) == is_wrong, (encoding, line, value)
