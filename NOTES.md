@@ -76,5 +76,6 @@ SPEC.md is a short brief. These are the decisions that the owner is likeliest to
 ### Checking
 - The splitting reader takes each line's nth word for that line's nth value. Text fields are flagged
   as well as numbers, and both of two touching values are.
-- It splits at a space, tab, CR or form feed. Python's `split` also splits at a vertical tab and at
-  Unicode spaces, such as a no-break space, and a text with one of those inside isn't flagged.
+- It splits at a space, tab, CR or form feed. A value is also flagged if Python's `split` gets it
+  wrong, which splits at a vertical tab and at Unicode's spaces too. Those count as padding at a
+  text's ends.

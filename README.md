@@ -92,8 +92,9 @@ Proved, for all inputs on which the code doesn't panic or run out of memory:
   a line with a value is lacking.
 - **Checking.** If `check` finds no hazard in a value, then the word in its place is the field's own
   text, without the blanks around it, and means the same number. If it finds none in a record, with
-  nothing ignored, that holds of each line's nth word and nth field. Naming the hazards, `--ignore`,
-  the report and the exit code are only tested.
+  nothing ignored, that holds of each line's nth word and nth field. That's for splitting at
+  ASCII's blanks. Splitting at other spaces as Python does, naming the hazards, `--ignore`, the
+  report and the exit code are only tested.
 
 Checked on every call: `write` reads each line back with the program's own reader, and refuses the
 row unless every value is the same. It's proved that a line that passes says what the row's cells

@@ -1,13 +1,15 @@
 // The check command's report: a line for each flagged value, and then a count of each hazard.
 import unicode
+import ./cells { Encoding }
 import ./decimal { Decimal }
-import ./hazards { Hazard, find_hazards }
+import ./hazards { Hazard, find_hazards, with_spaces_blanked }
 import ./layout { Field }
 import ./reading { Value }
 import ./records { Record }
 import ./schema { Schema, quoted }
 
 pub type Audit {
+  encoding: Encoding,
   ignored: List<Hazard>,
   lists_values: Bool,
   counts: List<Size>,  // one for each of Hazard.all
@@ -15,8 +17,8 @@ pub type Audit {
   flagged_values: Size = 0,
 }
 
-pub fn Audit.new(ignored: [Hazard], lists_values: Bool) -> Audit {
-  Audit { ignored, lists_values, counts: List.filled(Hazard.all.size, 0) }
+pub fn Audit.new(encoding: Encoding, ignored: [Hazard], lists_values: Bool) -> Audit {
+  Audit { encoding, ignored, lists_values, counts: List.filled(Hazard.all.size, 0) }
 }
 
 fn comparison(value: Value, word: [u8]?) -> Text {
@@ -66,6 +68,8 @@ pub fn Audit.add(edit self, schema: Schema, record: Record) -> Text {
     shape = schema.layout.lines[offset]
     line_number = record.first_line + offset
     words = line.words().list()
+    blanked = with_spaces_blanked(line, @encoding) else []
+    python_words = blanked.words().list()
     for position, field in shape.fields {
       invariant if @has_passed() {
         (old self).has_passed()
@@ -74,8 +78,15 @@ pub fn Audit.add(edit self, schema: Schema, record: Record) -> Text {
       }
 
       value = schema.read(field, line)
-      word = words.get(position)
+      var word = words.get(position)
       var found = find_hazards(field, line, value, word)
+
+      // Python may get a word wrong that a reader that only knows ASCII's blanks gets right.
+      if not blanked.is_empty() and word == field.text_in(line).trim_chars(" ") {
+        word = python_words.get(position)
+        for hazard in find_hazards(field, blanked, value, word) { found.push_unique(hazard) }
+      }
+
       found.retain(hazard => not @ignored.has(hazard))
       @values += 1
       if found.is_empty() { continue }

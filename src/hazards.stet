@@ -1,4 +1,5 @@
 // Finds what a reader that splits each line at whitespace would get wrong.
+import ./cells { Encoding }
 import ./decimal { Decimal, Numeral }
 import ./layout { Field }
 import ./reading { Value }
@@ -15,6 +16,22 @@ pub table Hazard | meaning: Str {
   truncated      | "the line ends inside the number, so digits may be lost"
   unreadable     | "the field doesn't hold what its descriptor says"
   extra          | "the line has text past the format's last column"
+}
+
+// Python's split also splits at Unicode's spaces, and at four of ASCII's control characters.
+// Returns the line with blanks over those, or none if it can't have any.
+pub fn with_spaces_blanked(line: [u8], encoding: Encoding) -> List<u8>? {
+  if line.all(c => c is ' '..='~') { return none }
+
+  var blanked = copy line, at = 0
+  while at < line.size {
+    decoded = if encoding is :utf8 { line.decode_char(at) } else { none }
+    (c, size) = decoded else (Char(line[at]), 1)
+    if c.is_space() or Int(c) is 0x1c..=0x1f { blanked[at..at + size].fill(' ') }
+    at += size
+  }
+
+  blanked
 }
 
 fn is_word_byte(line: [u8], at: Int) -> Bool { line.get(at) is some(c) and not c.is_space() }

@@ -140,8 +140,8 @@ fn write(format: Str, take input: io.Reader, options: Options, own: Write) {
 }
 
 // Returns true if nothing was flagged.
-fn check(schema: Schema, take input: io.Reader, options: Check) -> Bool {
-  var audit = Audit(options.ignore, lists_values: not options.summary)
+fn check(schema: Schema, take input: io.Reader, encoding: Encoding, options: Check) -> Bool {
+  var audit = Audit(encoding, options.ignore, lists_values: not options.summary)
   io.with_stdout(print => {
     each_record(edit input, schema.layout, options.skip, record => print(audit.add(schema, record)))
     print(audit.summary())
@@ -156,9 +156,9 @@ fn run(options: Options) -> u8 {
       read(schema_for(format, options), io.reader_or_stdin(file?.path()), options.encoding, own)
     :write(format, file, own) => write(format, io.reader_or_stdin(file?.path()), options, own)
     :check(format, file, own) => {
-      if not check(schema_for(format, options), io.reader_or_stdin(file?.path()), own) {
-        return data_code
-      }
+      schema = schema_for(format, options)
+      input = io.reader_or_stdin(file?.path())
+      if not check(schema, input, options.encoding, own) { return data_code }
     }
     :explain(format) => io.write_stdout(schema_for(format, options).explain())
   }
