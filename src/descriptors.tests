@@ -74,3 +74,8 @@ test "a damaged format is parsed or refused" (position: u8, new_byte: Ascii?) {
   if new_byte is some(byte) { text[at] = byte } else { text.truncate(at) }
   _ = refusal(text.utf8_lossy())
 }
+
+test "a continuation mark isn't taken for part of a count" {
+  expect refusal("  100 FORMAT(I4,\n     1 3X,F5.1)")
+    == "23: this may be a continuation mark, so remove any marks and join the lines"
+}
