@@ -79,3 +79,19 @@ test "a continuation mark isn't taken for part of a count" {
   expect refusal("  100 FORMAT(I4,\n     1 3X,F5.1)")
     == "23: this may be a continuation mark, so remove any marks and join the lines"
 }
+
+test "no continuation mark changes what a statement means, wherever its line breaks" {
+  statement = "  100 FORMAT(I4,3X,2(F5.1,A1),1PE9.2)"
+  at = each(13..statement.size)
+  marks = "123456789XIATS/:.,+-&$*".char_list().map(mark => "     {mark}")
+  for mark in marks + "123456789".char_list().map(digit => "\t{digit}") {
+    for ending in ["\n", "\r\n"] {
+      expect refusal("{statement[..at]}{ending}{mark}{statement[at..]}") != "accepted"
+    }
+  }
+
+  // Any other indent is just blanks.
+  for indent in ["", "    ", "      "] {
+    expect parse("{statement[..at]}\n{indent}{statement[at..]}") == parse(statement)
+  }
+}
