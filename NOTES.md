@@ -26,6 +26,8 @@ SPEC.md is a short brief. These are the decisions that the owner is likeliest to
 ### Formats
 - Case, blanks, the outer parentheses and a leading `100 FORMAT` don't matter. A comma may be left
   out, except between a number and the next descriptor.
+- A format may take several lines. But it's refused if a later line starts in column 6, or with a tab
+  and a digit, since that may be a continuation mark.
 - Every descriptor needs a width above 0, so a bare `A` is refused. So are `B`, `O`, `Z`, `$` and `*`.
 - A record has at most 100,000,000 columns and 10,000,000 descriptors once it's unrolled, and groups
   nest under 100 deep. One record is held in memory, which takes up to 4 GB at those limits.

@@ -226,8 +226,24 @@ fn Parser.skip_keyword(edit self) {
   }
 }
 
+// In old source code, a statement goes on in a line that has any mark in column 6, or a digit after
+// a tab. The text alone doesn't say whether a 1 or an X there is a mark, so it's refused.
+fn refuse_continuation_marks(text: [u8]) {
+  for at, c in text {
+    before = text[..at]
+    if (before.ends_with("\n     ") and not blanks.has(c))
+        or (before.ends_with("\n\t") and c is '1'..='9') {
+      fail FormatError {
+        position: at + 1,
+        message: "this may be a continuation mark, so remove any marks and join the lines",
+      }
+    }
+  }
+}
+
 // The outer parentheses may be left out.
 pub fn parse(text: [u8]) -> List<Item> fails FormatError {
+  refuse_continuation_marks(text)
   var parser = Parser { text }
   parser.skip_keyword()
   items = parser.items() catch TooDeep(_) { fail parser.error("groups are nested too deeply") }
