@@ -121,3 +121,7 @@ test "a code is written as itself or not at all, whatever other codes there are"
     }
   }
 }
+
+test "a negative number gives up the leading zeros that leave no room for its sign" {
+  expect write("(I3.3)", number("-5")) == " -5"
+}
