@@ -97,7 +97,8 @@ test "digits that the descriptor has no place for are kept" {
 test "any number that's read from a field can be written back to it" {
   implied = each(false, true)
   keys = [" ", "0", "1", "9", "-", "+", ".", "E"]
-  for format in ["F4.1", "BZ,F4.0", "-2PF4.6", "SP,1PE4.1", "G4.2", "EN4.0", "SP,I4"] {
+  reals = ["F4.1", "BZ,F4.0", "-2PF4.6", "SP,1PE4.1", "G4.2", "EN4.0", "D4.4", "ES4.1E2"]
+  for format in reals[..] + ["SP,I4", "I4.0", "SP,I4.3", "I4.4", "BZ,I4.4"] {
     field = field_of(format)
     for n in 0..8 * 8 * 8 * 8 {
       text = [n / 512, n / 64, n / 8, n].map(place => keys[place % 8]).join("")
