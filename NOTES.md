@@ -64,8 +64,9 @@ SPEC.md is a short brief. These are the decisions that the owner is likeliest to
   number or a logical is a code or a logical. If all the columns are text, it's always the header.
 - Values come back the same, but bytes may not. A number is spelled as Fortran would, so trailing
   and leading zeros follow the descriptor, and skipped columns are blank.
-- If that spelling would lose digits or not fit, it's given more or fewer places, an implied point
-  or an exponent. A spelling that would read as a code is never used for a measurement.
+- If that spelling would lose digits or not fit, it's given more or fewer places, no leading zeros,
+  an implied point or an exponent. A spelling that would read as a code is never used for a
+  measurement.
 - An empty number or logical cell gets the first of its codes that fits, or else blanks, with a
   warning for numbers. A code is written as a value (-9999.0) if that fits, unless `--implied` is
   given and the code has no point.

@@ -93,9 +93,11 @@ fn general(real: Real, number: Decimal) -> Spelling? {
   }
 }
 
-// Every real descriptor reads these too, though Fortran writes none of them. With them, any number
+// The field's descriptor reads these too, though Fortran wouldn't write them. With them, any number
 // that was read from a field fits that field again.
 pub fn last_resorts(field: Field, number: Decimal) -> List<Spelling> {
+  if field.kind is :integer(_) { return [Spelling { power: 0, places: none }] }
+
   :real(real) = field.kind else return []
   var found = fixed(field, real, number, prefers_implied: false)
   first = number.magnitude()
