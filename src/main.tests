@@ -379,3 +379,12 @@ test "check flags a name with a no-break space in it, and the value that it shif
     }
   })
 }
+
+test "write takes back a date that's read both whole and in parts" with scenarios {
+  with_tool(() => {
+    expect run_command("write '(I8,T1,I4,2I2)' --no-header", input: "19500105,1950,1,5\n")
+      == CommandResult { stdout: "19500105\n" }
+    expect run_command("write '({each("A5", "I5")},T1,F5.1)' --no-header", input: "  123,12.3\n")
+      == CommandResult { stdout: "  123\n" }
+  })
+}
