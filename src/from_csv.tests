@@ -20,3 +20,28 @@ test "whatever read gives, write takes back as the same value" {
     expect agrees(schema.read(field, written), value)
   }
 }
+
+test "digits that several fields read can be written back, however the fields overlap" {
+  var fields = List<Text>()
+  for start in 1..=4 {
+    for width in 1..=5 - start {
+      for kind in ["I{width}", "A{width}", "F{width}.1"] { fields.push("T{start},{kind}") }
+    }
+  }
+
+  first = each(fields)
+  var reader = ToCsv(:utf8, gives_reasons: false), writer = FromCsv(:utf8, prefers_implied: true)
+  for second in fields {
+    schema = Schema(Layout(descriptors.parse("{first},{second},T2,I2")), ["a", "b", "c"], [])
+    for n in 0..16 {
+      line = n.to_radix(2, 4)
+      row = reader.row(schema, Record { first_line: 1, lines: [copy line.bytes] })
+      cells = csv.rows(row, ',')[0]
+      written = writer.record(schema, Row { line: 1, cells }) catch e {
+        panic("{second} on {line}: {e.message}")
+      }
+
+      expect reader.row(schema, Record { first_line: 1, lines: [copy written.trim_end()] }) == row
+    }
+  }
+}
