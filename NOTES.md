@@ -71,7 +71,10 @@ SPEC.md is a short brief. These are the decisions that the owner is likeliest to
   warning for numbers. A code is written as a value (-9999.0) if that fits, unless `--implied` is
   given and the code has no point.
 - A cell's exponent needs an E. Text is left-justified, and is refused if it's too long or has a
-  line break. Fields that share columns have to agree.
+  line break.
+- Fields that share columns all have to read back. If they don't in the format's order, a text goes
+  over an integer and an integer over a real, and leading zeros are kept. A row may still be refused
+  if its values only agree in another spelling, such as an implied point without `--implied`.
 - A cell such as `<missing M>` stands for that code in any column, even one of text.
 - The first record is refused if it would start with the bytes of a byte-order mark.
 - Blank lines in the CSV are skipped, unless it has one column, where each is an empty cell.

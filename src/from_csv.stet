@@ -154,7 +154,12 @@ fn FromCsv.line(edit self, schema: Schema, shape: Line, row: Row) -> List<u8> fa
   }
 
   join_line(schema, shape.captions, pieces) catch e {
-    fail refusal(schema, e.field, row, "shares columns with a value that disagrees")
+    fail refusal(
+      schema,
+      e.field,
+      row,
+      "shares columns with a value that's spelled differently there",
+    )
   }
 }
 

@@ -206,7 +206,7 @@ test "write refuses a row that wouldn't read back" with scenarios {
       == refused(1, `line 1: field_2 "1.234" can't be written exactly as F4.1`)
     expect run_command("write '(I4,T3,I2)' --no-header", input: "1950,50\n1950,51") == refused(
       1,
-      `line 2: field_1 "1950" shares columns with a value that disagrees`,
+      `line 2: field_1 "1950" shares columns with a value that's spelled differently there`,
       stdout: "1950\n",
     )
     expect run_command("write 2I2", input: "a,b\n1\n")

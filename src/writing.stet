@@ -90,12 +90,41 @@ pub fn FieldWriter.write(self, value: Value) -> List<u8>? {
 // `text` is what a FieldWriter made of the value.
 pub data Piece { field: Field, value: Value, text: List<u8> }
 
+fn Piece.is_in(self, schema: Schema, line: [u8]) -> Bool {
+  holds(@field, schema.codes[@field.index], line, @value)
+}
+
+// Where fields share columns, the one with the fewest spellings should be on top, and then the
+// widest.
+fn Piece.precedence(self) -> (Int, Int) {
+  rank = match @field.kind {
+    :real(_) | :logical => 0
+    :integer(_) => 1
+    :text => 2
+  }
+
+  (rank, @field.width)
+}
+
 // With T or TL, a later field can cover an earlier one.
 pub data Overwritten { field: Field }
 
-fn place(edit line: List<u8>, start: Size, text: [u8]) {
+fn place(edit line: List<u8>, start: Size, text: [u8], keeps_zeros: Bool = false) {
   line.grow_to(start + text.size, ' ')
-  for offset, c in text { line[start + offset] = c }
+  for offset, c in text {
+    if not (keeps_zeros and c == ' ' and line[start + offset] == '0') { line[start + offset] = c }
+  }
+}
+
+// Each piece covers those before it. With `keeps_zeros`, a number's padding doesn't cover a zero.
+fn overlaid(captions: [Caption], pieces: [Piece], keeps_zeros: Bool) -> List<u8> {
+  var line = List<u8>()
+  for caption in captions { place(edit line, caption.start, caption.text) }
+  for piece in pieces {
+    place(edit line, piece.field.start, piece.text, keeps_zeros and piece.field.is_number())
+  }
+
+  line
 }
 
 pub fn join_line(schema: Schema, captions: [Caption], pieces: [Piece]) -> List<u8>
@@ -113,13 +142,13 @@ pub fn join_line(schema: Schema, captions: [Caption], pieces: [Piece]) -> List<u
     }
   }
 
-  var line = List<u8>()
-  for caption in captions { place(edit line, caption.start, caption.text) }
-  for piece in pieces { place(edit line, piece.field.start, piece.text) }
+  as_fortran = overlaid(captions, pieces, keeps_zeros: false)
+  covered = pieces.first_where(piece => not piece.is_in(schema, as_fortran)) else return as_fortran
+
+  // Values can agree though their spellings don't, as 19500105 does with its month, 1.
+  line = overlaid(captions, pieces.sorted_by(piece => piece.precedence()), keeps_zeros: true)
   for piece in pieces {
-    if not holds(piece.field, schema.codes[piece.field.index], line, piece.value) {
-      fail Overwritten { field: piece.field }
-    }
+    if not piece.is_in(schema, line) { fail Overwritten { field: covered.field } }
   }
 
   line
