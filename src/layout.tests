@@ -198,3 +198,7 @@ test "matches the model when the format goes back to its last group" (
   group: List<Piece> = [:open(times), inside.0, :value(2), inside.1, inside.2, :close]
   expect_as_modeled(before + group + [after], values)
 }
+
+test "a group with a count of 1 isn't the outer parentheses" {
+  expect columns(layout_of("1(A4,2(I1))", 5)) == "1-4 5 6/1-4 5"
+}
