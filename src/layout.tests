@@ -202,3 +202,11 @@ test "matches the model when the format goes back to its last group" (
 test "a group with a count of 1 isn't the outer parentheses" {
   expect columns(layout_of("1(A4,2(I1))", 5)) == "1-4 5 6/1-4 5"
 }
+
+test "a format means the same without its outer parentheses" (pieces: List<Piece>, times: Small) {
+  starts: List<List<Piece>> = [[], [:open(times), :value(1)]]
+  for start in starts {
+    format = unroll(start + pieces).format
+    expect descriptors.parse(format[1..format.size - 1]) == descriptors.parse(format)
+  }
+}
