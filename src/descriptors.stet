@@ -246,7 +246,8 @@ pub fn parse(text: [u8]) -> List<Item> fails FormatError {
   refuse_continuation_marks(text)
   var parser = Parser { text }
   parser.skip_keyword()
+  is_enclosed = parser.peek() == '('
   items = parser.items() catch TooDeep(_) { fail parser.error("groups are nested too deeply") }
   if parser.peek() is not none { fail parser.error("a parenthesis has nothing to close") }
-  if items is [:group(1, inner)] { inner } else { items }
+  if is_enclosed and items is [:group(1, inner)] { inner } else { items }
 }
