@@ -210,3 +210,7 @@ test "a format means the same without its outer parentheses" (pieces: List<Piece
     expect descriptors.parse(format[1..format.size - 1]) == descriptors.parse(format)
   }
 }
+
+test "a count that's only meant to be large enough doesn't make a short record too long" {
+  expect columns(layout_of("(99999999F5.1)", 2)) == "1-5 6-10"
+}
