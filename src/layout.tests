@@ -214,3 +214,12 @@ test "a format means the same without its outer parentheses" (pieces: List<Piece
 test "a count that's only meant to be large enough doesn't make a short record too long" {
   expect columns(layout_of("(99999999F5.1)", 2)) == "1-5 6-10"
 }
+
+test "what comes after a record's last value doesn't count toward its limits" (
+  pieces: List<Piece>,
+  values: Wanted,
+) {
+  start = unroll(pieces).format.strip_suffix(")") else panic("a format is enclosed")
+  rest = each("99999999I1", "99999999(I1)", "9999(9999(9999I1))", "9999999I1,9999999I1")
+  expect columns(layout_of("{start}{rest})", values)) == columns(layout_of("{start}30I1)", values))
+}
