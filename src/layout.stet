@@ -142,7 +142,7 @@ fn Walker.walk_all(edit self, items: [Item]) -> Bool {
   true
 }
 
-// Returns how many values one pass through the items holds.
+// Returns how many values one pass through the items holds, or one more than a record may have.
 fn count_values(items: [Item]) -> Size {
   var total = 0
   for item in items {
@@ -153,7 +153,7 @@ fn count_values(items: [Item]) -> Size {
       else => 0
     }
 
-    if total > max_steps { fail LayoutError.too_many_steps }
+    if total > max_steps { return max_steps + 1 }
   }
 
   total
@@ -168,6 +168,8 @@ pub fn Layout.new(items: [Item], value_count: Positive? = none) -> Layout fails 
   if per_pass == 0 { fail LayoutError.no_values }
 
   var walker = Walker { wanted: value_count else per_pass }
+  if walker.wanted > max_steps { fail LayoutError.too_many_steps }
+
   tail = items[(items.find_last_where(item => item is :group(_, _)) else 0)..]
   if walker.wanted > per_pass and count_values(tail) == 0 { fail LayoutError.nothing_to_repeat }
 
