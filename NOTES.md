@@ -12,6 +12,19 @@ SPEC.md is a short brief. These are the decisions that the owner is likeliest to
   exactly. There's no option to round.
 - **Does splitting get a right-justified text wrong?** `read` keeps the blank in ` RIO`, and
   splitting gives `RIO`. `check` counts that as right, or it would flag every padded station id.
+- **Should `read` stop when a line doesn't fit the format?** It goes on as Fortran would, with a note
+  and exit code 0. So `-9999` cut short to `-99` comes out as a measurement, a file with only CRs
+  between its records gives one row, and a line's values shift if an editor saved its Ü as UTF-8,
+  or if `cat` left a byte-order mark before it. Stopping would also refuse sound files whose lines
+  are trimmed, or end in sequence numbers.
+- **Should a code that never matches get a warning?** `--missing '-99 -9'` is one code with a blank
+  in it, so both numbers come out as measurements, with no note. A warning would also come for every
+  file that has no gaps.
+- **Should `write` need `--reasons` to take marks?** It always takes them, so the text `<missing M>`
+  in an A field becomes the code M, and `<missing data>` is refused. If it needed the option, then
+  forgetting it would put marks in text fields.
+- **Does Ctrl-Z end a file?** Files from DOS may end in one. Here it's data, so it's an error in a
+  number's field, and makes one more row in a text's.
 
 ## Rules that must always hold
 1. Every value is read from the line and the columns where Fortran would read it.

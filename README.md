@@ -65,8 +65,8 @@ The hazards are `touching`, `overflow`, `blank`, `missing`, `implied`, `exponent
 `extra` (text past the format's last column).
 
 The exit code is 1 if `check` flagged something or the data can't be converted, and 2 for a wrong
-command line, a wrong format or a file that can't be read. `read` and `write` stop at the first bad
-record, after printing those before it. NOTES.md has the finer rules.
+command line, a wrong format, a file that can't be read or output that can't be written. `read` and
+`write` stop at the first bad record, after printing those before it. NOTES.md has the finer rules.
 
 ## What's proved, and what's tested
 
@@ -87,19 +87,20 @@ Proved, for all inputs on which the code doesn't panic or run out of memory:
 - **Rows.** The row that `read` makes of a record has one cell for each name, in order, which holds
   that field's value. A number's cell has exactly its digits, with or without an exponent. A value
   that isn't a measurement has an empty cell, or a mark with `--reasons`. The proof stops at the
-  cells that the CSV library is given, so quoting and printing them are only tested.
+  cells that the CSV library is given, so quoting and printing them are only tested. So are the
+  header, and that every readable record gets a row.
 - **The end of a file.** An unfinished record is never dropped if it has any text, and never read if
   a line with a value is lacking.
 - **Checking.** If `check` finds no hazard in a value, then the word in its place is the field's own
   text, without the blanks around it, and means the same number. If it finds none in a record, with
   nothing ignored, that holds of each line's nth word and nth field. That's for splitting at
   ASCII's blanks. Splitting at other spaces as Python does, naming the hazards, `--ignore`, the
-  report and the exit code are only tested.
+  report, the exit code and the lack of false alarms are only tested.
 
 Checked on every call: `write` reads each line back with the program's own reader, and refuses the
 row unless every value is the same. It's proved that a line that passes says what the row's cells
-do: the same number, text or logical, and no measurement for an empty cell. It's also proved that the
-field for a code holds that code, and not just any. Finding which code a cell stands for, joining
+do: the same number, text or logical, and no measurement for an empty cell. A code's field is checked
+to hold that very code. Finding which code a cell stands for, telling a header from data, joining
 the lines, and that a row that fits is accepted are only tested.
 
 Only tested: parsing formats, finding each field's line, columns and modes, gathering lines into
