@@ -3,26 +3,11 @@
 ## Open questions
 SPEC.md is a short brief. These are the decisions that the owner is likeliest to want changed.
 
-- **Is a blank number zero?** Fortran reads it as zero. Here it's an empty cell, even under `BZ`,
-  since a made-up zero spoils an average.
-- **Is a missing-value code what's punched, or what it means?** Under `F5.1`, `-9999` means -999.9,
-  and documentation quotes either. Both are matched.
-- **What if a value is too long for its field?** Fortran rounds it, or writes asterisks. Here it gets
-  another exact spelling that the same format reads, or is refused, since digits have to be carried
-  exactly. There's no option to round.
-- **Does splitting get a right-justified text wrong?** `read` keeps the blank in ` RIO`, and
-  splitting gives `RIO`. `check` counts that as right, or it would flag every padded station id.
 - **Should `read` stop when a line doesn't fit the format?** It goes on as Fortran would, with a note
   and exit code 0. So `-9999` cut short to `-99` comes out as a measurement, a file with only CRs
   between its records gives one row, and a line's values shift if an editor saved its Ü as UTF-8,
   or if `cat` left a byte-order mark before it. Stopping would also refuse sound files whose lines
   are trimmed, or end in sequence numbers.
-- **Should a code that never matches get a warning?** `--missing '-99 -9'` is one code with a blank
-  in it, so both numbers come out as measurements, with no note. A warning would also come for every
-  file that has no gaps.
-- **Should `write` need `--reasons` to take marks?** It always takes them, so the text `<missing M>`
-  in an A field becomes the code M, and `<missing data>` is refused. If it needed the option, then
-  forgetting it would put marks in text fields.
 - **Does Ctrl-Z end a file?** Files from DOS may end in one. Here it's data, so it's an error in a
   number's field, and makes one more row in a text's.
 
@@ -49,6 +34,7 @@ SPEC.md is a short brief. These are the decisions that the owner is likeliest to
 - Columns count bytes. Lines end in LF or CR LF, and a short one is padded with blanks. A UTF-8
   byte-order mark at the start of the file is dropped.
 - A literal in the format skips its columns, whatever they hold.
+- A blank field is an empty cell, never zero, even under `BZ`.
 - Blanks inside a number are ignored, or are zeros under `BZ`. A lone sign or point, a comma, a tab,
   NaN and an exponent of more than nine digits are unreadable, unless they're declared as codes.
 - Text loses its trailing blanks, and asterisks in it are just text. A logical becomes T or F.
@@ -60,9 +46,11 @@ SPEC.md is a short brief. These are the decisions that the owner is likeliest to
   lines with text past the format. They don't change the exit code.
 
 ### Missing-value codes
-- A code matches a field's characters or its value, exactly, with -0 different from 0. A code with a
-  point doesn't match digits that have none, except by value: under `F5.1`, the field `-99` is
-  missing if the code is -99, and is -9.9 if the code is -99.0.
+- A code matches both what's punched and what it means, so under `F5.1` the field `-9999` matches
+  -9999 and -999.9. The match is exact, with -0 different from 0. A code with a point doesn't match
+  digits that have none, except by value: under `F5.1`, the field `-99` is missing if the code is
+  -99, and is -9.9 if the code is -99.0.
+- A code that never matches gets no warning.
 - If a field matches several codes, `--reasons` names the one that was declared first.
 - A code with no name applies to text and logical fields too. They're matched letter for letter, in
   `write` as in `read`, so the text `009999` isn't the code 9999, and nor is `9999.0`.
@@ -80,6 +68,7 @@ SPEC.md is a short brief. These are the decisions that the owner is likeliest to
 - If that spelling would lose digits or not fit, it's given more or fewer places, no leading zeros,
   an implied point or an exponent. A spelling that would read as a code is never used for a
   measurement.
+- `write` never rounds. A number that has no exact spelling in its field is refused.
 - An empty number or logical cell gets the first of its codes that fits, or else blanks, with a
   warning for numbers. A code is written as a value (-9999.0) if that fits, unless `--implied` is
   given and the code has no point.
@@ -88,7 +77,8 @@ SPEC.md is a short brief. These are the decisions that the owner is likeliest to
 - Fields that share columns all have to read back. If they don't in the format's order, a text goes
   over an integer and an integer over a real, and leading zeros are kept. A row may still be refused
   if its values only agree in another spelling, such as an implied point without `--implied`.
-- A cell such as `<missing M>` stands for that code in any column, even one of text.
+- `write` always takes marks. A cell such as `<missing M>` stands for that code in any column, even
+  one of text, and is refused if the code isn't declared.
 - The first record is refused if it would start with the bytes of a byte-order mark.
 - Blank lines in the CSV are skipped, unless it has one column, where each is an empty cell.
 
@@ -98,3 +88,4 @@ SPEC.md is a short brief. These are the decisions that the owner is likeliest to
 - It splits at a space, tab, CR or form feed. A value is also flagged if Python's `split` gets it
   wrong, which splits at a vertical tab and at Unicode's spaces too. Those count as padding at a
   text's ends.
+- A text that only loses its leading blanks passes, as ` RIO` does.
