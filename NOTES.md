@@ -18,6 +18,7 @@ SPEC.md is a short brief. These are the decisions that the owner is likeliest to
 4. A declared missing-value code, an overflowed field or a blank never comes out as a measurement.
 5. What's written reads back as the same values. A row that wouldn't is refused.
 6. Every value that a whitespace-splitting reader would get wrong is flagged.
+7. With `--encoding latin1`, every byte but CR and LF goes to CSV and back inside a text.
 
 ## Other rules
 

@@ -78,6 +78,8 @@ Proved, for all inputs on which the code doesn't panic or run out of memory:
   whatever codes are declared.
 - **Text and logicals.** A text loses only its trailing blanks. A logical that's read has the value
   of its first letter. That every logical is accepted is only tested.
+- **Latin-1.** Decoding refuses no byte, encoding refuses no character up to 255, and each byte is
+  the character with its number. The whole trip through CSV is only tested, on every byte.
 - **Codes.** Each name gets exactly the codes that were declared for it, for its group or for all
   values. A code is a number if Fortran would read it as one. A blank field, a number's field of
   asterisks, a field that holds one of its codes and a number that spells or equals one are never

@@ -17,6 +17,7 @@ spec fn Encoding.stores(self, text: Str, bytes: [u8]) -> Bool {
 
 fn Encoding.decode(self, bytes: [u8]) -> Text? {
   claim if result is some(text) { @stores(text, bytes) }
+  claim (result is none) == (self is :utf8 and bytes.utf8() is none)
 
   match self {
     :utf8 => try bytes.utf8()
@@ -26,6 +27,7 @@ fn Encoding.decode(self, bytes: [u8]) -> Text? {
 
 pub fn Encoding.encode(self, text: Str) -> List<u8>? {
   claim if result is some(bytes) { @stores(text, bytes) }
+  claim (result is none) == (self is :latin1 and text.char_list().any(c => Int(c) > 0xff))
 
   if self is :utf8 { return copy text.bytes }
 

@@ -6,6 +6,11 @@ fn meaning(format: Str, cell: Str, codes: [Str] = []) -> Value? {
   from_cell(cell, field, codes.map(code => Code(code)), :utf8)
 }
 
+test "every byte survives Latin-1" (drawn: List<u8>) {
+  bytes = drawn + List.filled_by(256, n => u8(n))
+  expect Encoding.latin1.decode(bytes) is some(text) and Encoding.latin1.encode(text) == bytes
+}
+
 test "each spelling of a logical" {
   expect meaning("L1", each("T", "t", "True", ".TRUE.", " .true. ")) == Value.logical(true)
   expect meaning("L1", each("F", "f", "False", ".FALSE.", " .false. ")) == Value.logical(false)

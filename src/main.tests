@@ -272,6 +272,13 @@ test "Latin-1 text takes one column for each character" with scenarios {
   })
 }
 
+test "in Latin-1, a literal may hold the last character" with scenarios {
+  with_tool(() => {
+    expect run_command("read \"('ÿ',I4)\" --names year --encoding latin1", input: "x1901\n")
+      == CommandResult { stdout: "year\n1901\n" }
+  })
+}
+
 test "a second name in one --missing isn't taken for a code" with scenarios {
   with_tool(() => {
     expect run_command("read 2I5 --names t,rain --missing t=-99,rain=-9", input: "  -99   -9\n")

@@ -182,3 +182,12 @@ for encoding, characters in [("utf8", [*map(chr, range(0x300)), *spaces, "\u200b
         for position, value in enumerate([name, "12"]):
             is_wrong = any(words[position] != value for words in readers)
             assert ((number, position + 1) in flagged) == is_wrong, (encoding, line, value)
+
+# In Latin-1, every byte but CR and LF goes to CSV and back inside a text.
+texts = [b"a%cb" % n for n in range(0x100) if n not in b"\r\n"]
+records = b"".join(text + b"\n" for text in texts)
+options = ["(A3)", "--encoding", "latin1"]
+table = subprocess.check_output([os.environ["PROGRAM"], "read", *options], input=records)
+quoted = [b'"%s"' % text.replace(b'"', b'""') if text[1] in b',"' else text for text in texts]
+assert table.decode().split("\n")[1:-1] == [cell.decode("latin1") for cell in quoted], table
+assert subprocess.check_output([os.environ["PROGRAM"], "write", *options], input=table) == records
