@@ -12,7 +12,7 @@ import ./missing { MissingError }
 import ./names { NamesError }
 import ./records { DataError, Gatherer, Record }
 import ./schema { Schema }
-import ./to_csv { ToCsv }
+import ./to_csv { Misfit, ToCsv }
 
 // Reads and writes fixed-width data by its Fortran format, such as '(A8,I4,12F5.1)'.
 data Options {
@@ -32,9 +32,10 @@ type Command =
   | explain(format: Text)                              // list where each value lies
 
 data Read {
-  skip: Count = 0,  // skip the first N lines
-  no_header: Bool,  // leave out the row of names
-  reasons: Bool,    // write <blank>, <overflow> or <missing CODE>, not an empty cell
+  skip: Count = 0,       // skip the first N lines
+  no_header: Bool,       // leave out the row of names
+  reasons: Bool,         // write <blank>, <overflow> or <missing CODE>, not an empty cell
+  ignore: List<Misfit>,  // only note this hazard, and go on
 }
 
 data Write {
@@ -49,7 +50,7 @@ data Check {
 }
 
 Check is cli.Cli { skip as "--skip N", ignore as "--ignore" }
-Read is cli.Cli { skip as "--skip N" }
+Read is cli.Cli { skip as "--skip N", ignore as "--ignore" }
 Write is cli.Cli
 
 Options is cli.Cli {
@@ -97,7 +98,7 @@ fn each_record<E>(edit input: io.Reader, shape: Layout, skip: Count, handle: fn(
 }
 
 fn read(schema: Schema, take input: io.Reader, encoding: Encoding, options: Read) {
-  var converter = ToCsv(encoding, gives_reasons: options.reasons)
+  var converter = ToCsv(encoding, gives_reasons: options.reasons, ignored: options.ignore)
   io.with_stdout(print => {
     if not options.no_header { print(to_csv.header(schema)) }
     each_record(

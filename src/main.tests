@@ -59,24 +59,48 @@ test "read converts records of several lines" with scenarios {
 
 test "read leaves blanks and overflows empty, and says what the CSV doesn't show" with scenarios {
   with_tool(() => {
-    expect run_command("read '(3I2)' --no-header", input: "** 1\n\n 1 2 3 4\n") == CommandResult {
-      stdout: ",1,\n,,\n1,2,3\n",
-      stderr: lines([
-        "fortfmt: cells left empty: 4 blank, 1 overflowed",
-        "fortfmt: lines with text past the format's last column: 1",
-      ]),
-    }
+    expect run_command("read '(3I2)' --no-header --ignore extra", input: "** 1\n\n 1 2 3 4\n")
+      == CommandResult {
+        stdout: ",1,\n,,\n1,2,3\n",
+        stderr: lines([
+          "fortfmt: cells left empty: 4 blank, 1 overflowed",
+          "fortfmt: lines with text past the format's last column: 1",
+        ]),
+      }
 
     expect run_command("read '(A2)' --no-header", input: "\n") == CommandResult { stdout: "\"\"\n" }
   })
 }
 
-test "read warns of a line that ends inside a number" with scenarios {
+test "with --ignore truncated, read warns of a line that ends inside a number" with scenarios {
   with_tool(() => {
-    expect run_command("read '(I5)' --no-header --missing -9999", input: "-99") == CommandResult {
-      stdout: "-99\n",
-      stderr: "fortfmt: numbers cut short by the end of their line: 1\n",
-    }
+    expect run_command("read '(I5)' --no-header --missing -9999 --ignore truncated", input: "-99")
+      == CommandResult {
+        stdout: "-99\n",
+        stderr: "fortfmt: numbers cut short by the end of their line: 1\n",
+      }
+  })
+}
+
+test "read takes --ignore for trimmed lines and sequence numbers, and nothing else" with scenarios {
+  with_tool(() => {
+    command = "read '(I4,F5.1)' --names year,t --missing -9999"
+    expect run_command(
+      "{command} --ignore truncated --ignore extra",
+      input: "190112.5\n1902  123 00020\n1903-9999 00030\n",
+    )
+      == CommandResult {
+        stdout: "year,t\n1901,12.5\n1902,12.3\n1903,\n",
+        stderr: lines([
+          "fortfmt: cells left empty: 1 missing",
+          "fortfmt: numbers cut short by the end of their line: 1",
+          "fortfmt: lines with text past the format's last column: 2",
+        ]),
+      }
+
+    hazard = each(Hazard.all)
+    expect run_command("{command} --ignore {hazard.name}").exit_code
+      == if hazard is :truncated | :extra { 0 } else { 2 }
   })
 }
 

@@ -5,9 +5,13 @@ import ./layout { Field, indexes }
 import ./records { DataError, Record }
 import ./schema { Schema }
 
+// The hazards that mean that a line doesn't fit its format.
+pub type Misfit = truncated | extra
+
 pub type ToCsv {
   encoding: Encoding,
   gives_reasons: Bool,
+  ignored: List<Misfit>,
   blanks: Size = 0,
   overflows: Size = 0,
   missing: Size = 0,
@@ -15,8 +19,8 @@ pub type ToCsv {
   long_lines: Size = 0,
 }
 
-pub fn ToCsv.new(encoding: Encoding, gives_reasons: Bool) -> ToCsv {
-  ToCsv { encoding, gives_reasons }
+pub fn ToCsv.new(encoding: Encoding, gives_reasons: Bool, ignored: [Misfit] = []) -> ToCsv {
+  ToCsv { encoding, gives_reasons, ignored }
 }
 
 fn new_writer() -> csv.Writer { csv.Writer.for_programs(',', line_ending: :lf) }
