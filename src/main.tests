@@ -419,3 +419,17 @@ test "write takes back a date that's read both whole and in parts" with scenario
       == CommandResult { stdout: "  123\n" }
   })
 }
+
+test "read stops at a number that its line cuts short" with scenarios {
+  with_tool(() => {
+    expect run_command(
+      "read '(I4,F5.1)' --names year,t --missing -9999 {each("", "--ignore extra")}",
+      input: "1901  123\n1902-99\n1903  456\n",
+    )
+      == refused(
+        1,
+        `line 2: t (columns 5-9) "-99" is cut short, so mend the line or give --ignore truncated`,
+        stdout: "year,t\n1901,12.3\n",
+      )
+  })
+}
