@@ -433,3 +433,24 @@ test "read stops at a number that its line cuts short" with scenarios {
       )
   })
 }
+
+test "a short line is fine if it only cuts text, logicals, blanks, asterisks or whole codes"
+    with scenarios {
+  with_tool(() => {
+    expect run_command(
+      "read '(/I4,F5.1,A4)' --names year,t,flag --missing M",
+      input: "TITLE\n1901M\nTITLE\n1902  123AB\nTITLE\n1903\nTITLE\n1904**\n",
+    )
+      == CommandResult {
+        stdout: "year,t,flag\n1901,,\n1902,12.3,AB\n1903,,\n1904,,\n",
+        stderr: lines([
+          "fortfmt: cells left empty: 1 blank, 1 overflowed, 1 missing",
+          "fortfmt: lines with text past the format's last column: 4",
+        ]),
+      }
+
+    expect run_command("read I6 --no-header --reasons --missing -99", input: "-99\n")
+      == CommandResult { stdout: "<missing -99>\n" }
+    expect run_command("read L6 --no-header", input: ".T\n") == CommandResult { stdout: "T\n" }
+  })
+}

@@ -90,6 +90,20 @@ spec fn ToCsv.has_lines(self, cells: [Text], schema: Schema, lines: [List<u8>]) 
   }
 }
 
+// Whether the line has all the columns of each of its numbers.
+spec fn has_whole_numbers(schema: Schema, fields: [Field], line: [u8]) -> Bool {
+  every field in fields {
+    schema.read(field, line) returns _
+      and (schema.read(field, line) is not :number(_) or field.start + field.width <= line.size)
+  }
+}
+
+spec fn has_no_cut_number(schema: Schema, lines: [List<u8>]) -> Bool {
+  every offset, line in lines {
+    schema.layout.lines.get(offset) is some(shape) and has_whole_numbers(schema, shape.fields, line)
+  }
+}
+
 pub fn ToCsv.row(edit self, schema: Schema, record: Record) -> Text fails DataError {
   require record.lines.size == schema.layout.lines.size
 
@@ -101,6 +115,12 @@ pub fn ToCsv.row(edit self, schema: Schema, record: Record) -> Text fails DataEr
         and cells.size == schema.names.size
         and (old self).has_lines(cells, schema, record.lines)
     }
+  }
+
+  // No row has a number that's cut short, unless the user allowed it.
+  claim @ignored == old @ignored
+  claim if succeeds {
+    @ignored.has(:truncated) or has_no_cut_number(schema, record.lines)
   }
 
   var writer = new_writer()
