@@ -19,6 +19,7 @@ SPEC.md is a short brief. These are the decisions that the owner is likeliest to
 5. What's written reads back as the same values. A row that wouldn't is refused.
 6. Every value that a whitespace-splitting reader would get wrong is flagged.
 7. With `--encoding latin1`, every byte but CR and LF goes to CSV and back inside a text.
+8. Without `--ignore truncated`, `read` never prints a row that has a number cut short.
 
 ## Other rules
 
@@ -43,7 +44,9 @@ SPEC.md is a short brief. These are the decisions that the owner is likeliest to
   otherwise need zeros that weren't measured (1.2E+5), or more than 12 after the point.
 - A blank line is a record. But blank lines at the end that don't fill a record are ignored, and the
   last record may lack lines that hold no values. Any other unfinished record is an error.
-- `read` notes on standard error the empty cells, the numbers that their line cuts short and the
+- `read` stops at a number whose line ends before its field does, even if only blanks were trimmed.
+  A line may end inside a text, a logical, blanks, asterisks or what matches one of the field's codes.
+- `read` notes on standard error the empty cells, the cut numbers that it was told to ignore and the
   lines with text past the format. They don't change the exit code.
 
 ### Missing-value codes

@@ -49,6 +49,11 @@ pub fn header(schema: Schema) -> Text {
 fn ToCsv.cell(edit self, schema: Schema, field: Field, line: [u8], line_number: Int) -> Text
     fails DataError {
   claim @encoding == old @encoding and @gives_reasons == old @gives_reasons
+  claim @ignored == old @ignored
+  claim if succeeds and schema.read(field, line) is :number(_) {
+    @ignored.has(:truncated) or field.end() <= line.size
+  }
+
   claim if succeeds {
     shows(result, schema.read(field, line), @encoding, @gives_reasons)
   }
@@ -70,7 +75,15 @@ fn ToCsv.cell(edit self, schema: Schema, field: Field, line: [u8], line_number: 
   if value is :blank and not is_empty_text { @blanks += 1 }
   if value is :overflow { @overflows += 1 }
   if value is :missing(_) { @missing += 1 }
-  if value is :number(_) and field.is_cut_short(line) { @truncated += 1 }
+  if value is :number(_) and field.is_cut_short(line) {
+    if not @ignored.has(:truncated) {
+      problem = "is cut short, so mend the line or give --ignore truncated"
+      fail DataError { line: line_number, message: "{schema.describe(field, line)} {problem}" }
+    }
+
+    @truncated += 1
+  }
+
   cell
 }
 
@@ -129,6 +142,7 @@ pub fn ToCsv.row(edit self, schema: Schema, record: Record) -> Text fails DataEr
     invariant identical(writer, writer_of(cells))
       and cells.size == indexes(schema.layout.lines[..offset]).size
     invariant (old self).has_lines(cells, schema, record.lines[..offset])
+    invariant @ignored.has(:truncated) or has_no_cut_number(schema, record.lines[..offset])
 
     shape = schema.layout.lines[offset]
     if not shape.text_past_end(line).is_empty() { @long_lines += 1 }
@@ -136,6 +150,7 @@ pub fn ToCsv.row(edit self, schema: Schema, record: Record) -> Text fails DataEr
       invariant identical(writer, writer_of(cells))
         and cells.size == indexes(schema.layout.lines[..offset]).size + done
       invariant (old self).has_fields(cells, schema, shape.fields[..done], line)
+      invariant @ignored.has(:truncated) or has_whole_numbers(schema, shape.fields[..done], line)
 
       proof layout.index_is_position(schema.layout, offset, done)
       cell = @cell(schema, field, line, record.first_line + offset)
