@@ -454,3 +454,22 @@ test "a short line is fine if it only cuts text, logicals, blanks, asterisks or 
     expect run_command("read L6 --no-header", input: ".T\n") == CommandResult { stdout: "T\n" }
   })
 }
+
+test "read stops at a line that has values and text past the format" with scenarios {
+  with_tool(() => {
+    advice = "so check the format and the encoding, or give --ignore extra"
+    expect run_command(
+      "read '(I4,F5.1)' --names year,t",
+      input: "1901  123\r1902  456\r1903  789\r",
+    ) == refused(1, "line 1: there's text past column 9, {advice}", stdout: "year,t\n")
+    expect run_command(
+      "read '(A8,I4,F5.1)' --names id,year,t --ignore truncated",
+      input: "BERN    190112.5\nZÜRICH  1901  123\n",
+    )
+      == refused(
+        1,
+        "line 2: there's text past column 17, {advice}",
+        stdout: "id,year,t\nBERN,1901,12.5\n",
+      )
+  })
+}
