@@ -117,6 +117,14 @@ spec fn has_no_cut_number(schema: Schema, lines: [List<u8>]) -> Bool {
   }
 }
 
+// Whether each line that has values has only whitespace past the format's last column.
+spec fn has_no_extra_text(schema: Schema, lines: [List<u8>]) -> Bool {
+  every offset, line in lines {
+    schema.layout.lines.get(offset) is some(shape)
+      and (shape.fields.is_empty() or every at in shape.width..line.size { line[at].is_space() })
+  }
+}
+
 pub fn ToCsv.row(edit self, schema: Schema, record: Record) -> Text fails DataError {
   require record.lines.size == schema.layout.lines.size
 
@@ -130,10 +138,15 @@ pub fn ToCsv.row(edit self, schema: Schema, record: Record) -> Text fails DataEr
     }
   }
 
-  // No row has a number that's cut short, unless the user allowed it.
+  // No row has a number that's cut short, or drops text past the format, unless the user allowed
+  // it.
   claim @ignored == old @ignored
   claim if succeeds {
     @ignored.has(:truncated) or has_no_cut_number(schema, record.lines)
+  }
+
+  claim if succeeds {
+    @ignored.has(:extra) or has_no_extra_text(schema, record.lines)
   }
 
   var writer = new_writer()
