@@ -3,11 +3,6 @@
 ## Open questions
 SPEC.md is a short brief. These are the decisions that the owner is likeliest to want changed.
 
-- **Should `read` stop when a line doesn't fit the format?** It goes on as Fortran would, with a note
-  and exit code 0. So `-9999` cut short to `-99` comes out as a measurement, a file with only CRs
-  between its records gives one row, and a line's values shift if an editor saved its Ü as UTF-8,
-  or if `cat` left a byte-order mark before it. Stopping would also refuse sound files whose lines
-  are trimmed, or end in sequence numbers.
 - **Does Ctrl-Z end a file?** Files from DOS may end in one. Here it's data, so it's an error in a
   number's field, and makes one more row in a text's.
 
@@ -20,6 +15,8 @@ SPEC.md is a short brief. These are the decisions that the owner is likeliest to
 6. Every value that a whitespace-splitting reader would get wrong is flagged.
 7. With `--encoding latin1`, every byte but CR and LF goes to CSV and back inside a text.
 8. Without `--ignore truncated`, `read` never prints a row that has a number cut short.
+9. Without `--ignore extra`, `read` never prints a row that has text past the format on a line with
+   values.
 
 ## Other rules
 
@@ -46,8 +43,10 @@ SPEC.md is a short brief. These are the decisions that the owner is likeliest to
   last record may lack lines that hold no values. Any other unfinished record is an error.
 - `read` stops at a number whose line ends before its field does, even if only blanks were trimmed.
   A line may end inside a text, a logical, blanks, asterisks or what matches one of the field's codes.
-- `read` notes on standard error the empty cells, the cut numbers that it was told to ignore and the
-  lines with text past the format. They don't change the exit code.
+- `read` stops at text past the format's last column on a line that has a field, even a blank one.
+  ASCII whitespace isn't text, and a line's unreadable field is reported first.
+- `read` notes on standard error the empty cells, the hazards that it was told to ignore and text past
+  the format on lines that are skipped whole. They don't change the exit code.
 
 ### Missing-value codes
 - A code matches both what's punched and what it means, so under `F5.1` the field `-9999` matches

@@ -53,7 +53,7 @@ rain_3  3     1-6      F6.1        -99.9
 | `--no-header` | read, write | The CSV has no row of names. |
 | `--reasons` | read | Gives `<blank>`, `<overflow>` or `<missing -9999>` in place of an empty cell. `write` turns them back. |
 | `--implied` | write | Leaves the decimal point out of F fields. |
-| `--ignore HAZARD` | check | Leaves a hazard out of the report. May be repeated. |
+| `--ignore HAZARD` | read, check | `check` leaves the hazard out of its report. `read` takes only `truncated` and `extra`, and notes them in place of stopping. May be repeated. |
 | `--summary` | check | Prints only the counts. |
 
 A format may have `Iw`, `Iw.m`, `Fw.d`, `Ew.d`, `ESw.d`, `ENw.d`, `Gw.d` (the last four with `Ee`),
@@ -63,6 +63,11 @@ A format may have `Iw`, `Iw.m`, `Fw.d`, `Ew.d`, `ESw.d`, `ENw.d`, `Gw.d` (the la
 The hazards are `touching`, `overflow`, `blank`, `missing`, `implied`, `exponent` (1D3 or 1-100),
 `split` (a blank inside), `shifted`, `truncated` (the line ends inside a number), `unreadable` and
 `extra` (text past the format's last column).
+
+`read` stops at a line that doesn't fit the format: one that ends inside a number, or that has values
+and text past the last column. For a sound file, give `--ignore truncated` if its lines are trimmed,
+and `--ignore extra` if they end in sequence numbers. A shifted line that still fits its format can't
+be noticed.
 
 The exit code is 1 if `check` flagged something or the data can't be converted, and 2 for a wrong
 command line, a wrong format, a file that can't be read or output that can't be written. `read` and
@@ -91,6 +96,9 @@ Proved, for all inputs on which the code doesn't panic or run out of memory:
   that isn't a measurement has an empty cell, or a mark with `--reasons`. The proof stops at the
   cells that the CSV library is given, so quoting and printing them are only tested. So are the
   header, and that every readable record gets a row.
+- **Lines that don't fit.** Unless that hazard is ignored, `read` makes no row of a record in which a
+  line ends inside a number, or a line with values has text past the format's last column. Finding
+  that column, the messages and notes, and that no other line is refused are only tested.
 - **The end of a file.** An unfinished record is never dropped if it has any text, and never read if
   a line with a value is lacking.
 - **Checking.** If `check` finds no hazard in a value, then the word in its place is the field's own

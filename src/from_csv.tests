@@ -34,7 +34,7 @@ test "digits that several fields read can be written back, however the fields ov
   for second in fields {
     schema = Schema(Layout(descriptors.parse("{first},{second},T2,I2")), ["a", "b", "c"], [])
     for n in 0..16 {
-      line = n.to_radix(2, 4)
+      line = n.to_radix(2, 4)[..schema.layout.lines[0].width]
       row = reader.row(schema, Record { first_line: 1, lines: [copy line.bytes] })
       cells = csv.rows(row, ',')[0]
       written = writer.record(schema, Row { line: 1, cells }) catch e {

@@ -473,3 +473,18 @@ test "read stops at a line that has values and text past the format" with scenar
       )
   })
 }
+
+test "only text counts as past the format, and not on a line that's skipped whole" with scenarios {
+  with_tool(() => {
+    expect run_command("read '(2X/I2/I2,2X)' --no-header", input: "TITLE\n 1 \t\r\n 2ab\n")
+      == CommandResult {
+        stdout: "1,2\n",
+        stderr: "fortfmt: lines with text past the format's last column: 1\n",
+      }
+
+    expect run_command("read '(I2/I2,2X)' --no-header", input: " 1\n    x\n") == refused(
+      1,
+      "line 2: there's text past column 4, so check the format and the encoding, or give --ignore extra",
+    )
+  })
+}

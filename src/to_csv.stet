@@ -1,7 +1,7 @@
 // Converts records to rows of CSV.
 import csv
 import ./cells { Encoding, reason, shows, to_cell }
-import ./layout { Field, indexes }
+import ./layout { Field, Line, indexes }
 import ./records { DataError, Record }
 import ./schema { Schema }
 
@@ -87,6 +87,20 @@ fn ToCsv.cell(edit self, schema: Schema, field: Field, line: [u8], line_number: 
   cell
 }
 
+// A line that the format skips whole, such as a title, has no value that could be lost or shifted.
+fn ToCsv.check_end(edit self, shape: Line, line: [u8], line_number: Int) fails DataError {
+  if shape.text_past_end(line).is_empty() { return }
+  if not shape.fields.is_empty() and not @ignored.has(:extra) {
+    advice = "check the format and the encoding, or give --ignore extra"
+    fail DataError {
+      line: line_number,
+      message: "there's text past column {shape.width}, so {advice}",
+    }
+  }
+
+  @long_lines += 1
+}
+
 // Whether each field's value is in the cell that's under its name.
 spec fn ToCsv.has_fields(self, cells: [Text], schema: Schema, fields: [Field], line: [u8]) -> Bool {
   every field in fields {
@@ -156,9 +170,9 @@ pub fn ToCsv.row(edit self, schema: Schema, record: Record) -> Text fails DataEr
       and cells.size == indexes(schema.layout.lines[..offset]).size
     invariant (old self).has_lines(cells, schema, record.lines[..offset])
     invariant @ignored.has(:truncated) or has_no_cut_number(schema, record.lines[..offset])
+    invariant @ignored.has(:extra) or has_no_extra_text(schema, record.lines[..offset])
 
     shape = schema.layout.lines[offset]
-    if not shape.text_past_end(line).is_empty() { @long_lines += 1 }
     for done, field in shape.fields {
       invariant identical(writer, writer_of(cells))
         and cells.size == indexes(schema.layout.lines[..offset]).size + done
@@ -170,6 +184,8 @@ pub fn ToCsv.row(edit self, schema: Schema, record: Record) -> Text fails DataEr
       writer.write_cell(cell)
       spec cells = cells + [cell]
     }
+
+    @check_end(shape, line, record.first_line + offset)
   }
 
   finished(writer)
