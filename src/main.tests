@@ -488,3 +488,12 @@ test "only text counts as past the format, and not on a line that's skipped whol
     )
   })
 }
+
+test "two codes with a blank between them are refused" with scenarios {
+  with_tool(() => {
+    expect run_command(
+      "read '(I4,F5.1)' --names year,t --missing '-99 -9'",
+      input: "1901  -99\n1902   -9\n",
+    ) == refused(2, `--missing: "-99 -9" is several words, so put a comma between codes`)
+  })
+}
