@@ -497,3 +497,30 @@ test "two codes with a blank between them are refused" with scenarios {
     ) == refused(2, `--missing: "-99 -9" is several words, so put a comma between codes`)
   })
 }
+
+test "every command refuses a code of several words just if one is a number" with scenarios {
+  with_tool(() => {
+    // write's input may end, or be refused, before it knows the names.
+    (command, input) = each(
+      ("read", ""),
+      ("check", ""),
+      ("explain", ""),
+      ("write", "t\n"),
+      ("write", ""),
+      ("write", "x\n"),
+    )
+    options = "{command} I4 --names t --missing"
+    prefix = each("", "t=M,")
+    joined = ["-99 -9", "M\t1.5", "1D20  M", "NO +0 DATA", "-99\u{a0}-9", "-99\n-9"]
+    for code in joined {
+      result = run_command("{options} '{prefix}{code}'", input: input)
+      expect result.exit_code == 2 and result.stdout == ""
+      expect result.stderr.ends_with("put a comma between codes\n")
+    }
+
+    usual = run_command("{options} M", input: input).exit_code
+    for code in ["NO DATA", "-99, -9", " -99 ", "- -", "N1 2X"] {
+      expect run_command("{options} '{prefix}{code}'", input: input).exit_code == usual
+    }
+  })
+}
