@@ -60,6 +60,8 @@ SPEC.md is a short brief. These are the decisions that the owner is likeliest to
 - With `--encoding latin1`, a code that isn't ASCII is refused.
 - One `--missing` has one list of names, so `t=-99,rain=-9` is refused. A code can only have `=` in
   it if it has nothing else.
+- A code of several words is refused if any of them is a number, so `-99 -9` is and `NO DATA` isn't.
+  Any of Unicode's spaces separates words. `write` refuses a malformed code before it reads anything.
 - A code for `t` also applies to `t_1`, `t_2` and so on, but not to `t_max` or `t_max_1`.
 
 ### Writing

@@ -125,6 +125,9 @@ fn next_row(edit input: io.Reader, edit rows: Rows) -> Row? {
 fn write(format: Str, take input: io.Reader, options: Options, own: Write) {
   shape = layout_for(format, options)
   var rows = Rows(shape.value_count), headings = given_names(shape, options)
+
+  // A wrong code is refused even if the input has no header to give the names.
+  for declaration in options.missing { _ = missing.codes_in(declaration) }
   if not own.no_header {
     header = next_row(edit input, edit rows) else return
     check_header(header, shape, headings, missing.for_every_value(options.missing))

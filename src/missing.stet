@@ -1,4 +1,5 @@
 // Missing-value codes, and the columns that they're declared for.
+import unicode
 import ./decimal { Decimal, Numeral }
 
 pub data MissingError { message: Text }
@@ -88,6 +89,29 @@ fn covers(selector: Str, name: Str) -> Bool {
 // In `t=-99,rain=-9`, the last part is meant for rain, and isn't a code for t. But === may be one.
 fn is_declaration(text: Str) -> Bool { text.has('=') and text.bytes.any(c => c != '=') }
 
+// `-99 -9` is meant as two codes, and would match neither. But NO DATA is one.
+fn lacks_comma(text: Str) -> Bool {
+  words = unicode.words(text)
+  words.size > 1 and words.any(word => Numeral.parse(word) is not none)
+}
+
+// Returns the codes that a declaration lists, whichever names they're for.
+pub fn codes_in(declaration: Str) -> List<Code> fails MissingError {
+  claim if succeeds { texts(result) == listed_codes(declaration.bytes) }
+
+  codes = (declaration.cut('=').1 else declaration).split(',').map(text => Code(text.trim()))
+  if codes.any(code => code.text.is_empty()) { fail MissingError { message: "a code is empty" } }
+  if codes.first_where(code => is_declaration(code.text)) is some(code) {
+    fail MissingError { message: "\"{code.text}\" needs a --missing of its own" }
+  }
+
+  if codes.first_where(code => lacks_comma(code.text)) is some(code) {
+    fail MissingError { message: "\"{code.text}\" is several words, so put a comma between codes" }
+  }
+
+  codes
+}
+
 // Returns the codes for each name. A declaration is `CODE,…` for all of them, or `NAME,…=CODE,…`.
 pub fn assign(declarations: [Text], names: [Text]) -> List<List<Code>> fails MissingError {
   claim if succeeds { result.size == names.size }
@@ -106,13 +130,8 @@ pub fn assign(declarations: [Text], names: [Text]) -> List<List<Code>> fails Mis
       texts(assigned[index]) == declared_for(declarations[..done], name.bytes)
     }
 
+    codes = codes_in(declaration)
     (before, after) = declaration.cut('=')
-    codes = (after else before).split(',').map(text => Code(text.trim()))
-    if codes.any(code => code.text.is_empty()) { fail MissingError { message: "a code is empty" } }
-    if codes.first_where(code => is_declaration(code.text)) is some(code) {
-      fail MissingError { message: "\"{code.text}\" needs a --missing of its own" }
-    }
-
     selectors: List<Str> = if after is none {
       []
     } else {
@@ -124,7 +143,6 @@ pub fn assign(declarations: [Text], names: [Text]) -> List<List<Code>> fails Mis
       fail MissingError { message: "no value is named \"{unknown}\"" }
     }
 
-    prove texts(codes) == listed_codes(declaration.bytes)
     spec earlier = assigned
     for index, name in names {
       invariant assigned.size == names.size
