@@ -524,3 +524,12 @@ test "every command refuses a code of several words just if one is a number" wit
     }
   })
 }
+
+test "a DOS end-of-file mark doesn't make a row" with scenarios {
+  with_tool(() => {
+    expect run_command(
+      "read '(A4,F5.1)' --names id,t",
+      input: "BERN  123\r\nGENF  -45\r\n\u{1a}\u{1a}",
+    ) == CommandResult { stdout: "id,t\nBERN,12.3\nGENF,-4.5\n" }
+  })
+}
