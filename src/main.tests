@@ -533,3 +533,22 @@ test "a DOS end-of-file mark doesn't make a row" with scenarios {
     ) == CommandResult { stdout: "id,t\nBERN,12.3\nGENF,-4.5\n" }
   })
 }
+
+test "Ctrl-Z is nothing at a file's very end, and like Ctrl-Y anywhere else" with scenarios {
+  with_tool(() => {
+    command = each("read A2,I1", "check A2,I1", "read A2/A2 --skip 1")
+    start = each("", "\u{feff}")
+    keys = ["A", "\u{1a}", "\r", "\n"]
+    size = each(0..=3)
+    for n in 0..4.pow(size) {
+      body = start + List.filled_by(size, place => keys[n / 4.pow(place) % 4]).join("")
+      plain = body.trim_end_chars("\u{1a}").replace("\u{1a}", "\u{19}")
+      expected = run_command(command, input: plain)
+      for end in ["", "\u{1a}\u{1a}"] {
+        var found = run_command(command, input: body + end)
+        found.stdout = found.stdout.replace("\u{1a}", "\u{19}")
+        expect found == expected
+      }
+    }
+  })
+}
