@@ -1,10 +1,7 @@
 # Notes
 
 ## Open questions
-SPEC.md is a short brief. These are the decisions that the owner is likeliest to want changed.
-
-- **Does Ctrl-Z end a file?** Files from DOS may end in one. Here it's data, so it's an error in a
-  number's field, and makes one more row in a text's.
+None.
 
 ## Rules that must always hold
 1. Every value is read from the line and the columns where Fortran would read it.
@@ -32,6 +29,8 @@ SPEC.md is a short brief. These are the decisions that the owner is likeliest to
 ### Reading
 - Columns count bytes. Lines end in LF or CR LF, and a short one is padded with blanks. A UTF-8
   byte-order mark at the start of the file is dropped.
+- `read` and `check` end the file before any run of Ctrl-Z bytes at its very end. Anywhere else that
+  byte is data, even before a last line ending, and so it is in `write`'s CSV.
 - A literal in the format skips its columns, whatever they hold.
 - A blank field is an empty cell, never zero, even under `BZ`.
 - Blanks inside a number are ignored, or are zeros under `BZ`. A lone sign or point, a comma, a tab,

@@ -113,8 +113,9 @@ do: the same number, text or logical, and no measurement for an empty cell. A co
 to hold that very code. Finding which code a cell stands for, telling a header from data, joining
 the lines, and that a row that fits is accepted are only tested.
 
-Only tested: parsing formats, finding each field's line, columns and modes, gathering lines into
-records, parsing CSV, passing on the command line's options and the spellings that `write` chooses.
+Only tested: parsing formats, finding each field's line, columns and modes, dropping a final
+Ctrl-Z, gathering lines into records, parsing CSV, passing on the command line's options and the
+spellings that `write` chooses.
 The tests include models of the layout and of gathering, round trips of short fields, and a
 comparison with Python's decimals and `split` on random formats. The layout's model and that
 comparison both draw `--values`, `:`, `kP` and `BZ`. The expected output comes from the Fortran

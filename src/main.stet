@@ -63,6 +63,7 @@ Options is cli.Cli {
 
 const data_code: u8 = 1
 const usage_code: u8 = 2
+const ctrl_z = ascii_set("\u{1a}")
 
 // A literal takes a column for each of its bytes, so the format is encoded as the records are.
 fn layout_for(format: Str, options: Options) -> Layout {
@@ -88,9 +89,23 @@ fn print_notes(notes: [Text]) {
   for note in notes { io.print_error("fortfmt: {note}") }
 }
 
+// Reads a line as if the input ended before any DOS end-of-file marks at its very end.
+fn next_line(edit input: io.Reader) -> List<u8>? {
+  start = input.position()
+  var line = try input.read_line()
+
+  // read_line drops a line ending of one or two bytes, and a byte-order mark of three.
+  dropped = input.position() - start - line.size
+  has_ending = dropped is not 0 | 3
+  if has_ending { return line }
+
+  line.truncate(line.trim_end_chars(ctrl_z).size)
+  if line.is_empty() and dropped == 0 { none } else { line }
+}
+
 fn each_record<E>(edit input: io.Reader, shape: Layout, skip: Count, handle: fn(Record) fails E) {
   var gatherer = Gatherer(skip)
-  while input.read_line() is some(line) {
+  while next_line(edit input) is some(line) {
     if gatherer.add(shape, line) is some(record) { handle(record) }
   }
 
