@@ -1,14 +1,17 @@
 # Notes
 
 ## Open questions
-None.
+- **Does `write`'s header count as `--names` in rule 5?** It's taken to. With a header of `t`,
+  `write I4 --missing t=-9` needs no `--names`, but `read` has no header, and exits with 2 until it's
+  given `--names t`.
 
 ## Rules that must always hold
 1. Every value is read from the line and the columns where Fortran would read it.
 2. No digit is changed, lost or made up on the way to CSV.
 3. A written decimal point overrides the implied one.
 4. A declared missing-value code, an overflowed field or a blank never comes out as a measurement.
-5. What's written reads back as the same values. A row that wouldn't is refused.
+5. Whatever `write` writes, `read` accepts under the same format and options with no `--ignore`, and
+   gives the same values. A row that wouldn't read back is refused.
 6. Every value that a whitespace-splitting reader would get wrong is flagged.
 7. With `--encoding latin1`, every byte but CR and LF goes to CSV and back inside a text.
 8. Without `--ignore truncated`, `read` never prints a row that has a number cut short.

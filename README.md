@@ -110,8 +110,9 @@ Proved, for all inputs on which the code doesn't panic or run out of memory:
 Checked on every call: `write` reads each line back with the program's own reader, and refuses the
 row unless every value is the same. It's proved that a line that passes says what the row's cells
 do: the same number, text or logical, and no measurement for an empty cell. A code's field is checked
-to hold that very code. Finding which code a cell stands for, telling a header from data, joining
-the lines, and that a row that fits is accepted are only tested.
+to hold that very code. It's also proved that the line has all of each field's columns and nothing
+past the format's last, so `read` needs no `--ignore` for it. Finding which code a cell stands for,
+telling a header from data, joining the lines, and that a row that fits is accepted are only tested.
 
 Only tested: parsing formats, finding each field's line, columns and modes, dropping a final
 Ctrl-Z, gathering lines into records, parsing CSV, passing on the command line's options and the

@@ -118,7 +118,9 @@ spec fn says_its_cell(
 fn FromCsv.piece(edit self, schema: Schema, field: Field, row: Row) -> Piece {
   claim @encoding == old @encoding
   claim if succeeds {
-    result.field == field and says_its_cell(result.value, schema, field, row, @encoding)
+    result.field == field
+      and result.text.size == field.width
+      and says_its_cell(result.value, schema, field, row, @encoding)
   }
 
   codes = schema.codes[field.index]
@@ -141,12 +143,18 @@ fn FromCsv.line(edit self, schema: Schema, shape: Line, row: Row) -> List<u8> fa
     }
   }
 
+  // It fits its format, so read needs no --ignore for it.
+  claim if succeeds and schema.layout.lines.has(shape) {
+    result.size <= shape.width and shape.fields.all(field => field.end() <= result.size)
+  }
+
   var pieces = List<Piece>()
   pieces.reserve(shape.fields.size)
   for done, field in shape.fields {
     invariant @encoding == old @encoding and pieces.size == done
     invariant every at, piece in pieces {
       piece.field == shape.fields[at]
+        and piece.text.size == piece.field.width
         and says_its_cell(piece.value, schema, piece.field, row, @encoding)
     }
 

@@ -16,6 +16,11 @@ pub data Caption { start: Count, text: List<u8> }
 // `width` reaches the last column that the format reads or skips.
 pub data Line { fields: List<Field> = [], captions: List<Caption> = [], width: Count = 0 }
 
+pub spec fn Line.is_wide_enough(self) -> Bool {
+  @fields.all(field => field.start + field.width <= @width)
+    and @captions.all(caption => caption.start + caption.text.size <= @width)
+}
+
 // The fields' indexes, in the order that they're read.
 pub spec fn indexes(lines: [Line]) -> List<Int> {
   lines.flat_map(line => line.fields.map(field => Int(field.index)))
@@ -25,6 +30,7 @@ pub type Layout { pub readonly lines: List<Line>, pub readonly value_count: Size
   where lines.size > 0
   // Each value has one field, and they come in order, so an index finds its name, codes and cell.
   claim indexes(@lines) == range_list(0, @value_count)
+  claim @lines.all(line => line.is_wide_enough())
 
 pub table LayoutError | message: Str {
   no_values           | "it has no descriptor that holds a value"
@@ -83,6 +89,7 @@ type Walker {
 }
   claim @placed <= @wanted
   claim indexes(@lines) + @line.fields.map(field => Int(field.index)) == range_list(0, @placed)
+  claim @lines.all(line => line.is_wide_enough()) and @line.is_wide_enough()
   claim every method { @wanted == old @wanted }
 
 fn Walker.move_to(edit self, column: Size) {
@@ -106,9 +113,10 @@ fn Walker.walk(edit self, item: Item) -> Bool {
   match item {
     :value(kind, width) => {
       if @placed == @wanted { return false }
-      @line.fields.push(Field { index: @placed, start: @column, width, kind, modes: @modes })
+      start = @column
+      @move_to(start + width)
+      @line.fields.push(Field { index: @placed, start, width, kind, modes: @modes })
       @placed += 1
-      @move_to(@column + width)
     }
     :group(times, items) => for _ in 0..times {
       if items.is_empty() { break }
@@ -118,8 +126,9 @@ fn Walker.walk(edit self, item: Item) -> Bool {
       if not @walk(repeated) { return false }
     }
     :literal(text) => {
-      @line.captions.push(Caption { start: @column, text })
-      @move_to(@column + text.size)
+      start = @column
+      @move_to(start + text.size)
+      @line.captions.push(Caption { start, text })
     }
     :move_right(distance) => @move_to(@column + distance)
     :move_left(distance) => @move_to(max(@column - distance, 0))  // TL stops at the first column.

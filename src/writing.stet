@@ -76,6 +76,8 @@ fn FieldWriter.code(self, code: Code, meant: Value) -> List<u8>? {
 
 // Returns the field's characters, or none if it can't hold the value exactly.
 pub fn FieldWriter.write(self, value: Value) -> List<u8>? {
+  claim if result is some(text) { text.size == @field.width }
+
   match value {
     :number(number) => @spelled(number, value)
     :text(text) => @verbatim(text, value)
@@ -116,8 +118,18 @@ fn place(edit line: List<u8>, start: Size, text: [u8], keeps_zeros: Bool = false
   }
 }
 
+// Whether the line ends with the caption or the piece that reaches furthest.
+pub spec fn just_holds(line: [u8], captions: [Caption], pieces: [Piece]) -> Bool {
+  pieces.all(piece => piece.field.start + piece.text.size <= line.size)
+    and (line.is_empty()
+      or captions.any(caption => caption.start + caption.text.size == line.size)
+      or pieces.any(piece => piece.field.start + piece.text.size == line.size))
+}
+
 // Each piece covers those before it. With `keeps_zeros`, a number's padding doesn't cover a zero.
 fn overlaid(captions: [Caption], pieces: [Piece], keeps_zeros: Bool) -> List<u8> {
+  claim just_holds(result, captions, pieces)
+
   var line = List<u8>()
   for caption in captions { place(edit line, caption.start, caption.text) }
   for piece in pieces {
@@ -132,6 +144,8 @@ pub fn join_line(schema: Schema, captions: [Caption], pieces: [Piece]) -> List<u
   claim if succeeds {
     every piece in pieces { agrees(schema.read(piece.field, result), piece.value) }
   }
+
+  claim if succeeds { just_holds(result, captions, pieces) }
 
   // A code is never replaced by another: its field would be missing if it were the only code.
   claim if succeeds {
