@@ -119,5 +119,6 @@ Ctrl-Z, gathering lines into records, parsing CSV, passing on the command line's
 spellings that `write` chooses.
 The tests include models of the layout and of gathering, round trips of short fields, and a
 comparison with Python's decimals and `split` on random formats. The layout's model and that
-comparison both draw `--values`, `:`, `kP` and `BZ`. The expected output comes from the Fortran
-standard's rules, and hasn't been compared with a Fortran compiler's.
+comparison both draw `--values`, `:`, `kP` and `BZ`, and the comparison also cuts and lengthens lines.
+The expected output comes from the Fortran standard's rules, and hasn't been compared with a Fortran
+compiler's.

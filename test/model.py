@@ -91,7 +91,7 @@ def run_format(group, count):
 
 
 def make_record(flat):
-    """Returns the record's lines, each with its text and its (first column, value) pairs."""
+    """Returns the record's lines, each with its text and a (first column, width, BZ, value) for each field."""
     lines, scale, blanks_are_zeros = [["", []]], 0, False
     for letter, width, places in flat:
         if letter == "P":
@@ -104,7 +104,7 @@ def make_record(flat):
             lines[-1][0] += " "
         elif letter in VALUE_LETTERS:
             text, value = make_field(letter, width, places, scale, blanks_are_zeros)
-            lines[-1][1].append((len(lines[-1][0]) + 1, value))
+            lines[-1][1].append((len(lines[-1][0]) + 1, width, blanks_are_zeros, value))
             lines[-1][0] += text
     return lines
 
@@ -122,6 +122,21 @@ def cells(text):
     return [cell for row in list(csv.reader(io.StringIO(text)))[1:] for cell in row]
 
 
+def damage(line, fields):
+    """Lengthens or cuts the line. Returns it, and what read has to stop at, if anything."""
+    if rng.random() < 0.4:
+        return line + rng.choice(["x", "  00020", "\r1"]), "extra" if fields else None
+    size = rng.randint(0, len(line))
+    for column, width, blanks_are_zeros, value in fields:
+        left = line[column - 1:size]
+        if size < column - 1 + width and not isinstance(value, str) and left.strip(" *"):
+            punched = left.ljust(width).lstrip().replace(" ", "0" if blanks_are_zeros else "")
+            is_number = re.search(r"\d", left) and re.fullmatch(
+                r"-?(\d+\.?\d*|\.\d+)(([ED][-+]?|[-+])0*\d{1,9})?", punched)
+            return line[:size], "truncated" if is_number else "unreadable"
+    return line[:size], None
+
+
 for _ in range(600):
     form, group = make_format()
     form, count, options = f"(I4,{form})", 1 + count_values(group), []
@@ -131,7 +146,7 @@ for _ in range(600):
     flat = run_format(group, count)
     lines = [line for _ in range(8) for line in make_record(flat)]
     text = "".join(line + "\n" for line, _ in lines)
-    values = [value for _, fields in lines for _, value in fields]
+    values = [value for _, fields in lines for *_, value in fields]
 
     # Reading gives every digit, trailing zeros included.
     table = run("read", form, *options, text=text).stdout
@@ -147,6 +162,22 @@ for _ in range(600):
         for cell, value in zip(cells(again), values, strict=True):
             assert means(cell, value), (form, style, cell, value)
 
+    # A line that doesn't fit stops read after the rows before it, unless that hazard is ignored.
+    at = rng.randrange(len(lines))
+    texts = [line for line, _ in lines]
+    texts[at], hazard = damage(*lines[at])
+    damaged = "".join(line + "\n" for line in texts) + "\x1a" * rng.randint(0, 2)
+    for ignored in [[], ["truncated"], ["extra"], ["truncated", "extra"]]:
+        stops = hazard is not None and hazard not in ignored
+        done = run("read", form, *options, *(f"--ignore={name}" for name in ignored),
+                   text=damaged, codes=(1 if stops else 0,))
+        if stops:
+            words = "can't be read" if hazard == "unreadable" else f"--ignore {hazard}"
+            assert f"line {at + 1}: " in done.stderr and words in done.stderr, (form, done.stderr)
+            assert cells(done.stdout) == cells(table)[:at // (len(lines) // 8) * count], form
+        else:
+            assert len(cells(done.stdout)) == len(values), (form, texts[at])
+
     # A value is flagged if splitting gets it wrong. One that splitting gets right is flagged
     # only if a neighbor touches it, or if the word came from another field by luck.
     report = run("check", form, *options, text=text, codes=(0, 1)).stdout
@@ -154,7 +185,7 @@ for _ in range(600):
                in re.findall(r'^line (\d+): \w+ \(columns (\d+)-\d+\) ".*": ([a-z, ]+) \(', report, re.M)}
     for number, (line, fields) in enumerate(lines, 1):
         words = line.split()
-        for position, (column, value) in enumerate(fields):
+        for position, (column, *_, value) in enumerate(fields):
             if isinstance(value, str):
                 value = value.lstrip()  # Losing the blanks before a text isn't a hazard.
             is_right = value is not None and position < len(words) and means(words[position], value)

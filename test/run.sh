@@ -35,7 +35,13 @@ cmp daily out
 expect_exit 1 "$PROGRAM" check "$format" daily --missing -9999 --summary
 expect_text out '50,000  missing'
 
-# So does one record that holds a quarter-degree grid of the globe.
+# With only CRs between them they're one line of 13 MB, which stops read with a short message.
+tr '\n' '\r' < daily > one_line
+expect_exit 1 "$PROGRAM" read "$format" one_line --missing -9999
+expect_text err 'line 1: there'
+[ "$(wc -c < err)" -lt 200 ]
+
+# One record that holds a quarter-degree grid of the globe comes back byte for byte too.
 awk 'BEGIN { for (n = 1; n <= 1036800; n++) printf "%8.2f%s", n % 9000 / 100, n % 10 ? "" : "\n" }' > grid
 "$PROGRAM" read '(10F8.2)' --values 1036800 grid | "$PROGRAM" write '(10F8.2)' --values 1036800 > out
 cmp grid out
