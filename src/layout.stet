@@ -197,6 +197,7 @@ pub proof fn index_is_position(layout: Layout, line: Int, at: Int) {
 
   claim layout.lines[line].fields[at].index == indexes(layout.lines[..line]).size + at
 
+  // The earlier lines' indexes come first, and an index equals its place in the whole list.
   lines = layout.lines
   prove indexes(lines)
     == indexes(lines[..line]) + indexes([lines[line]]) + indexes(lines[line + 1..])
