@@ -4,6 +4,8 @@
 - **Does `write`'s header count as `--names` in rule 5?** It's taken to. With a header of `t`,
   `write I4 --missing t=-9` needs no `--names`, but `read` has no header, and exits with 2 until it's
   given `--names t`.
+- **Should a line that `--skip` drops be checked for CRs?** It isn't, so a file with only CRs between
+  its records is skipped whole by `--skip 1`, and gives no rows, with exit code 0.
 
 ## Rules that must always hold
 1. Every value is read from the line and the columns where Fortran would read it.

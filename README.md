@@ -97,8 +97,9 @@ Proved, for all inputs on which the code doesn't panic or run out of memory:
   cells that the CSV library is given, so quoting and printing them are only tested. So are the
   header, and that every readable record gets a row.
 - **Lines that don't fit.** Unless that hazard is ignored, `read` makes no row of a record in which a
-  line ends inside a number, or a line with values has text past the format's last column. Finding
-  that column, the messages and notes, and that no other line is refused are only tested.
+  line ends inside a number that isn't a code, or a line with values has text past the format's last
+  column. Finding that column, the messages and notes, and that no other line is refused are only
+  tested.
 - **The end of a file.** An unfinished record is never dropped if it has any text, and never read if
   a line with a value is lacking.
 - **Checking.** If `check` finds no hazard in a value, then the word in its place is the field's own
@@ -116,9 +117,8 @@ telling a header from data, joining the lines, and that a row that fits is accep
 
 Only tested: parsing formats, finding each field's line, columns and modes, dropping a final
 Ctrl-Z, gathering lines into records, parsing CSV, passing on the command line's options and the
-spellings that `write` chooses.
-The tests include models of the layout and of gathering, round trips of short fields, and a
-comparison with Python's decimals and `split` on random formats. The layout's model and that
-comparison both draw `--values`, `:`, `kP` and `BZ`, and the comparison also cuts and lengthens lines.
-The expected output comes from the Fortran standard's rules, and hasn't been compared with a Fortran
-compiler's.
+spellings that `write` chooses. The tests include models of the layout and of gathering, round trips
+of short fields, and a comparison with Python's decimals and `split` on random formats, which also
+cuts and lengthens lines. The layout's model and that comparison both draw `--values`, `:`, `kP` and
+`BZ`. The expected output comes from the Fortran standard's rules, and hasn't been compared with a
+Fortran compiler's.
