@@ -1,24 +1,25 @@
 # Notes
 
 ## Open questions
-- **Does `write`'s header count as `--names` in rule 5?** It's taken to. With a header of `t`,
-  `write I4 --missing t=-9` needs no `--names`, but `read` has no header, and exits with 2 until it's
-  given `--names t`.
-- **Should a line that `--skip` drops be checked for CRs?** It isn't, so a file with only CRs between
-  its records is skipped whole by `--skip 1`, and gives no rows, with exit code 0.
+- **Should a file with only CRs stop `read` if blank lines follow it?** It doesn't. `--skip 1` then
+  drops all of its text but not every line, so the skipped line stays unchecked, and the exit code
+  is 0.
 
 ## Rules that must always hold
 1. Every value is read from the line and the columns where Fortran would read it.
 2. No digit is changed, lost or made up on the way to CSV.
 3. A written decimal point overrides the implied one.
 4. A declared missing-value code, an overflowed field or a blank never comes out as a measurement.
-5. Whatever `write` writes, `read` accepts under the same format and options with no `--ignore`, and
-   gives the same values. A row that wouldn't read back is refused.
+5. Whatever `write` prints, even if it stops early, `read` accepts under the same formats and options
+   with no `--ignore`, and gives the same values. The CSV's header counts as `--names`. A row that
+   wouldn't read back is refused.
 6. Every value that a whitespace-splitting reader would get wrong is flagged.
 7. With `--encoding latin1`, every byte but CR and LF goes to CSV and back inside a text.
 8. Without `--ignore truncated`, `read` never prints a row that has a number cut short.
 9. Without `--ignore extra`, `read` never prints a row that has text past the format on a line with
    values.
+10. Each record that's read gives exactly one row, which has the values of its own block's lead, and
+    no lead is lost.
 
 ## Other rules
 
@@ -36,6 +37,8 @@
   byte-order mark at the start of the file is dropped.
 - `read` and `check` end the file before any run of Ctrl-Z bytes at its very end. Anywhere else that
   byte is data, even before a last line ending, and so it is in `write`'s CSV.
+- If `--skip` drops every line of a file, and one of them has a CR with text after it, `read` and
+  `check` stop with exit code 1 at the first such line. Otherwise skipped lines aren't checked.
 - A literal in the format skips its columns, whatever they hold.
 - A blank field is an empty cell, never zero, even under `BZ`.
 - Blanks inside a number are ignored, or are zeros under `BZ`. A lone sign or point, a comma, a tab,
@@ -51,6 +54,30 @@
   ASCII whitespace isn't text, and a line's unreadable field is reported first.
 - `read` notes on standard error the empty cells, the hazards that it was told to ignore and text past
   the format on lines that are skipped whole. They don't change the exit code.
+
+### Blocks
+- A lead has a record's limits to itself, and the rules for a record's fields and lines apply to it.
+- COUNT is matched letter for letter against the names of the lead's I fields. A whole name wins over
+  a pair, so a name may have `..` in it. COUNT is refused if it could mean several fields or pairs,
+  or if it names one field twice, as `n..n` does. `write` can't check it if it has neither names nor
+  a header.
+- A count may have any number of digits. A count of -0 is 0, and so is a `last` just below `first`.
+- `read` and `check` stop at a count that's negative, or that needs a value that's blank, overflowed,
+  missing or unreadable, whatever is ignored. That's reported before the lead's other faults, and
+  `check` flags nothing of that lead. A count that's cut short is used by `check`, and by `read` with
+  `--ignore truncated`.
+- They also stop if the file ends inside a block. As without blocks, its last record or lead may lack
+  lines that hold no values, and blank lines that don't fill a record aren't one.
+- Both messages give the lead's first line, and `check` prints no summary after either.
+- Inside a block a blank line is a record. Blank lines after the last block are ignored, but before
+  a block they're read as its lead.
+- A block of no records gives one row whose record cells are empty, even under `--reasons`. The
+  notes and `check`'s summary don't count those cells, and count a lead's values once for the block.
+- `write` takes a block's count from the lead that it makes of the first row, so `2.0` is 2. It
+  refuses a count that `read` would stop at, a later row whose lead cells differ by a letter, and a
+  count of 0 with a record cell that has more than blanks, even a mark. If the CSV ends inside a
+  block, it gives the line of that block's first row.
+- `write` prints only whole blocks, so it holds one block's lines in memory.
 
 ### Missing-value codes
 - A code matches both what's punched and what it means, so under `F5.1` the field `-9999` matches
@@ -88,7 +115,7 @@
   if its values only agree in another spelling, such as an implied point without `--implied`.
 - `write` always takes marks. A cell such as `<missing M>` stands for that code in any column, even
   one of text, and is refused if the code isn't declared.
-- The first record is refused if it would start with the bytes of a byte-order mark.
+- The first record or lead is refused if it would start with the bytes of a byte-order mark.
 - Blank lines in the CSV are skipped, unless it has one column, where each is an empty cell.
 
 ### Checking
