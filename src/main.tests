@@ -552,3 +552,26 @@ test "Ctrl-Z is nothing at a file's very end, and like Ctrl-Y anywhere else" wit
     }
   })
 }
+
+test "read and check stop if --skip drops a whole file that has text after a CR" with scenarios {
+  with_tool(() => {
+    (command, header) = each(("read", "field_1\n"), ("check", ""))
+    message = "--skip drops the whole file, since a CR alone doesn't end a line, so change CR to LF"
+    end = each("", "\r", "\n", "\r\n", "\r\u{1a}")
+    expect run_command("{command} I4 --skip 1", input: "YEARS\r1901\r1902{end}")
+      == refused(1, "line 1: {message}", stdout: header)
+    expect run_command("{command} I4 --skip {each(4, 9)}", input: "A\r\n\r \rB\nC\rD\nE{end}")
+      == refused(1, "line 2: {message}", stdout: header)
+  })
+}
+
+test "otherwise, skipped lines aren't checked" with scenarios {
+  with_tool(() => {
+    command = each("read", "check")
+    input = each("A\r", "A\r\r\n", "A\r \t\n", "A\r\u{1a}", "A\r\nB\r\n")
+    expect run_command("{command} I4 --skip 2", input: input) == run_command("{command} I4")
+    rest = each("1901\n", "\n")
+    expect run_command("{command} I4 --skip 1", input: "A\rB\n{rest}")
+      == run_command("{command} I4 --skip 1", input: "A\n{rest}")
+  })
+}

@@ -7,20 +7,31 @@ pub data DataError { line: Int, message: Text }
 // `lines` has one entry for each line of the layout.
 pub data Record { first_line: Int, lines: List<List<u8>> = [] }
 
-pub type Gatherer { headers_left: Size, partial: Record }
+pub type Gatherer {
+  headers_left: Size,
+  partial: Record,
+  line_with_cr: Int? = none,  // the first that hides text behind a CR, while all have been skipped
+}
 
 // The file's first `header_lines` lines aren't records.
 pub fn Gatherer.new(header_lines: Size) -> Gatherer {
   Gatherer { headers_left: header_lines, partial: Record { first_line: header_lines + 1 } }
 }
 
+fn has_text_after_cr(line: [u8]) -> Bool { line.trim_end().has('\r') }
+
 // Returns the record that this line completes, if it does.
 pub fn Gatherer.add(edit self, layout: Layout, take line: List<u8>) -> Record? {
   if @headers_left > 0 {
+    if @line_with_cr is none and has_text_after_cr(line) {
+      @line_with_cr = @partial.first_line - @headers_left
+    }
+
     @headers_left -= 1
     return none
   }
 
+  @line_with_cr = none
   @partial.lines.push(line)
   if @partial.lines.size < layout.lines.size { return none }
   replace(edit @partial, Record { first_line: @partial.first_line + @partial.lines.size })
@@ -37,6 +48,14 @@ pub fn Gatherer.finish(take self, layout: Layout) -> Record? fails DataError {
         and every offset, shape in layout.lines { offset < given.size or shape.fields.is_empty() }
     } else {
       given.all(line => line.trim().is_empty())
+    }
+  }
+
+  // A file with only CRs between its records is one line, and would seem to have no records.
+  if @line_with_cr is some(line) {
+    fail DataError {
+      line,
+      message: "--skip drops the whole file, since a CR alone doesn't end a line, so change CR to LF",
     }
   }
 
