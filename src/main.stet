@@ -4,7 +4,9 @@ import io
 import system
 import ./audit { Audit }
 import ./cells { Encoding }
+import ./counts { CountError }
 import ./descriptors { Count, FormatError, Positive }
+import ./file_schema { FileLayout, FileSchema, LeadLayout }
 import ./from_csv { FromCsv, Row, Rows, check_header }
 import ./hazards { Hazard }
 import ./layout { Layout, LayoutError }
@@ -16,13 +18,17 @@ import ./to_csv { Misfit, ToCsv }
 
 // Reads and writes fixed-width data by its Fortran format, such as '(A8,I4,12F5.1)'.
 data Options {
-  names: Text?,                // name the values, as in 'id,year,12(temp,flag)'
-  values: Positive?,           // a record has N values, and the format repeats to hold them
-  missing: List<Text>,         // declare missing-value codes, as in -9999,M or temp=-99.9
+  names: Text?,  // name the values, as in 'id,year,12(temp,flag)'
+  values: Positive?,  // a record has N values, and the format repeats to hold them
+  missing: List<Text>,  // declare missing-value codes, as in -9999,M or temp=-99.9
   encoding: Encoding = :utf8,  // how the records' text is encoded
+  lead: Text?,  // the file comes in blocks, which each start with this format
+  count: Text?,  // the lead's field that counts a block's records, or two as in first..last
   command: Command,
 }
-  where encoding is :utf8 or missing.all(text => (text.cut('=').1 else text).is_ascii()),
+  where (lead is none) == (count is none), "--lead and --count have to be given together",
+    lead is none or command is :explain(_), "only explain takes --lead so far",
+    encoding is :utf8 or missing.all(text => (text.cut('=').1 else text).is_ascii()),
     "a missing-value code has to be ASCII with --encoding latin1"
 
 type Command =
@@ -58,31 +64,57 @@ Options is cli.Cli {
   values as "--values N",
   missing as "--missing CODES",
   encoding as "--encoding",
+  lead as "--lead FORMAT",
+  count as "--count COUNT",
   command as "COMMAND"
 }
+
+data LeadError { message: Text }
 
 const data_code: u8 = 1
 const usage_code: u8 = 2
 const ctrl_z = ascii_set("\u{1a}")
 
 // A literal takes a column for each of its bytes, so the format is encoded as the records are.
-fn layout_for(format: Str, options: Options) -> Layout {
-  encoded = options.encoding.encode(format) else {
+fn parse_format(format: Str, encoding: Encoding, values: Positive?) -> Layout {
+  encoded = encoding.encode(format) else {
     at = format.char_list().find_where(c => Int(c) > 0xff) else panic("only Latin-1 lacks any")
     fail FormatError { position: at + 1, message: "Latin-1 doesn't have this character" }
   }
 
-  Layout(descriptors.parse(encoded), options.values)
+  Layout(descriptors.parse(encoded), values)
 }
 
-fn given_names(shape: Layout, options: Options) -> List<Text>? {
-  names.parse(try options.names, shape.value_count)
+fn lead_for(options: Options) -> LeadLayout? {
+  layout = parse_format(try options.lead, options.encoding, values: none) catch failure {
+    fail LeadError {
+      message: match failure {
+        FormatError(e) => "at character {e.position}: {e.message}"
+        LayoutError(e) => e.message
+      },
+    }
+  }
+
+  LeadLayout { layout, count: options.count else panic("--lead comes with --count") }
 }
 
-fn schema_for(format: Str, options: Options) -> Schema {
+fn layout_for(format: Str, options: Options) -> FileLayout {
+  record = parse_format(format, options.encoding, options.values)
+  FileLayout { lead: lead_for(options), record }
+}
+
+fn given_names(shape: FileLayout, options: Options) -> List<Text>? {
+  names.parse(
+    try options.names,
+    shape.value_count(),
+    if shape.lead is none { "record" } else { "row" },
+  )
+}
+
+fn schema_for(format: Str, options: Options) -> FileSchema {
   shape = layout_for(format, options)
-  headings = given_names(shape, options) else names.numbered(shape.value_count)
-  Schema(shape, headings, options.missing)
+  headings = given_names(shape, options) else names.numbered(shape.value_count())
+  FileSchema(shape, headings, options.missing)
 }
 
 fn print_notes(notes: [Text]) {
@@ -139,17 +171,17 @@ fn next_row(edit input: io.Reader, edit rows: Rows) -> Row? {
 // The CSV's header names the values, so --missing needs no --names here.
 fn write(format: Str, take input: io.Reader, options: Options, own: Write) {
   shape = layout_for(format, options)
-  var rows = Rows(shape.value_count), headings = given_names(shape, options)
+  var rows = Rows(shape.value_count()), headings = given_names(shape, options)
 
   // A wrong code is refused even if the input has no header to give the names.
   for declaration in options.missing { _ = missing.codes_in(declaration) }
   if not own.no_header {
     header = next_row(edit input, edit rows) else return
-    check_header(header, shape, headings, missing.for_every_value(options.missing))
+    check_header(header, shape.record, headings, missing.for_every_value(options.missing))
     headings = header.cells
   }
 
-  schema = Schema(shape, headings else names.numbered(shape.value_count), options.missing)
+  schema = Schema(shape.record, headings else names.numbered(shape.value_count()), options.missing)
   var converter = FromCsv(options.encoding, prefers_implied: own.implied)
   io.with_stdout(print => {
     while next_row(edit input, edit rows) is some(row) { print(converter.record(schema, row)) }
@@ -171,13 +203,17 @@ fn check(schema: Schema, take input: io.Reader, encoding: Encoding, options: Che
 
 fn run(options: Options) -> u8 {
   match options.command {
-    :read(format, file, own) =>
-      read(schema_for(format, options), io.reader_or_stdin(file?.path()), options.encoding, own)
+    :read(format, file, own) => read(
+      schema_for(format, options).record,
+      io.reader_or_stdin(file?.path()),
+      options.encoding,
+      own,
+    )
     :write(format, file, own) => write(format, io.reader_or_stdin(file?.path()), options, own)
     :check(format, file, own) => {
       schema = schema_for(format, options)
       input = io.reader_or_stdin(file?.path())
-      if not check(schema, input, options.encoding, own) { return data_code }
+      if not check(schema.record, input, options.encoding, own) { return data_code }
     }
     :explain(format) => io.write_stdout(schema_for(format, options).explain())
   }
@@ -197,6 +233,8 @@ fn main() -> u8 {
       DataError(e) => report(data_code, "line {e.line}: {e.message}")
       FormatError(e) => report(usage_code, "the format, at character {e.position}: {e.message}")
       LayoutError(e) => report(usage_code, "the format can't be used: {e.message}")
+      LeadError(e) => report(usage_code, "--lead: {e.message}")
+      CountError(e) => report(usage_code, "--count: {e.message}")
       NamesError(e) => report(usage_code, "--names: {e.message}")
       MissingError(e) => report(usage_code, "--missing: {e.message}")
       io.Error(e) => report(usage_code, "{e}")

@@ -575,3 +575,55 @@ test "otherwise, skipped lines aren't checked" with scenarios {
       == run_command("{command} I4 --skip 1", input: "A\n{rest}")
   })
 }
+
+test "explain lists the lead's values first" with scenarios {
+  with_tool(() => {
+    expect run_command(
+      "explain '(I4,(2F5.1))' --lead '(A8/I3)' --count n --values 4 --names 'id,n,p,3(t)' --missing t=-9999"
+    )
+      == CommandResult {
+        stdout: lines([
+          "name  line  columns  descriptor  missing",
+          "id    L1    1-8      A8",
+          "n     L2    1-3      I3",
+          "p     1     1-4      I4",
+          "t_1   1     5-9      F5.1        -9999",
+          "t_2   1     10-14    F5.1        -9999",
+          "t_3   2     1-5      F5.1        -9999",
+        ]),
+      }
+  })
+}
+
+test "default names and codes cover the whole row, but the lead's modes don't" with scenarios {
+  with_tool(() => {
+    expect run_command(
+      "explain F5.1 --lead \"BZ,1P,'°',I2\" --count field_1 --encoding latin1 --missing field=9 --missing field_1=M"
+    )
+      == CommandResult {
+        stdout: lines([
+          "name     line  columns  descriptor  missing",
+          "field_1  L1    2-3      BZ,I2       9,M",
+          "field_2  1     1-5      F5.1        9",
+        ]),
+      }
+  })
+}
+
+test "a mistake in --lead or --count exits with 2" with scenarios {
+  with_tool(() => {
+    command = "explain I4"
+    expect run_command("{command} {each("--lead I2", "--count field_1")}")
+      == refused(2, "--lead and --count have to be given together (see --help)")
+    expect run_command("{command} --lead I2,A --count n")
+      == refused(2, "--lead: at character 5: expected a width")
+    expect run_command("{command} --lead 2X --count n")
+      == refused(2, "--lead: it has no descriptor that holds a value")
+    expect run_command("{command} --lead I2 --count n --names n")
+      == refused(2, "--names: the row has 2 values, and only 1 got a name")
+    expect run_command("{command} --lead I2 --count year --names n,year") == refused(
+      2,
+      `--count: "year" has to name one of the lead's I fields, or two as in first..last`,
+    )
+  })
+}

@@ -29,8 +29,8 @@ fn entries(text: Str) -> List<Str> {
 }
 
 // Parses a list of exactly `count` different names. In `year,2(temp,flag)`, the group stands for
-// temp_1, flag_1, temp_2 and flag_2.
-pub fn parse(text: Str, count: Size) -> List<Text> fails NamesError {
+// temp_1, flag_1, temp_2 and flag_2. A message calls what has the values `holder`.
+pub fn parse(text: Str, count: Size, holder: Str = "record") -> List<Text> fails NamesError {
   claim if succeeds { result.size == count }
 
   var names = List<Text>()
@@ -50,9 +50,9 @@ pub fn parse(text: Str, count: Size) -> List<Text> fails NamesError {
   }
 
   values = count.with_noun("value", "values")
-  if names.size > count { refuse("there are more names than the record's {values}") }
+  if names.size > count { refuse("there are more names than the {holder}'s {values}") }
   if names.size < count {
-    refuse("the record has {values}, and only {names.size} got a name")
+    refuse("the {holder} has {values}, and only {names.size} got a name")
   }
 
   var seen = Set<Text>()

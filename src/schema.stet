@@ -1,6 +1,5 @@
-// All that the user has said about a file's records.
+// All that the user has said about a file's records, or about its leads.
 import printf
-import unicode
 import ./layout { Field, Layout }
 import ./missing { Code, applies_to, declared_for, listed_codes, texts }
 import ./reading { Value, read_field }
@@ -57,15 +56,13 @@ pub fn Schema.describe(self, field: Field, line: [u8]) -> Text {
   "{@names[field.index]} ({unit} {field.columns()}) {quoted(field.text_in(line))}"
 }
 
-// Returns a table of where each value lies.
-pub fn Schema.explain(self) -> Text {
-  var rows: List<List<Text>> = [["name", "line", "columns", "descriptor", "missing"]]
+// Adds a row for each value, which says where it lies.
+pub fn Schema.explain(self, edit rows: List<List<Text>>, line_prefix: Str) {
   for number, line in @layout.lines {
+    label = "{line_prefix}{number + 1}"
     for field in line.fields {
       codes = @codes[field.index].map(code => code.text).join(",")
-      rows.push([@names[field.index], "{number + 1}", field.columns(), field.descriptor(), codes])
+      rows.push([@names[field.index], label, field.columns(), field.descriptor(), codes])
     }
   }
-
-  unicode.format_table(rows, [])
 }

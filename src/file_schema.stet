@@ -1,0 +1,46 @@
+// A file is a run of records, or a run of blocks that each have a lead and then records. A row of
+// the CSV has the lead's values and then the record's.
+import unicode
+import ./counts { Counter }
+import ./layout { Layout }
+import ./missing
+import ./schema { Schema }
+
+pub data LeadLayout { layout: Layout, count: Text }  // `count` is the argument of --count
+
+// What's known of a file before its values have names.
+pub data FileLayout { lead: LeadLayout?, record: Layout }
+
+pub fn FileLayout.lead_values(self) -> Size { @lead?.layout.value_count else 0 }
+
+pub fn FileLayout.value_count(self) -> Size { @lead_values() + @record.value_count }
+
+pub data Lead { schema: Schema, counter: Counter }
+
+pub data FileSchema { lead: Lead?, record: Schema }
+
+// `names` and `missing_codes` cover the whole row.
+pub fn FileSchema.new(
+  take shape: FileLayout,
+  take names: List<Text>,
+  missing_codes: [Text],
+) -> FileSchema {
+  FileLayout { lead, record } = take shape
+  given = take lead
+    else return FileSchema { lead: none, record: Schema(record, names, missing_codes) }
+
+  var codes = missing.assign(missing_codes, names)
+  size = given.layout.value_count
+  rest = Schema { layout: record, names: names.split_off(size), codes: codes.split_off(size) }
+  schema = Schema { layout: given.layout, names, codes }
+  counter = Counter.parse(given.count, schema)
+  FileSchema { lead: Lead { schema, counter }, record: rest }
+}
+
+// Returns a table of where each value lies.
+pub fn FileSchema.explain(self) -> Text {
+  var rows: List<List<Text>> = [["name", "line", "columns", "descriptor", "missing"]]
+  if @lead is some(lead) { lead.schema.explain(edit rows, line_prefix: "L") }
+  @record.explain(edit rows, line_prefix: "")
+  unicode.format_table(rows, [])
+}
