@@ -1,5 +1,9 @@
 // The fields of a block's lead that say how many records follow it.
+import big
+import system
+import ./decimal { Decimal }
 import ./layout { Field }
+import ./records { DataError, Record }
 import ./schema { Schema }
 
 pub data CountError { message: Text }
@@ -51,3 +55,61 @@ pub fn Counter.parse(text: Str, lead: Schema) -> Counter fails CountError {
     else => fail CountError { message: "\"{text}\" could mean several of the lead's fields" }
   }
 }
+
+// An I field may be any width, and two long serial numbers can still give a small count.
+fn to_integer(number: Decimal) -> big.Integer {
+  if number.digits.is_empty() { return big.Integer.from_int(0) }
+  digits = number.digits.utf8() else panic("a number's digits are ASCII")
+  magnitude = big.Nat.parse_decimal(digits, system.no_limit) else panic("they're all digits")
+  big.Integer.from_sign_and_magnitude(number.is_negative, magnitude)
+}
+
+fn LeadField.integer_in(self, schema: Schema, lead: Record) -> big.Integer fails DataError {
+  line = lead.lines[@offset]
+  state = match schema.read(@field, line) {
+    :number(number) => return to_integer(number)
+    :blank => "blank"
+    :overflow => "overflowed"
+    :missing(_) => "missing"
+    :unreadable | :text(_) | :logical(_) => "unreadable"
+  }
+
+  fail DataError {
+    line: lead.first_line,
+    message: "the count needs {schema.describe(@field, line)}, which is {state}",
+  }
+}
+
+// How far a block has come. `line` is where it starts in the input.
+pub type Tally {
+  pub readonly line: Int,
+  pub readonly count: big.Integer,
+  pub readonly done: Size = 0,
+}
+
+// Starts the tally of the records that follow this lead.
+pub fn Tally.new(counter: Counter, schema: Schema, lead: Record) -> Tally fails DataError {
+  count = match counter {
+    :number(only) => only.integer_in(schema, lead)
+    :range(first, last) => {
+      start = first.integer_in(schema, lead)
+      last.integer_in(schema, lead).sub(start).add_int(1)
+    }
+  }
+
+  if count.negative {
+    fail DataError { line: lead.first_line, message: "the count is {count}, which is negative" }
+  }
+
+  Tally { line: lead.first_line, count }
+}
+
+pub fn Tally.is_full(self) -> Bool { @count.to_int() == @done }
+
+pub fn Tally.add_record(edit self) {
+  require not @is_full()
+
+  @done += 1
+}
+
+pub fn Tally.progress(self) -> Text { "{@done} of {@count} records" }

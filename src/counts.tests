@@ -25,3 +25,40 @@ test "a name may have dots in it, so long as COUNT has one meaning" {
   expect named("a...b", "4I2", ["a", "a.", "b", ".b"]) fails CountError { .. }
   expect named(each("n", "n..m", "n..n"), "3I2", ["n", "n", "m"]) fails CountError { .. }
 }
+
+// Returns the count of a lead that starts on line 7, or why it has none.
+fn counted(count: Str, format: Str, lines: [Str]) -> Text {
+  schema = Schema(Layout(descriptors.parse(format)), ["a", "b"], ["999"])
+  lead = Record { first_line: 7, lines: lines.map(line => copy line.bytes) }
+  tally = Tally(Counter.parse(count, schema), schema, lead) catch DataError(e) {
+    return "line {e.line}: {e.message}"
+  }
+
+  "{tally.count}"
+}
+
+test "a count is its field's number, or last - first + 1" {
+  (first, last) = (each(-11..=11), each(-11..=11))
+  line = "{first}".pad_start(3) + "{last}".pad_start(3)
+  (count, n) = each(("a", first), ("a..b", last - first + 1))
+  expect counted(count, "2I3", [line])
+    == if n < 0 { "line 7: the count is {n}, which is negative" } else { "{n}" }
+}
+
+test "a count is read as any I field is, however wide" {
+  expect counted("b", "A1,I3", ["x -0"]) == "0"
+  expect counted("b", "A1,I3", ["x1 2"]) == "12"
+  expect counted("b", "A1,BZ,1P,I3", ["x 2 "]) == "20"
+
+  nines = "9".repeat(6000)
+  expect counted("a", "I6001,A1", [" {nines}"]) == nines
+  expect counted("a..b", "I6001/I6001", [" {nines}", "1{"0".repeat(6000)}"]) == "2"
+}
+
+test "a count needs all of its values, and no others" {
+  (text, state) =
+    each(("   ", "blank"), ("***", "overflowed"), ("999", "missing"), ("2.0", "unreadable"))
+  expect counted(each("b", "a..b", "b..a"), "I3/I3", ["  1", text])
+    == "line 7: the count needs b (columns 1-3) \"{text}\", which is {state}"
+  expect counted("a", "I3/I3", ["  1", text]) == "1"
+}
