@@ -3,6 +3,7 @@ import cli
 import io
 import system
 import ./audit { Audit }
+import ./blocks { Part, Parts }
 import ./cells { Encoding }
 import ./counts { CountError }
 import ./descriptors { Count, FormatError, Positive }
@@ -27,7 +28,8 @@ data Options {
   command: Command,
 }
   where (lead is none) == (count is none), "--lead and --count have to be given together",
-    lead is none or command is :explain(_), "only explain takes --lead so far",
+    lead is none or command is :explain(_) | :check(_, _, _),
+    "only explain and check take --lead so far",
     encoding is :utf8 or missing.all(text => (text.cut('=').1 else text).is_ascii()),
     "a missing-value code has to be ASCII with --encoding latin1"
 
@@ -144,6 +146,16 @@ fn each_record<E>(edit input: io.Reader, shape: Layout, skip: Count, handle: fn(
   if gatherer.finish(shape) is some(record) { handle(record) }
 }
 
+fn each_part<E>(edit input: io.Reader, schema: FileSchema, skip: Count, handle: fn(Part) fails E) {
+  var parts = Parts(skip)
+  while next_line(edit input) is some(line) {
+    if parts.add(schema, line) is some(part) { handle(part) }
+  }
+
+  if parts.flush(schema) is some(part) { handle(part) }
+  parts.finish()
+}
+
 fn read(schema: Schema, take input: io.Reader, encoding: Encoding, options: Read) {
   var converter = ToCsv(encoding, gives_reasons: options.reasons, ignored: options.ignore)
   io.with_stdout(print => {
@@ -191,10 +203,14 @@ fn write(format: Str, take input: io.Reader, options: Options, own: Write) {
 }
 
 // Returns true if nothing was flagged.
-fn check(schema: Schema, take input: io.Reader, encoding: Encoding, options: Check) -> Bool {
+fn check(schema: FileSchema, take input: io.Reader, encoding: Encoding, options: Check) -> Bool {
   var audit = Audit(encoding, options.ignore, lists_values: not options.summary)
   io.with_stdout(print => {
-    each_record(edit input, schema.layout, options.skip, record => print(audit.add(schema, record)))
+    each_part(edit input, schema, options.skip, part => print(match part {
+      :lead(lead, _) => audit.add(schema.lead_schema(), lead)
+      :record(record) => audit.add(schema.record, record)
+    }))
+
     print(audit.summary())
   })
 
@@ -213,7 +229,7 @@ fn run(options: Options) -> u8 {
     :check(format, file, own) => {
       schema = schema_for(format, options)
       input = io.reader_or_stdin(file?.path())
-      if not check(schema.record, input, options.encoding, own) { return data_code }
+      if not check(schema, input, options.encoding, own) { return data_code }
     }
     :explain(format) => io.write_stdout(schema_for(format, options).explain())
   }

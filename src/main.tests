@@ -627,3 +627,41 @@ test "a mistake in --lead or --count exits with 2" with scenarios {
     )
   })
 }
+
+test "check flags a lead's values at their own lines, once for the block" with scenarios {
+  with_tool(() => {
+    expect run_command(
+      "check '(I4,F5.1)' --lead '(A8,I3)' --count n --names id,n,p,t",
+      input: "SAN JOSE  2\n 850 12.3\n 700-10.5\nBERN      0\n",
+    )
+      == CommandResult {
+        exit_code: 1,
+        stdout: lines([
+          `line 1: id (columns 1-8) "SAN JOSE": split (splitting gives "SAN")`,
+          `line 1: n (columns 9-11) "  2": shifted (it's 2, and splitting gives "JOSE")`,
+          `line 3: p (columns 1-4) " 700": touching (it's 700, and splitting gives "700-10.5")`,
+          `line 3: t (columns 5-9) "-10.5": touching (it's -10.5, and splitting gives nothing)`,
+          "4 of 8 values flagged",
+          "2  touching  no blank separates the value from its neighbor",
+          "1  split     a blank inside the value makes two words of it",
+          "1  shifted   splitting puts another word, or none, in this value's place",
+        ]),
+      }
+  })
+}
+
+test "check stops at a bad count or a short block, whatever is ignored" with scenarios {
+  with_tool(() => {
+    ignored =
+      Hazard.all.filter(hazard => hazard is not :extra).map(hazard => "--ignore {hazard.name}")
+    command = "check I2 --lead A2/I2 --count n --names id,n,p {ignored.join(" ")}"
+    before = "AB\n 1 x\n 5\n"
+    flagged = "line 2: \"x\" after column 2: extra\n"
+    expect run_command(command, input: "{before}CD\n** x\n")
+      == refused(1, `line 4: the count needs n (columns 1-2) "**", which is overflowed`, flagged)
+    expect run_command(command, input: "{before}CD\n 2\n 6\n")
+      == refused(1, "line 4: the file ends after 1 of 2 records in this block", flagged)
+    expect run_command(command, input: "{before}CD\n")
+      == refused(1, "line 4: the file ends after 1 of this lead's 2 lines", flagged)
+  })
+}

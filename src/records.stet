@@ -7,6 +7,8 @@ pub data DataError { line: Int, message: Text }
 // `lines` has one entry for each line of the layout.
 pub data Record { first_line: Int, lines: List<List<u8>> = [] }
 
+pub fn Record.is_blank(self) -> Bool { @lines.all(line => line.trim().is_empty()) }
+
 pub type Gatherer {
   headers_left: Size,
   partial: Record,
@@ -38,8 +40,8 @@ pub fn Gatherer.add(edit self, layout: Layout, take line: List<u8>) -> Record? {
 }
 
 // Ends the input. Editors add and remove blank lines at the end of a file, so those don't start a
-// record, and the last record may lack lines that hold no values.
-pub fn Gatherer.finish(take self, layout: Layout) -> Record? fails DataError {
+// record, and the last record may lack lines that hold no values. A message calls it `noun`.
+pub fn Gatherer.finish(take self, layout: Layout, noun: Str = "record") -> Record? fails DataError {
   // No text is dropped, and no value is read from a line that the file doesn't have.
   claim if succeeds {
     given = old @partial.lines
@@ -60,11 +62,11 @@ pub fn Gatherer.finish(take self, layout: Layout) -> Record? fails DataError {
   }
 
   var last = take @partial
-  if last.lines.all(line => line.trim().is_empty()) { return none }
+  if last.is_blank() { return none }
   if layout.lines[last.lines.size..].any(line => not line.fields.is_empty()) {
     fail DataError {
       line: last.first_line,
-      message: "the file ends after {last.lines.size} of this record's {layout.lines.size} lines",
+      message: "the file ends after {last.lines.size} of this {noun}'s {layout.lines.size} lines",
     }
   }
 

@@ -1,0 +1,71 @@
+// Gathers a file's lines into its parts, which are records and the leads of their blocks.
+import ./counts { Tally }
+import ./file_schema { FileSchema, Lead }
+import ./records { DataError, Gatherer, Record }
+
+pub type Part = lead(Record, has_records: Bool) | record(Record)
+
+type Position =
+  | between_blocks
+  | in_block(Tally)
+  | after_blank_lead(DataError)  // the refusal of its count, which only stands if text follows
+
+pub type Parts { gatherer: Gatherer, position: Position = :between_blocks }
+
+// The file's first `header_lines` lines aren't part of anything.
+pub fn Parts.new(header_lines: Size) -> Parts { Parts { gatherer: Gatherer(header_lines) } }
+
+fn Parts.start_block(edit self, lead: Lead, take lines: Record) -> Part? fails DataError {
+  tally = Tally(lead.counter, lead.schema, lines) catch e {
+    if not lines.is_blank() { fail e }
+    @position = :after_blank_lead(e)
+    return none
+  }
+
+  has_records = not tally.is_full()
+  if has_records { @position = :in_block(tally) }
+  :lead(lines, has_records)
+}
+
+fn Parts.count_record(edit self, take record: Record) -> Part {
+  if edit @position is :in_block(tally) {
+    tally.add_record()
+    if tally.is_full() { @position = :between_blocks }
+  }
+
+  :record(record)
+}
+
+// Returns the part that this line completes, if it does.
+pub fn Parts.add(edit self, schema: FileSchema, take line: List<u8>) -> Part? fails DataError {
+  match @position {
+    :after_blank_lead(refusal) => if line.trim().is_empty() { none } else { fail refusal }
+    :between_blocks if schema.lead is some(lead) =>
+      @start_block(lead, try @gatherer.add(lead.schema.layout, line))
+    :between_blocks | :in_block(_) => @count_record(try @gatherer.add(schema.record.layout, line))
+  }
+}
+
+fn unfinished(tally: Tally) -> DataError {
+  DataError { line: tally.line, message: "the file ends after {tally.progress()} in this block" }
+}
+
+// Ends the input, and returns the last part if it only lacks lines that hold no values.
+pub fn Parts.flush(edit self, schema: FileSchema) -> Part? fails DataError {
+  gatherer = replace(edit @gatherer, Gatherer(0))
+  match @position {
+    :after_blank_lead(_) => none
+    :between_blocks if schema.lead is some(lead) =>
+      @start_block(lead, try gatherer.finish(lead.schema.layout, "lead"))
+    :between_blocks => :record(try gatherer.finish(schema.record.layout))
+    :in_block(tally) => {
+      last = gatherer.finish(schema.record.layout) catch _ { fail unfinished(tally) }
+      @count_record(try last)
+    }
+  }
+}
+
+// Makes sure that the last block is whole. It comes after `flush`, whose part is still printed.
+pub fn Parts.finish(self) fails DataError {
+  if @position is :in_block(tally) { fail unfinished(tally) }
+}
