@@ -1,6 +1,7 @@
-// Gathers a file's lines into its parts, which are records and the leads of their blocks.
+// Gathers the lines of a file in blocks into its parts, which are leads and records.
 import ./counts { Tally }
-import ./file_schema { FileSchema, Lead }
+import ./file_schema { Lead }
+import ./layout { Layout }
 import ./records { DataError, Gatherer, Record }
 
 pub type Part = lead(Record, has_records: Bool) | record(Record)
@@ -28,21 +29,19 @@ fn Parts.start_block(edit self, lead: Lead, take lines: Record) -> Part? fails D
 }
 
 fn Parts.count_record(edit self, take record: Record) -> Part {
-  if edit @position is :in_block(tally) {
-    tally.add_record()
-    if tally.is_full() { @position = :between_blocks }
-  }
-
+  :in_block(tally) = edit @position else panic("a record is only gathered in a block")
+  tally.add_record()
+  if tally.is_full() { @position = :between_blocks }
   :record(record)
 }
 
 // Returns the part that this line completes, if it does.
-pub fn Parts.add(edit self, schema: FileSchema, take line: List<u8>) -> Part? fails DataError {
+pub fn Parts.add(edit self, lead: Lead, record: Layout, take line: List<u8>) -> Part?
+    fails DataError {
   match @position {
     :after_blank_lead(refusal) => if line.trim().is_empty() { none } else { fail refusal }
-    :between_blocks if schema.lead is some(lead) =>
-      @start_block(lead, try @gatherer.add(lead.schema.layout, line))
-    :between_blocks | :in_block(_) => @count_record(try @gatherer.add(schema.record.layout, line))
+    :between_blocks => @start_block(lead, try @gatherer.add(lead.schema.layout, line))
+    :in_block(_) => @count_record(try @gatherer.add(record, line))
   }
 }
 
@@ -51,15 +50,13 @@ fn unfinished(tally: Tally) -> DataError {
 }
 
 // Ends the input, and returns the last part if it only lacks lines that hold no values.
-pub fn Parts.flush(edit self, schema: FileSchema) -> Part? fails DataError {
+pub fn Parts.flush(edit self, lead: Lead, record: Layout) -> Part? fails DataError {
   gatherer = replace(edit @gatherer, Gatherer(0))
   match @position {
     :after_blank_lead(_) => none
-    :between_blocks if schema.lead is some(lead) =>
-      @start_block(lead, try gatherer.finish(lead.schema.layout, "lead"))
-    :between_blocks => :record(try gatherer.finish(schema.record.layout))
+    :between_blocks => @start_block(lead, try gatherer.finish(lead.schema.layout, "lead"))
     :in_block(tally) => {
-      last = gatherer.finish(schema.record.layout) catch _ { fail unfinished(tally) }
+      last = gatherer.finish(record) catch _ { fail unfinished(tally) }
       @count_record(try last)
     }
   }

@@ -1,5 +1,5 @@
 import ./descriptors
-import ./file_schema { FileLayout, LeadLayout }
+import ./file_schema { FileLayout, FileSchema, LeadLayout }
 import ./layout { Layout }
 import ./names
 
@@ -29,13 +29,16 @@ fn gathered(lead: [Bool], record: [Bool], skip: Size, lines: [Text]) -> List<Tex
   }
 
   schema = FileSchema(shape, names.numbered(shape.value_count()), [])
+  head = schema.lead else panic("it has one")
   var parts = Parts(skip), found = List<Text>()
   {
     for line in lines {
-      if parts.add(schema, copy line.bytes) is some(part) { found.push(part.shown()) }
+      if parts.add(head, schema.record.layout, copy line.bytes) is some(part) {
+        found.push(part.shown())
+      }
     }
 
-    if parts.flush(schema) is some(part) { found.push(part.shown()) }
+    if parts.flush(head, schema.record.layout) is some(part) { found.push(part.shown()) }
     parts.finish()
   } catch e {
     found.push("{e.line}: {if e.message.contains("count") { "count" } else { e.message }}")

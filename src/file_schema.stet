@@ -37,10 +37,6 @@ pub fn FileSchema.new(
   FileSchema { lead: Lead { schema, counter }, record: rest }
 }
 
-pub fn FileSchema.lead_schema(self) -> read Schema {
-  if @lead is some(lead) { lead.schema } else { panic("only a file in blocks has leads") }
-}
-
 // Returns a table of where each value lies.
 pub fn FileSchema.explain(self) -> Text {
   var rows: List<List<Text>> = [["name", "line", "columns", "descriptor", "missing"]]

@@ -7,7 +7,7 @@ import ./blocks { Part, Parts }
 import ./cells { Encoding }
 import ./counts { CountError }
 import ./descriptors { Count, FormatError, Positive }
-import ./file_schema { FileLayout, FileSchema, LeadLayout }
+import ./file_schema { FileLayout, FileSchema, Lead, LeadLayout }
 import ./from_csv { FromCsv, Row, Rows, check_header }
 import ./hazards { Hazard }
 import ./layout { Layout, LayoutError }
@@ -28,8 +28,7 @@ data Options {
   command: Command,
 }
   where (lead is none) == (count is none), "--lead and --count have to be given together",
-    lead is none or command is :explain(_) | :check(_, _, _),
-    "only explain and check take --lead so far",
+    lead is none or command is not :write(_, _, _), "write doesn't take --lead yet",
     encoding is :utf8 or missing.all(text => (text.cut('=').1 else text).is_ascii()),
     "a missing-value code has to be ASCII with --encoding latin1"
 
@@ -146,26 +145,35 @@ fn each_record<E>(edit input: io.Reader, shape: Layout, skip: Count, handle: fn(
   if gatherer.finish(shape) is some(record) { handle(record) }
 }
 
-fn each_part<E>(edit input: io.Reader, schema: FileSchema, skip: Count, handle: fn(Part) fails E) {
+fn each_part<E>(
+  edit input: io.Reader,
+  lead: Lead,
+  shape: Layout,
+  skip: Count,
+  handle: fn(Part) fails E,
+) {
   var parts = Parts(skip)
   while next_line(edit input) is some(line) {
-    if parts.add(schema, line) is some(part) { handle(part) }
+    if parts.add(lead, shape, line) is some(part) { handle(part) }
   }
 
-  if parts.flush(schema) is some(part) { handle(part) }
+  if parts.flush(lead, shape) is some(part) { handle(part) }
   parts.finish()
 }
 
-fn read(schema: Schema, take input: io.Reader, encoding: Encoding, options: Read) {
+fn read(schema: FileSchema, take input: io.Reader, encoding: Encoding, options: Read) {
   var converter = ToCsv(encoding, gives_reasons: options.reasons, ignored: options.ignore)
   io.with_stdout(print => {
     if not options.no_header { print(to_csv.header(schema)) }
-    each_record(
-      edit input,
-      schema.layout,
-      options.skip,
-      record => print(converter.row(schema, record)),
-    )
+    if schema.lead is some(lead) {
+      each_part(edit input, lead, schema.record.layout, options.skip, part => {
+        print(converter.block_row(lead.schema, schema.record, part))
+      })
+    } else {
+      each_record(edit input, schema.record.layout, options.skip, record => {
+        print(converter.row(schema.record, record))
+      })
+    }
   })
 
   print_notes(converter.notes())
@@ -206,10 +214,16 @@ fn write(format: Str, take input: io.Reader, options: Options, own: Write) {
 fn check(schema: FileSchema, take input: io.Reader, encoding: Encoding, options: Check) -> Bool {
   var audit = Audit(encoding, options.ignore, lists_values: not options.summary)
   io.with_stdout(print => {
-    each_part(edit input, schema, options.skip, part => print(match part {
-      :lead(lead, _) => audit.add(schema.lead_schema(), lead)
-      :record(record) => audit.add(schema.record, record)
-    }))
+    if schema.lead is some(lead) {
+      each_part(edit input, lead, schema.record.layout, options.skip, part => match part {
+        :lead(lines, _) => print(audit.add(lead.schema, lines))
+        :record(lines) => print(audit.add(schema.record, lines))
+      })
+    } else {
+      each_record(edit input, schema.record.layout, options.skip, record => {
+        print(audit.add(schema.record, record))
+      })
+    }
 
     print(audit.summary())
   })
@@ -219,12 +233,8 @@ fn check(schema: FileSchema, take input: io.Reader, encoding: Encoding, options:
 
 fn run(options: Options) -> u8 {
   match options.command {
-    :read(format, file, own) => read(
-      schema_for(format, options).record,
-      io.reader_or_stdin(file?.path()),
-      options.encoding,
-      own,
-    )
+    :read(format, file, own) =>
+      read(schema_for(format, options), io.reader_or_stdin(file?.path()), options.encoding, own)
     :write(format, file, own) => write(format, io.reader_or_stdin(file?.path()), options, own)
     :check(format, file, own) => {
       schema = schema_for(format, options)

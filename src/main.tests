@@ -665,3 +665,97 @@ test "check stops at a bad count or a short block, whatever is ignored" with sce
       == refused(1, "line 4: the file ends after 1 of this lead's 2 lines", flagged)
   })
 }
+
+test "read puts each block's lead in front of its records" with scenarios {
+  with_tool(() => {
+    expect run_command(
+      "read '(I4,3F5.1)' --lead '(I6,1X,A9,2I5)' --count first..last --names 'id,name,first,last,year,3(t)' --missing t=-9999 --skip 1",
+      input: lines([
+        "MONTHLY MEANS",
+        " 10010 JAN MAYEN 1921 1922",
+        "1921  -44  -71-9999",
+        "1922   -9 -1.5   12",
+        " 66300 BERN      1901 1901",
+        "1901  123-1045    0",
+      ]),
+    )
+      == CommandResult {
+        stdout: lines([
+          "id,name,first,last,year,t_1,t_2,t_3",
+          "10010,JAN MAYEN,1921,1922,1921,-4.4,-7.1,",
+          "10010,JAN MAYEN,1921,1922,1922,-0.9,-1.5,1.2",
+          "66300,BERN,1901,1901,1901,12.3,-104.5,0.0",
+        ]),
+        stderr: "fortfmt: cells left empty: 1 missing\n",
+      }
+  })
+}
+
+test "a blank line in a block is a record, and a block of no records has a row" with scenarios {
+  with_tool(() => {
+    expect run_command(
+      "read '(I4,F5.1)' --lead '(A4/I2,1P,F4.0)' --count field_2 --reasons",
+      input: "BERN\n 2  15\n 850  123\n\nGENF\n 0\nSION\n 1  20\n 700*****\n\n\n\n",
+    )
+      == CommandResult {
+        stdout: lines([
+          "field_1,field_2,field_3,field_4,field_5",
+          "BERN,2,1.5,850,12.3",
+          "BERN,2,1.5,<blank>,<blank>",
+          "GENF,0,<blank>,,",
+          "SION,1,2.0,700,<overflow>",
+        ]),
+      }
+  })
+}
+
+test "read stops at a bad count or a short block, whatever is ignored" with scenarios {
+  with_tool(() => {
+    ignored = each("", "--ignore truncated --ignore extra")
+    command = "read '(I4,F5.1)' --lead '(A4,I3)' --count n --names id,n,p,t {ignored}"
+    (before, rows) = ("BERN  1\n 850  123\n", "id,n,p,t\nBERN,1,850,12.3\n")
+    expect run_command(command, input: "{before}GENF  3\n 850   45\n 700  -12\n") == refused(
+      1,
+      "line 3: the file ends after 2 of 3 records in this block",
+      stdout: "{rows}GENF,3,850,4.5\nGENF,3,700,-1.2\n",
+    )
+    expect run_command("{command} --missing 999", input: "{before}GENF999\n 850   45\n")
+      == refused(1, `line 3: the count needs n (columns 5-7) "999", which is missing`, rows)
+    expect run_command(command, input: "{before}GENF -1\n")
+      == refused(1, "line 3: the count is -1, which is negative", rows)
+    expect run_command(command, input: "{before}\n\nGENF  0\n")
+      == refused(1, `line 3: the count needs n (columns 5-7) "", which is blank`, rows)
+    expect run_command("{command} --skip 1 --no-header", input: "BERN  0\rGENF  0\r").stderr
+      .contains("CR")
+  })
+}
+
+test "a lead is held to a record's rules, and noted once for its block" with scenarios {
+  with_tool(() => {
+    command = "read I2 --lead I2/A2,I2,I3 --count n --names x,id,y,n,p --no-header"
+    (lead, message) = each(
+      (" ?\nAB 1  0", `line 1: x (columns 1-2) " ?" can't be read as I2`),
+      (
+        " 1\nAB 1 0",
+        `line 2: n (columns 5-7) " 0" is cut short, so mend the line or give --ignore truncated`,
+      ),
+      (
+        " 1 x\nAB 1  0",
+        "line 1: there's text past column 2, so check the format and the encoding, or give --ignore extra",
+      ),
+    )
+    expect run_command(command, input: lead) == refused(1, message)
+    expect run_command(
+      "{command} --ignore truncated --ignore extra --missing -9",
+      input: "** x\n\",-9 2\n 1\n 2\n\n   1  0\n\u{1a}",
+    )
+      == CommandResult {
+        stdout: ",\"\"\",\",,2,1\n,\"\"\",\",,2,2\n,,1,0,\n",
+        stderr: lines([
+          "fortfmt: cells left empty: 1 blank, 1 overflowed, 1 missing",
+          "fortfmt: numbers cut short by the end of their line: 1",
+          "fortfmt: lines with text past the format's last column: 1",
+        ]),
+      }
+  })
+}

@@ -1,6 +1,8 @@
 // Converts records to rows of CSV.
 import csv
+import ./blocks { Part }
 import ./cells { Encoding, reason, shows, to_cell }
+import ./file_schema { FileSchema }
 import ./layout { Field, Line, indexes }
 import ./records { DataError, Record }
 import ./schema { Schema }
@@ -12,6 +14,7 @@ pub type ToCsv {
   encoding: Encoding,
   gives_reasons: Bool,
   ignored: List<Misfit>,
+  lead_cells: csv.Writer = new_writer(),  // the start of each row of the latest block
   blanks: Size = 0,
   overflows: Size = 0,
   missing: Size = 0,
@@ -34,15 +37,26 @@ fn with_cell(take writer: csv.Writer, cell: Str) -> csv.Writer {
 // Ends the row, and returns its text.
 fn finished(take writer: csv.Writer) -> Text { writer.take_text() }
 
-// The writer once it has been given these cells, and no others.
-spec fn writer_of(cells: [Text]) -> csv.Writer {
-  last = cells.last() else return new_writer()
-  with_cell(writer_of(cells[..cells.size - 1]), last)
+// An empty cell is only its comma. A second call of `write_cell` for these would stop it from being
+// inlined, which slows every file by a few percent.
+fn with_empty_cells(row: Str, count: Size) -> Text {
+  "{row.trim_suffix("\n")}{",".repeat(count)}\n"
 }
 
-pub fn header(schema: Schema) -> Text {
+// The writer once it has been given these further cells, and no others.
+spec fn with_cells(writer: csv.Writer, cells: [Text]) -> csv.Writer {
+  last = cells.last() else return writer
+  with_cell(with_cells(writer, cells[..cells.size - 1]), last)
+}
+
+pub fn header(schema: FileSchema) -> Text {
   var writer = new_writer()
-  writer.write_row(schema.names)
+  if schema.lead is some(lead) {
+    writer.write_row(lead.schema.names + schema.record.names)
+  } else {
+    writer.write_row(schema.record.names)
+  }
+
   finished(writer)
 }
 
@@ -139,14 +153,14 @@ spec fn has_no_extra_text(schema: Schema, lines: [List<u8>]) -> Bool {
   }
 }
 
-pub fn ToCsv.row(edit self, schema: Schema, record: Record) -> Text fails DataError {
+fn ToCsv.write_cells(edit self, edit writer: csv.Writer, schema: Schema, record: Record)
+    fails DataError {
   require record.lines.size == schema.layout.lines.size
 
-  // The row is what the CSV library makes of one cell for each name, which shows what that name's
-  // field holds.
+  // The CSV library is given one cell for each name, which shows what that name's field holds.
   claim if succeeds {
     any cells: List<Text> {
-      result == finished(writer_of(cells))
+      identical(writer, with_cells(old writer, cells))
         and cells.size == schema.names.size
         and (old self).has_lines(cells, schema, record.lines)
     }
@@ -163,10 +177,9 @@ pub fn ToCsv.row(edit self, schema: Schema, record: Record) -> Text fails DataEr
     @ignored.has(:extra) or has_no_extra_text(schema, record.lines)
   }
 
-  var writer = new_writer()
   spec var cells = List<Text>()
   for offset, line in record.lines {
-    invariant identical(writer, writer_of(cells))
+    invariant identical(writer, with_cells(old writer, cells))
       and cells.size == indexes(schema.layout.lines[..offset]).size
     invariant (old self).has_lines(cells, schema, record.lines[..offset])
     invariant @ignored.has(:truncated) or has_no_cut_number(schema, record.lines[..offset])
@@ -174,7 +187,7 @@ pub fn ToCsv.row(edit self, schema: Schema, record: Record) -> Text fails DataEr
 
     shape = schema.layout.lines[offset]
     for done, field in shape.fields {
-      invariant identical(writer, writer_of(cells))
+      invariant identical(writer, with_cells(old writer, cells))
         and cells.size == indexes(schema.layout.lines[..offset]).size + done
       invariant (old self).has_fields(cells, schema, shape.fields[..done], line)
       invariant @ignored.has(:truncated) or has_whole_numbers(schema, shape.fields[..done], line)
@@ -187,8 +200,31 @@ pub fn ToCsv.row(edit self, schema: Schema, record: Record) -> Text fails DataEr
 
     @check_end(shape, line, record.first_line + offset)
   }
+}
 
+pub fn ToCsv.row(edit self, schema: Schema, record: Record) -> Text fails DataError {
+  var writer = new_writer()
+  @write_cells(edit writer, schema, record)
   finished(writer)
+}
+
+// Returns the row for a part of a block. A lead only has one of its own if no record will carry its
+// values.
+pub fn ToCsv.block_row(edit self, lead: Schema, record: Schema, part: Part) -> Text
+    fails DataError {
+  match part {
+    :lead(lines, has_records) => {
+      var writer = new_writer()
+      @write_cells(edit writer, lead, lines)
+      @lead_cells = writer
+      if has_records { "" } else { with_empty_cells(finished(writer), record.names.size) }
+    }
+    :record(lines) => {
+      var writer = copy @lead_cells
+      @write_cells(edit writer, record, lines)
+      finished(writer)
+    }
+  }
 }
 
 // Returns what the user should know about the rows so far, which the CSV doesn't show.
