@@ -2,7 +2,7 @@
 // the CSV has the lead's values and then the record's.
 import unicode
 import ./counts { Counter }
-import ./layout { Layout }
+import ./layout { Field, Layout }
 import ./missing
 import ./schema { Schema }
 
@@ -14,6 +14,17 @@ pub data FileLayout { lead: LeadLayout?, record: Layout }
 pub fn FileLayout.lead_values(self) -> Size { @lead?.layout.value_count else 0 }
 
 pub fn FileLayout.value_count(self) -> Size { @lead_values() + @record.value_count }
+
+// Returns the fields, each with its place in the row as its index.
+pub fn FileLayout.fields(self) -> List<Field> {
+  var fields = List<Field>()
+  if @lead is some(lead) { fields = lead.layout.lines.flat_map(line => line.fields) }
+  for line in @record.lines {
+    for field in line.fields { fields.push(Field { ..field, index: fields.size }) }
+  }
+
+  fields
+}
 
 pub data Lead { schema: Schema, counter: Counter }
 

@@ -2,7 +2,8 @@
 import csv
 import system
 import ./cells { Encoding, from_cell, stands_for }
-import ./layout { Field, Layout, Line }
+import ./file_schema { FileLayout }
+import ./layout { Field, Line }
 import ./missing { Code }
 import ./reading { Value }
 import ./records { DataError }
@@ -12,12 +13,12 @@ import ./writing { FieldWriter, Piece, join_line }
 pub data Row { line: Int, cells: List<Text> }
 
 // Parses CSV a line at a time into rows that each have `width` cells.
-pub type Rows { reader: csv.LineReader, width: Size }
+pub type Rows { reader: csv.LineReader, width: Size, has_leads: Bool }
 
-pub fn Rows.new(width: Size) -> Rows {
+pub fn Rows.new(layout: FileLayout) -> Rows {
   var reader = csv.line_reader(',')
   reader.max_row_bytes = system.no_limit
-  Rows { reader, width }
+  Rows { reader, width: layout.value_count(), has_leads: layout.lead is not none }
 }
 
 fn Rows.outcome(self, step: csv.LineResult) -> Row? {
@@ -25,9 +26,13 @@ fn Rows.outcome(self, step: csv.LineResult) -> Row? {
     :need_input => none
     :invalid(reason) => fail DataError { line: @reader.error_line(), message: "{reason.message()}" }
     :row if @reader.row.size == @width => Row { line: @reader.line, cells: @reader.row }
-    :row => fail DataError {
-      line: @reader.line,
-      message: "the row has {@reader.row.size.with_noun("cell", "cells")}, and a record has {@width}",
+    :row => {
+      cells = @reader.row.size.with_noun("cell", "cells")
+      holder = if @has_leads { "a record with its lead" } else { "a record" }
+      fail DataError {
+        line: @reader.line,
+        message: "the row has {cells}, and {holder} has {@width}",
+      }
     }
   }
 }
@@ -54,15 +59,17 @@ fn Row.has_value_for(self, field: Field, codes: [Code]) -> Bool {
 
 // One number's cell shows that a row is data. A code or a logical, such as M or T, may be a
 // heading, so those only count if no other cell shows a header. A text never shows either.
-fn Row.looks_like_data(self, layout: Layout, codes: [Code]) -> Bool {
-  fields = layout.lines.flat_map(line => line.fields.filter(field => field.kind is not :text))
+fn Row.looks_like_data(self, layout: FileLayout, codes: [Code]) -> Bool {
+  var fields = layout.fields()
+  fields.retain(field => field.kind is not :text)
   fields.any(field => field.is_number() and @has_value_for(field, []))
     or (not fields.is_empty() and fields.all(field => @has_value_for(field, codes)))
 }
 
 // Makes sure that the first row is a header, since taking data for one would lose a record.
 // `codes` are those that are declared for every value.
-pub fn check_header(header: Row, layout: Layout, names: [Text]?, codes: [Code]) fails DataError {
+pub fn check_header(header: Row, layout: FileLayout, names: [Text]?, codes: [Code])
+    fails DataError {
   if names is some(expected) {
     if header.cells == expected { return }
     fail DataError { line: header.line, message: "the header doesn't match --names" }

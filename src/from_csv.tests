@@ -1,4 +1,5 @@
 import ./descriptors
+import ./layout { Layout }
 import ./records { Record }
 import ./to_csv { ToCsv }
 import ./writing { agrees }

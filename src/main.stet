@@ -3,6 +3,7 @@ import cli
 import io
 import system
 import ./audit { Audit }
+import ./block_writer { BlockWriter }
 import ./blocks { Part, Parts }
 import ./cells { Encoding }
 import ./counts { CountError }
@@ -28,7 +29,6 @@ data Options {
   command: Command,
 }
   where (lead is none) == (count is none), "--lead and --count have to be given together",
-    lead is none or command is not :write(_, _, _), "write doesn't take --lead yet",
     encoding is :utf8 or missing.all(text => (text.cut('=').1 else text).is_ascii()),
     "a missing-value code has to be ASCII with --encoding latin1"
 
@@ -188,23 +188,37 @@ fn next_row(edit input: io.Reader, edit rows: Rows) -> Row? {
   none
 }
 
-// The CSV's header names the values, so --missing needs no --names here.
+// The CSV's header names the values, so --missing and --count need no --names here.
 fn write(format: Str, take input: io.Reader, options: Options, own: Write) {
   shape = layout_for(format, options)
-  var rows = Rows(shape.value_count()), headings = given_names(shape, options)
+  var rows = Rows(shape), headings = given_names(shape, options)
 
   // A wrong code is refused even if the input has no header to give the names.
   for declaration in options.missing { _ = missing.codes_in(declaration) }
+
+  // So is a wrong count, if --names gives them.
+  if shape.lead is not none and headings is some(given) { _ = FileSchema(shape, given, []) }
   if not own.no_header {
     header = next_row(edit input, edit rows) else return
-    check_header(header, shape.record, headings, missing.for_every_value(options.missing))
+    check_header(header, shape, headings, missing.for_every_value(options.missing))
     headings = header.cells
   }
 
-  schema = Schema(shape.record, headings else names.numbered(shape.value_count()), options.missing)
+  schema = FileSchema(shape, headings else names.numbered(shape.value_count()), options.missing)
   var converter = FromCsv(options.encoding, prefers_implied: own.implied)
   io.with_stdout(print => {
-    while next_row(edit input, edit rows) is some(row) { print(converter.record(schema, row)) }
+    if schema.lead is some(lead) {
+      var writer = BlockWriter()
+      while next_row(edit input, edit rows) is some(row) {
+        if writer.add(edit converter, lead, schema.record, row) is some(block) { print(block) }
+      }
+
+      writer.finish()
+    } else {
+      while next_row(edit input, edit rows) is some(row) {
+        print(converter.record(schema.record, row))
+      }
+    }
   })
 
   print_notes(converter.notes())

@@ -612,7 +612,7 @@ test "default names and codes cover the whole row, but the lead's modes don't" w
 
 test "a mistake in --lead or --count exits with 2" with scenarios {
   with_tool(() => {
-    command = "explain I4"
+    command = "{each("read", "write", "check", "explain")} I4"
     expect run_command("{command} {each("--lead I2", "--count field_1")}")
       == refused(2, "--lead and --count have to be given together (see --help)")
     expect run_command("{command} --lead I2,A --count n")
@@ -757,5 +757,88 @@ test "a lead is held to a record's rules, and noted once for its block" with sce
           "fortfmt: lines with text past the format's last column: 1",
         ]),
       }
+  })
+}
+
+test "write takes each block's count from its first row" with scenarios {
+  with_tool(() => {
+    expect run_command(
+      "write '(I4,F5.1)' --lead '(A4,I3)' --count n --missing t=-9999 --implied",
+      input: "id,n,p,t\nBERN,2,850,12.3\nBERN,2,700,\nGENF,0,,\nSION,1,850,4.5\nSION,1,850,-1.2\n",
+    )
+      == CommandResult {
+        stdout: "BERN  2\n 850  123\n 700-9999\nGENF  0\nSION  1\n 850   45\nSION  1\n 850  -12\n",
+      }
+
+    expect run_command(
+      "write I2 --lead I2/I2 --count field_2 --no-header",
+      input: ",2.0,1\n\n,2.0,2\n,-0, \n",
+    )
+      == CommandResult {
+        stdout: "  \n 2\n 1\n 2\n  \n-0\n",
+        stderr: "fortfmt: numbers left blank, which Fortran reads as zero: 2 (see --missing)\n",
+      }
+  })
+}
+
+test "write notices a year that a block lacks" with scenarios {
+  with_tool(() => {
+    expect run_command("write '(I4,F5.1)' --lead '(A4,2I5)' --count first..last", input: lines([
+      "id,first,last,year,t",
+      "BERN,1901,1901,1901,12.3",
+      "GENF,1901,1903,1901,4.5",
+      "GENF,1901,1903,1903,5.0",
+      "SION,1901,1901,1901,6.1",
+    ]))
+      == refused(
+        1,
+        `line 5: id "SION" differs from "GENF" on line 3, whose block has only 2 of 3 records`,
+        stdout: "BERN 1901 1901\n1901 12.3\n",
+      )
+  })
+}
+
+test "write prints nothing of the block in which it stops" with scenarios {
+  with_tool(() => {
+    needs = "line 3: the count needs n (columns 2-3)"
+    (rows, message) = each(
+      ("B,-1,1", "line 3: the count is -1, which is negative"),
+      ("B,<blank>,1", "{needs} \"  \", which is blank"),
+      ("B,<overflow>,1", "{needs} \"**\", which is overflowed"),
+      ("B,99,1", "{needs} \"99\", which is missing"),
+      ("B,,1", "{needs} \"99\", which is missing"),
+      ("B,1.5,1", `line 3: n "1.5" can't be written exactly as I2`),
+      ("B,0,0", `line 3: p "0" would be lost, since the count is 0`),
+      ("B,0,<blank>", `line 3: p "<blank>" would be lost, since the count is 0`),
+      (
+        "B,2,1\nB,02,2",
+        `line 4: n "02" differs from "2" on line 3, whose block has only 1 of 2 records`,
+      ),
+      (
+        "B,2,1\nB ,2,2",
+        `line 4: id "B " differs from "B" on line 3, whose block has only 1 of 2 records`,
+      ),
+      ("B,2,1\nB,2,x", `line 4: p "x" can't be written exactly as I2`),
+      ("B,2,1\nB,2", "line 4: the row has 2 cells, and a record with its lead has 3"),
+      ("B,3,1\nB,3,2", "line 3: the CSV ends after 2 of 3 records in this block"),
+    )
+    expect run_command(
+      "write I2 --lead A1,I2 --count n --missing 99",
+      input: "id,n,p\nA,1,5\n{rows}\n",
+    ) == refused(1, message, stdout: "A 1\n 5\n")
+  })
+}
+
+test "write's rules for the start of the CSV and of the file cover the lead" with scenarios {
+  with_tool(() => {
+    command = "write A4,I2 --lead A4,I2 --count n"
+    expect run_command(command, input: each("id,1,name,p\n", "id,n,name,850\n"))
+      == refused(1, "line 1: this looks like data, so give --no-header or --names")
+    expect run_command(command, input: "id,m,name,n\n").exit_code == 2
+    expect run_command(command) == CommandResult {}
+    expect run_command(command, input: "id,n,name,p\n\u{feff}x,0,,\n")
+      == refused(1, "line 2: the record would start with a byte-order mark, which reading drops")
+    expect run_command(command, input: "id,n,name,p\nx,1,\u{feff}x,5\n")
+      == CommandResult { stdout: "x    1\n\u{feff}x 5\n" }
   })
 }
