@@ -18,14 +18,15 @@ fn Block.new(edit converter: FromCsv, lead: Lead, row: Row) -> Block fails DataE
 }
 
 fn Block.check_lead(self, schema: Schema, row: Row) fails DataError {
-  for index, cell in row.cells {
-    if cell != @lead_cells[index] {
-      first = "{quoted(@lead_cells[index])} on line {@tally.line}"
-      fail DataError {
-        line: row.line,
-        message: "{schema.names[index]} {quoted(cell)} differs from {first}, whose block has only {@tally.progress()}",
-      }
-    }
+  if row.cells == @lead_cells { return }
+
+  var index = 0
+  while row.cells[index] == @lead_cells[index] { index += 1 }
+  cell = "{schema.names[index]} {quoted(row.cells[index])}"
+  first = "{quoted(@lead_cells[index])} on line {@tally.line}"
+  fail DataError {
+    line: row.line,
+    message: "{cell} differs from {first}, whose block has only {@tally.progress()}",
   }
 }
 
@@ -38,6 +39,7 @@ fn check_empty(schema: Schema, row: Row) fails DataError {
 }
 
 pub type BlockWriter { unfinished: Block? }
+  claim if @unfinished is some(block) { block.tally.due() > 0 }
 
 pub fn BlockWriter.new() -> BlockWriter { BlockWriter { unfinished: none } }
 
@@ -49,6 +51,24 @@ pub fn BlockWriter.add(
   record: Schema,
   take row: Row,
 ) -> List<u8>? fails DataError {
+  // A later row of a block has the first one's lead, and the block is held back until it's whole.
+  claim if succeeds and old @unfinished is some(before) {
+    (old row).cells.first_items(lead.schema.names.size) == before.lead_cells
+      and match (result, @unfinished) {
+        (some(text), none) => before.tally.due() == 1 and before.text.is_prefix_of(text)
+        (none, some(after)) => after.tally.due() == before.tally.due() - 1
+          and after.lead_cells == before.lead_cells
+          and before.text.is_prefix_of(after.text)
+        else => false
+      }
+  }
+
+  // A block's first row gives its lead, and is its first record.
+  claim if succeeds and old @unfinished is none and @unfinished is some(after) {
+    after.lead_cells == (old row).cells.first_items(lead.schema.names.size)
+      and after.tally.done == 1
+  }
+
   rest = Row { line: row.line, cells: row.cells.split_off(lead.schema.names.size) }
   var block = @unfinished.take() else Block(edit converter, lead, row)
   block.check_lead(lead.schema, row)
@@ -65,6 +85,8 @@ pub fn BlockWriter.add(
 }
 
 pub fn BlockWriter.finish(self) fails DataError {
+  claim succeeds == (@unfinished is none)
+
   block = @unfinished else return
   fail DataError {
     line: block.tally.line,

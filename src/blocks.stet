@@ -12,6 +12,24 @@ type Position =
   | after_blank_lead(DataError)  // the refusal of its count, which only stands if text follows
 
 pub type Parts { gatherer: Gatherer, position: Position = :between_blocks }
+  claim if @position is :in_block(tally) { tally.due() > 0 }
+
+// How many records the latest lead still calls for.
+spec fn Parts.due(self) -> Int {
+  if @position is :in_block(tally) { tally.due() } else { 0 }
+}
+
+// Whether a step keeps to the leads' counts. A lead only comes once the block before it is whole,
+// and a record only while one is due, so each record is in the block of the latest lead.
+spec fn keeps_count(before: Parts, part: Part?, after: Parts, lead: Lead) -> Bool {
+  match part {
+    some(:lead(lines, has_records)) => before.due() == 0
+      and lead.counter.count_in(lead.schema, lines) == after.due()
+      and has_records == (after.due() > 0)
+    some(:record(_)) => before.due() > 0 and after.due() == before.due() - 1
+    none => after.due() == before.due()
+  }
+}
 
 // The file's first `header_lines` lines aren't part of anything.
 pub fn Parts.new(header_lines: Size) -> Parts { Parts { gatherer: Gatherer(header_lines) } }
@@ -38,6 +56,8 @@ fn Parts.count_record(edit self, take record: Record) -> Part {
 // Returns the part that this line completes, if it does.
 pub fn Parts.add(edit self, lead: Lead, record: Layout, take line: List<u8>) -> Part?
     fails DataError {
+  claim if succeeds { keeps_count(old self, result, self, lead) }
+
   match @position {
     :after_blank_lead(refusal) => if line.trim().is_empty() { none } else { fail refusal }
     :between_blocks => @start_block(lead, try @gatherer.add(lead.schema.layout, line))
@@ -51,6 +71,8 @@ fn unfinished(tally: Tally) -> DataError {
 
 // Ends the input, and returns the last part if it only lacks lines that hold no values.
 pub fn Parts.flush(edit self, lead: Lead, record: Layout) -> Part? fails DataError {
+  claim if succeeds { keeps_count(old self, result, self, lead) }
+
   gatherer = replace(edit @gatherer, Gatherer(0))
   match @position {
     :after_blank_lead(_) => none
@@ -64,5 +86,7 @@ pub fn Parts.flush(edit self, lead: Lead, record: Layout) -> Part? fails DataErr
 
 // Makes sure that the last block is whole. It comes after `flush`, whose part is still printed.
 pub fn Parts.finish(self) fails DataError {
+  claim succeeds == (@due() == 0)
+
   if @position is :in_block(tally) { fail unfinished(tally) }
 }

@@ -56,8 +56,37 @@ pub fn Counter.parse(text: Str, lead: Schema) -> Counter fails CountError {
   }
 }
 
+spec fn whole_value(number: Decimal) -> Int {
+  if number.is_negative {
+    -value_of_digits(number.digits, 10)
+  } else {
+    value_of_digits(number.digits, 10)
+  }
+}
+
+// The number in the field, or none if it holds anything else.
+spec fn LeadField.value_in(self, schema: Schema, lead: Record) -> Int? {
+  line = try lead.lines.get(@offset)
+  if schema.read(@field, line) returns _ and schema.read(@field, line) is :number(number) {
+    whole_value(number)
+  } else {
+    none
+  }
+}
+
+// How many records the lead says follow it.
+pub spec fn Counter.count_in(self, schema: Schema, lead: Record) -> Int? {
+  match self {
+    :number(only) => only.value_in(schema, lead)
+    :range(first, last) =>
+      (try last.value_in(schema, lead)) - (try first.value_in(schema, lead)) + 1
+  }
+}
+
 // An I field may be any width, and two long serial numbers can still give a small count.
 fn to_integer(number: Decimal) -> big.Integer {
+  claim result.value() == whole_value(number)
+
   if number.digits.is_empty() { return big.Integer.from_int(0) }
   digits = number.digits.utf8() else panic("a number's digits are ASCII")
   magnitude = big.Nat.parse_decimal(digits, system.no_limit) else panic("they're all digits")
@@ -65,6 +94,9 @@ fn to_integer(number: Decimal) -> big.Integer {
 }
 
 fn LeadField.integer_in(self, schema: Schema, lead: Record) -> big.Integer fails DataError {
+  claim fails == (@value_in(schema, lead) is none)
+  claim if succeeds { @value_in(schema, lead) == result.value() }
+
   line = lead.lines[@offset]
   state = match schema.read(@field, line) {
     :number(number) => return to_integer(number)
@@ -86,9 +118,19 @@ pub type Tally {
   pub readonly count: big.Integer,
   pub readonly done: Size = 0,
 }
+  claim @done <= @count.value()
+
+pub spec fn Tally.due(self) -> Int { @count.value() - @done }
 
 // Starts the tally of the records that follow this lead.
 pub fn Tally.new(counter: Counter, schema: Schema, lead: Record) -> Tally fails DataError {
+  claim succeeds == (counter.count_in(schema, lead) is some(n) and n >= 0)
+  claim if succeeds {
+    counter.count_in(schema, lead) == result.due()
+      and result.done == 0
+      and result.line == lead.first_line
+  }
+
   count = match counter {
     :number(only) => only.integer_in(schema, lead)
     :range(first, last) => {
@@ -104,7 +146,11 @@ pub fn Tally.new(counter: Counter, schema: Schema, lead: Record) -> Tally fails 
   Tally { line: lead.first_line, count }
 }
 
-pub fn Tally.is_full(self) -> Bool { @count.to_int() == @done }
+pub fn Tally.is_full(self) -> Bool {
+  claim result == (@due() == 0)
+
+  @count.to_int() == @done
+}
 
 pub fn Tally.add_record(edit self) {
   require not @is_full()

@@ -153,29 +153,30 @@ spec fn has_no_extra_text(schema: Schema, lines: [List<u8>]) -> Bool {
   }
 }
 
+// Whether there's one cell for each name, which shows what that name's field holds.
+spec fn ToCsv.has_record(self, cells: [Text], schema: Schema, record: Record) -> Bool {
+  cells.size == schema.names.size and @has_lines(cells, schema, record.lines)
+}
+
+// Whether no number is cut short and no text is past the format, unless the user allowed it.
+spec fn ToCsv.allows(self, schema: Schema, record: Record) -> Bool {
+  (@ignored.has(:truncated) or has_no_cut_number(schema, record.lines))
+    and (@ignored.has(:extra) or has_no_extra_text(schema, record.lines))
+}
+
 fn ToCsv.write_cells(edit self, edit writer: csv.Writer, schema: Schema, record: Record)
     fails DataError {
   require record.lines.size == schema.layout.lines.size
 
-  // The CSV library is given one cell for each name, which shows what that name's field holds.
   claim if succeeds {
     any cells: List<Text> {
       identical(writer, with_cells(old writer, cells))
-        and cells.size == schema.names.size
-        and (old self).has_lines(cells, schema, record.lines)
+        and (old self).has_record(cells, schema, record)
     }
   }
 
-  // No row has a number that's cut short, or drops text past the format, unless the user allowed
-  // it.
-  claim @ignored == old @ignored
-  claim if succeeds {
-    @ignored.has(:truncated) or has_no_cut_number(schema, record.lines)
-  }
-
-  claim if succeeds {
-    @ignored.has(:extra) or has_no_extra_text(schema, record.lines)
-  }
+  claim @ignored == old @ignored and identical(@lead_cells, old @lead_cells)
+  claim if succeeds { @allows(schema, record) }
 
   spec var cells = List<Text>()
   for offset, line in record.lines {
@@ -203,6 +204,17 @@ fn ToCsv.write_cells(edit self, edit writer: csv.Writer, schema: Schema, record:
 }
 
 pub fn ToCsv.row(edit self, schema: Schema, record: Record) -> Text fails DataError {
+  // The row is what the CSV library makes of the record's cells.
+  claim if succeeds {
+    any cells: List<Text> {
+      result == finished(with_cells(new_writer(), cells))
+        and (old self).has_record(cells, schema, record)
+    }
+  }
+
+  claim @ignored == old @ignored
+  claim if succeeds { @allows(schema, record) }
+
   var writer = new_writer()
   @write_cells(edit writer, schema, record)
   finished(writer)
@@ -212,6 +224,31 @@ pub fn ToCsv.row(edit self, schema: Schema, record: Record) -> Text fails DataEr
 // values.
 pub fn ToCsv.block_row(edit self, lead: Schema, record: Schema, part: Part) -> Text
     fails DataError {
+  // A lead's cells replace those of the one before, and are kept until the next.
+  claim if succeeds and part is :lead(lines, has_records) {
+    @allows(lead, lines)
+      and result
+        == (if has_records {
+          ""
+        } else {
+          with_empty_cells(finished(@lead_cells), record.names.size)
+        })
+      and any cells: List<Text> {
+        identical(@lead_cells, with_cells(new_writer(), cells))
+          and (old self).has_record(cells, lead, lines)
+      }
+  }
+
+  // A record's row has those cells, and then its own.
+  claim if succeeds and part is :record(lines) {
+    @allows(record, lines) and identical(@lead_cells, old @lead_cells) and any cells: List<Text> {
+      result == finished(with_cells(@lead_cells, cells))
+        and (old self).has_record(cells, record, lines)
+    }
+  }
+
+  claim @ignored == old @ignored
+
   match part {
     :lead(lines, has_records) => {
       var writer = new_writer()
