@@ -194,6 +194,51 @@ for _ in range(600):
             elif line[column - 1:].split()[0] == words[position] and (number, column) in flagged:
                 assert "touching" in flagged[number, column], (form, line, column)
 
+
+def make_block(lead_flat, record_flat, is_range):
+    """Returns a block's lines, and the values of its rows. The count ends the lead."""
+    count, first = rng.randint(0, 3), rng.choice([-2, 1901, 10**25 - 1])
+    numbers = [first, first + count - 1] if is_range else [count]
+    lines = make_record(lead_flat)
+    lead = [value for _, fields in lines for *_, value in fields] + [Decimal(n) for n in numbers]
+    lines[-1][0] += "".join(f"{n:30}" for n in numbers)
+    rows = []
+    for _ in range(count):
+        record = make_record(record_flat)
+        lines += record
+        rows.append(lead + [value for _, fields in record for *_, value in fields])
+    return [line + "\n" for line, _ in lines], rows or [lead + [None] * count_values(record_flat)]
+
+
+def has_rows(table, blocks):
+    values = [value for _, rows in blocks for row in rows for value in row]
+    return all(means(cell, value) for cell, value in zip(cells(table), values, strict=True))
+
+
+for _ in range(200):
+    (lead_form, lead_flat), (form, group), is_range = make_format(), make_format(), rng.random() < 0.5
+    count, at = rng.randint(1, 1 + 2 * count_values(group)), count_values(lead_flat) + 1
+    options = [f"(I4,{form})", "--values", str(count), "--lead", f"({lead_form},{1 + is_range}I30)",
+               "--count", f"field_{at}..field_{at + 1}" if is_range else f"field_{at}"]
+    blocks = [make_block(lead_flat, run_format(group, count), is_range) for _ in range(5)]
+    text = "".join(line for lines, _ in blocks for line in lines)
+
+    # Each record has one row, with its own block's lead.
+    table = run("read", *options, text=text + "\n" * rng.randint(0, 9)).stdout
+    assert has_rows(table, blocks), (options, text)
+    written = run("write", *options, text=table).stdout
+    assert has_rows(run("read", *options, text=written).stdout, blocks), (options, text)
+
+    # If the CSV ends or goes wrong at some row, the blocks before that row's still read back.
+    at = rng.randrange(len(blocks))
+    done = rng.randrange(len(blocks[at][1]))
+    start = 1 + sum(len(rows) for _, rows in blocks[:at])
+    rows = table.splitlines(keepends=True)
+    for rest in [[], ["x\n", *rows[start + done:]]]:
+        stopped = run("write", *options, text="".join(rows[:start + done] + rest),
+                      codes=(1 if done or rest else 0,))
+        assert has_rows(run("read", *options, text=stopped.stdout).stdout, blocks[:at]), options
+
 # Whatever character a text or a skipped column holds, a value is flagged just if Python's split gets
 # it wrong, or one that only knows ASCII's blanks does.
 spaces = [chr(n) for n in range(0x110000) if chr(n).isspace()]

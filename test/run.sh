@@ -46,6 +46,21 @@ awk 'BEGIN { for (n = 1; n <= 1036800; n++) printf "%8.2f%s", n % 9000 / 100, n 
 "$PROGRAM" read '(10F8.2)' --values 1036800 grid | "$PROGRAM" write '(10F8.2)' --values 1036800 > out
 cmp grid out
 
+# So do 20,000 blocks of up to 9 years, and then one of 500,000.
+awk 'BEGIN {
+  for (station = 0; station <= 20000; station++) {
+    years = station < 20000 ? station % 10 : 500000
+    printf "%6d%7d%7d\n", station, 1901, 1900 + years
+    for (year = 1901; year <= 1900 + years; year++) printf "%7d%5.1f\n", year, year % 300 / 10
+  }
+}' > stations
+set -- '(I7,F5.1)' --lead '(I6,2I7)' --count field_2..field_3
+"$PROGRAM" read "$@" stations | "$PROGRAM" write "$@" > out
+cmp stations out
+sed '$d' stations > short
+expect_exit 1 "$PROGRAM" check "$@" short
+expect_text err 'line 110001: the file ends after 499999 of 500000 records'
+
 # The widest field that a format may have.
 echo 1.5 > cell
 expect_exit 0 "$PROGRAM" write '(F100000000.1)' --no-header cell
