@@ -56,7 +56,8 @@
   the format on lines that are skipped whole. They don't change the exit code.
 
 ### Blocks
-- A lead has a record's limits to itself, and the rules for a record's fields and lines apply to it.
+- A lead has a record's limits to itself, so it may take as much memory again. The rules for a
+  record's fields and lines apply to it.
 - COUNT is matched letter for letter against the names of the lead's I fields. A whole name wins over
   a pair, so a name may have `..` in it. COUNT is refused if it could mean several fields or pairs,
   or if it names one field twice, as `n..n` does. `write` can't check it if it has neither names nor

@@ -39,6 +39,31 @@ rain_2  2     7-12     F6.1        -99.9
 rain_3  3     1-6      F6.1        -99.9
 ```
 
+### A file in blocks
+
+Here each station has a line of its own, its *lead*, which says how many records follow.
+
+```console
+$ cat means.dat
+ 10010 JAN MAYEN 1921 1922
+1921  -44  -71-9999
+1922   -9  -15   12
+ 66300 BERN      1901 1901
+1901  123-1045    0
+$ set -- '(I4,3F5.1)' --lead '(I6,1X,A9,2I5)' --count first..last --missing t=-9999
+
+$ ./fortfmt read "$@" means.dat --names 'id,name,first,last,year,3(t)' > means.csv
+fortfmt: cells left empty: 1 missing
+$ cat means.csv
+id,name,first,last,year,t_1,t_2,t_3
+10010,JAN MAYEN,1921,1922,1921,-4.4,-7.1,
+10010,JAN MAYEN,1921,1922,1922,-0.9,-1.5,1.2
+66300,BERN,1901,1901,1901,12.3,-104.5,0.0
+
+$ ./fortfmt write "$@" means.csv --implied | cmp - means.dat && echo same
+same
+```
+
 ## Usage
 
 `fortfmt COMMAND FORMAT [FILE]` reads the file, or standard input, and prints to standard output.
@@ -49,6 +74,8 @@ rain_3  3     1-6      F6.1        -99.9
 | `--missing CODES` | all | Declares codes for every value (`-9999,M`), or for some (`t,rain=-99.9`). May be repeated. |
 | `--values N` | all | A record has N values. If the format runs out, it goes on from its last group on a new line, as in Fortran. The default is one pass. |
 | `--encoding latin1` | all | The records are in Latin-1, not UTF-8, so a literal such as `'°C'` takes two columns. |
+| `--lead FORMAT` | all | The file is a run of blocks. Each has a lead, which is one pass through this format, and then its records. Needs `--count`. |
+| `--count COUNT` | all | Names the lead's I field that gives the number of records, or two as in `first..last`, which give last − first + 1. |
 | `--skip N` | read, check | Skips the file's first N lines. |
 | `--no-header` | read, write | The CSV has no row of names. |
 | `--reasons` | read | Gives `<blank>`, `<overflow>` or `<missing -9999>` in place of an empty cell. `write` turns them back. |
@@ -69,9 +96,18 @@ and text past the last column. For a sound file, give `--ignore truncated` if it
 and `--ignore extra` if they end in sequence numbers. A shifted line that still fits its format can't
 be noticed.
 
+With `--lead`, a row has the lead's values and then the record's. `--names` and `--missing` cover the
+whole row, and `--values` only the record. A block of no records has one row, whose record cells are
+empty. `explain` numbers the lead's lines `L1`, `L2` and so on. `read` and `check` stop at a count
+that's negative or has no value, and if the file ends inside a block. But a wrong count can't be
+noticed while the lines still fit their formats: a lead is then read as a record, or a record as a
+lead. `write` never changes a count, so if you add or remove a row, change the count in each row of
+its block. It prints only whole blocks.
+
 The exit code is 1 if `check` flagged something or the data can't be converted, and 2 for a wrong
 command line, a wrong format, a file that can't be read or output that can't be written. `read` and
-`write` stop at the first bad record, after printing those before it. NOTES.md has the finer rules.
+`write` stop at the first bad record, after printing those before it. `read` and `check` also stop if
+`--skip` drops a whole file whose lines end in CR alone. NOTES.md has the finer rules.
 
 ## What's proved, and what's tested
 
@@ -100,6 +136,14 @@ Proved, for all inputs on which the code doesn't panic or run out of memory:
   line ends inside a number that isn't a code, or a line with values has text past the format's last
   column. Finding that column, the messages and notes, and that no other line is refused are only
   tested.
+- **Blocks.** A count is exactly its field's number, or last − first + 1, and is refused just if it's
+  negative or one of its fields has no number. Each lead is followed by exactly that many records,
+  or reading fails. A record's row has the cells of the latest lead and then its own, and what's
+  said above of cells, codes and lines that don't fit holds for leads too. Once `write` has begun a
+  block, it takes only rows with the same lead cells, and holds the block back until the last row
+  that's due. Which fields COUNT names, which lines make each lead and record, blank lines at the
+  end, the empty cells of a block of no records, a written block's count and lines, and passing each
+  lead and record on to be printed or checked are only tested.
 - **The end of a file.** An unfinished record is never dropped if it has any text, and never read if
   a line with a value is lacking.
 - **Checking.** If `check` finds no hazard in a value, then the word in its place is the field's own
@@ -115,10 +159,11 @@ to hold that very code. It's also proved that the line has all of each field's c
 past the format's last, so `read` needs no `--ignore` for it. Finding which code a cell stands for,
 telling a header from data, joining the lines, and that a row that fits is accepted are only tested.
 
-Only tested: parsing formats, finding each field's line, columns and modes, dropping a final
-Ctrl-Z, gathering lines into records, parsing CSV, passing on the command line's options and the
-spellings that `write` chooses. The tests include models of the layout and of gathering, round trips
-of short fields, and a comparison with Python's decimals and `split` on random formats, which also
-cuts and lengthens lines. The layout's model and that comparison both draw `--values`, `:`, `kP` and
+Only tested: parsing formats, finding each field's line, columns and modes, dropping a final Ctrl-Z,
+noticing CRs in skipped lines, gathering lines into records, parsing CSV, passing on the command
+line's options and the spellings that `write` chooses. The tests include models of the layout and of
+gathering records and blocks, round trips of short fields and of random blocks, with `write` stopped
+early too, and a comparison with Python's decimals and `split` on random formats, which also cuts
+and lengthens lines. The layout's model and that comparison both draw `--values`, `:`, `kP` and
 `BZ`. The expected output comes from the Fortran standard's rules, and hasn't been compared with a
 Fortran compiler's.
