@@ -204,6 +204,8 @@ fn ToCsv.write_cells(edit self, edit writer: csv.Writer, schema: Schema, record:
 }
 
 pub fn ToCsv.row(edit self, schema: Schema, record: Record) -> Text fails DataError {
+  require record.lines.size == schema.layout.lines.size
+
   // The row is what the CSV library makes of the record's cells.
   claim if succeeds {
     any cells: List<Text> {
