@@ -1,9 +1,7 @@
 # Notes
 
 ## Open questions
-- **Should a file with only CRs stop `read` if blank lines follow it?** It doesn't. `--skip 1` then
-  drops all of its text but not every line, so the skipped line stays unchecked, and the exit code
-  is 0.
+None.
 
 ## Rules that must always hold
 1. Every value is read from the line and the columns where Fortran would read it.
@@ -11,8 +9,8 @@
 3. A written decimal point overrides the implied one.
 4. A declared missing-value code, an overflowed field or a blank never comes out as a measurement.
 5. Whatever `write` prints, even if it stops early, `read` accepts under the same formats and options
-   with no `--ignore`, and gives the same values. The CSV's header counts as `--names`. A row that
-   wouldn't read back is refused.
+   with no `--ignore`, and gives the same values, or with `--round` the rounded ones. The CSV's
+   header counts as `--names`. A row that wouldn't read back is refused.
 6. Every value that a whitespace-splitting reader would get wrong is flagged.
 7. With `--encoding latin1`, every byte but CR and LF goes to CSV and back inside a text.
 8. Without `--ignore truncated`, `read` never prints a row that has a number cut short.
@@ -20,6 +18,8 @@
    values.
 10. Each record that's read gives exactly one row, which has the values of its own block's lead, and
     no lead is lost.
+11. `--round` moves no number by more than half a unit of the last digit that its descriptor shows.
+12. Without `--round`, `write` never rounds.
 
 ## Other rules
 
@@ -38,7 +38,8 @@
 - `read` and `check` end the file before any run of Ctrl-Z bytes at its very end. Anywhere else that
   byte is data, even before a last line ending, and so it is in `write`'s CSV.
 - If `--skip` drops every line of a file, and one of them has a CR with text after it, `read` and
-  `check` stop with exit code 1 at the first such line. Otherwise skipped lines aren't checked.
+  `check` stop with exit code 1 at the first such line. Otherwise skipped lines aren't checked,
+  even if all that's left is blank lines.
 - A literal in the format skips its columns, whatever they hold.
 - A blank field is an empty cell, never zero, even under `BZ`.
 - Blanks inside a number are ignored, or are zeros under `BZ`. A lone sign or point, a comma, a tab,
@@ -105,7 +106,7 @@
 - If that spelling would lose digits or not fit, it's given more or fewer places, no leading zeros,
   an implied point or an exponent. A spelling that would read as a code is never used for a
   measurement.
-- `write` never rounds. A number that has no exact spelling in its field is refused.
+- A number that has no exact spelling in its field is refused.
 - An empty number or logical cell gets the first of its codes that fits, or else blanks, with a
   warning for numbers. A code is written as a value (-9999.0) if that fits, unless `--implied` is
   given and the code has no point.
@@ -118,6 +119,23 @@
   one of text, and is refused if the code isn't declared.
 - The first record or lead is refused if it would start with the bytes of a byte-order mark.
 - Blank lines in the CSV are skipped, unless it has one column, where each is an empty cell.
+
+### Rounding
+- Under `kP`, `Fw.d` is rounded to d + k places. `Ew.d` and `Dw.d` keep d + 1 significant digits if k
+  is above 0, and d + k otherwise. `I`, `ES` and `EN` take no notice of k.
+- `Gw.d` keeps d significant digits, whatever k is, if that gives a number from 0.1 up to but not
+  including 10^d. Otherwise it's rounded as `Ew.d` is. So under `1PG10.3`, 12.345 becomes 12.3,
+  though it's then spelled 1.230E+01, as 12.3 is without `--round`.
+- Fortran can't show a number under `Ew.d` or `Dw.d` unless −d < k < d + 2, which rules out a plain
+  `E8.0`. There `--round` leaves the number alone, and it's written exactly or refused.
+- A number that loses only zeros isn't rounded or counted. Any other is spelled as if its cell had
+  been rounded by hand to that digit, with any trailing zeros.
+- A missing-value code is never rounded. A measurement that's rounded to the value of one of its codes
+  is refused.
+- A block's count is rounded like any other number. Its rows' lead cells are compared before they're
+  rounded, so they still have to match letter for letter.
+- Fields that share columns are each rounded to their own descriptor, and then have to agree.
+- The note on rounded numbers, like the one on blanks, isn't given if `write` stops early.
 
 ### Checking
 - The splitting reader takes each line's nth word for that line's nth value. Text fields are flagged
