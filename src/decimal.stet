@@ -194,6 +194,30 @@ pub fn Decimal.is_same_as(self, other: Decimal) -> Bool {
     and (@digits.is_empty() or @magnitude() == other.magnitude())
 }
 
+// Returns the digits of the next whole number.
+fn plus_one(digits: [u8]) -> List<u8> {
+  var sum = copy digits.trim_end_chars("9")
+  nines = digits.size - sum.size
+  if sum.is_empty() { sum.push('1') } else { sum[sum.size - 1] += 1 }
+  sum.grow_by(nines, '0')
+  sum
+}
+
+// Returns the nearest multiple of 10^`power`, or none if the number is one already. A tie goes away
+// from zero, and a zero gets no minus sign.
+pub fn Decimal.rounded_at(self, power: Int) -> Decimal? {
+  kept = max(@magnitude() - power, 0)
+  if @significant().size <= kept { return none }
+
+  digits = if @digit_for(power - 1) >= '5' {
+    plus_one(@digits[..kept])
+  } else {
+    copy @digits[..kept]
+  }
+
+  Decimal { is_negative: @is_negative and not digits.is_empty(), digits, exponent: power }
+}
+
 // Whether any program would take the cell for this number, known to the same last digit. A cell is
 // an optional minus, digits with an optional point, and then an optional exponent after an E.
 pub spec fn spells(cell: [u8], number: Decimal) -> Bool {

@@ -66,3 +66,39 @@ test "a cell has an exponent only for zeros that weren't measured, or too many t
   expect shown("0E1") == "0E+1"
   expect shown("100E999999999") == "1.00E+1000000001"
 }
+
+fn rounded(text: Str, power: Int) -> Text? {
+  (try (Decimal.parse(text) else panic("not a number")).rounded_at(power)).text()
+}
+
+test "rounding goes to the nearest by every digit, and a tie goes away from zero" {
+  expect rounded("12.600000000000001", -1) == "12.6"
+  expect rounded("-4.3999999999999995", -1) == "-4.4"
+  expect rounded("0.12499999999999999999", -2) == "0.12"
+  expect rounded("0.125", -2) == "0.13"
+  expect rounded("-0.5", 0) == "-1"
+  expect rounded("1250", 2) == "1.3E+3"
+}
+
+test "rounding carries through nines" {
+  expect rounded("1.0996", -3) == "1.100"
+  expect rounded("-99.96", -1) == "-100.0"
+}
+
+test "a number that's rounded to zero has no sign" {
+  expect rounded(each("-0.04", "-0.005", "0.009", "-9E-999999999"), -1) == "0.0"
+}
+
+test "a number that would lose only zeros isn't rounded" {
+  expect rounded(each("3.1", "3.1000", "2", "-0.0", "-0.000", "-0E-30", "1E999999999"), -1) is none
+}
+
+test "rounding agrees with integer arithmetic" {
+  places = each(1..=5)
+  unit = 10.pow(places)
+  for n in -2100..=2100 {
+    nearest = n.sign() * ((n.abs() + unit / 2) / unit)
+    expected: Text? = if n % unit == 0 { none } else { "{nearest}" }
+    expect rounded("{n}E-{places}", 0) == expected
+  }
+}
