@@ -2,11 +2,13 @@
 import csv
 import system
 import ./cells { Encoding, from_cell, stands_for }
+import ./decimal { Decimal }
 import ./file_schema { FileLayout }
 import ./layout { Field, Line }
 import ./missing { Code }
 import ./reading { Value }
 import ./records { DataError }
+import ./rounding { rounded_for }
 import ./schema { Schema, quoted }
 import ./writing { FieldWriter, Piece, join_line }
 
@@ -86,12 +88,14 @@ pub fn check_header(header: Row, layout: FileLayout, names: [Text]?, codes: [Cod
 pub type FromCsv {
   encoding: Encoding,
   prefers_implied: Bool,
+  rounds: Bool,
   is_first_record: Bool = true,
   blank_numbers: Size = 0,
+  rounded_numbers: Size = 0,
 }
 
-pub fn FromCsv.new(encoding: Encoding, prefers_implied: Bool) -> FromCsv {
-  FromCsv { encoding, prefers_implied }
+pub fn FromCsv.new(encoding: Encoding, prefers_implied: Bool, rounds: Bool = false) -> FromCsv {
+  FromCsv { encoding, prefers_implied, rounds }
 }
 
 fn refusal(schema: Schema, field: Field, row: Row, problem: Str) -> DataError {
@@ -110,30 +114,47 @@ fn FromCsv.stand_in(edit self, field: Field, codes: [Code], writer: FieldWriter)
   :blank
 }
 
+// Whether the value is the cell's own. If `rounds`, a number is the cell's once that's rounded.
 spec fn says_its_cell(
   value: Value,
   schema: Schema,
   field: Field,
   row: Row,
   encoding: Encoding,
+  rounds: Bool,
 ) -> Bool {
   row.cells.get(field.index) is some(cell)
     and schema.codes.get(field.index) is some(codes)
-    and stands_for(value, cell, codes, encoding)
+    and if rounds and value is :number(number) {
+      Decimal.parse(cell.trim_chars(" ")) is some(given)
+        and number.is_same_as(rounded_for(field, given) else given)
+    } else {
+      stands_for(value, cell, codes, encoding)
+    }
 }
 
 fn FromCsv.piece(edit self, schema: Schema, field: Field, row: Row) -> Piece {
-  claim @encoding == old @encoding
+  claim @encoding == old @encoding and @rounds == old @rounds
   claim if succeeds {
     result.field == field
       and result.text.size == field.width
-      and says_its_cell(result.value, schema, field, row, @encoding)
+      and says_its_cell(result.value, schema, field, row, @encoding, @rounds)
   }
 
   codes = schema.codes[field.index]
   writer = FieldWriter(field, codes, @prefers_implied)
   value =
     from_cell(row.cells[field.index], field, codes, @encoding) else @stand_in(field, codes, writer)
+  if @rounds and value is :number(given) and rounded_for(field, given) is some(number) {
+    text = writer.write(:number(number)) else {
+      problem = "rounds to {number.text()}, which can't be written exactly as {field.descriptor()}"
+      fail refusal(schema, field, row, problem)
+    }
+
+    @rounded_numbers += 1
+    return Piece { field, value: :number(number), text }
+  }
+
   if writer.write(value) is some(text) { return Piece { field, value, text } }
   if value is :missing(mark) and not codes.any(code => code.text == mark) {
     fail refusal(schema, field, row, "needs its code to be declared with --missing")
@@ -146,7 +167,7 @@ fn FromCsv.line(edit self, schema: Schema, shape: Line, row: Row) -> List<u8> fa
   // Each field of the line reads back as what its own cell says.
   claim if succeeds {
     every field in shape.fields {
-      says_its_cell(schema.read(field, result), schema, field, row, @encoding)
+      says_its_cell(schema.read(field, result), schema, field, row, @encoding, @rounds)
     }
   }
 
@@ -158,11 +179,11 @@ fn FromCsv.line(edit self, schema: Schema, shape: Line, row: Row) -> List<u8> fa
   var pieces = List<Piece>()
   pieces.reserve(shape.fields.size)
   for done, field in shape.fields {
-    invariant @encoding == old @encoding and pieces.size == done
+    invariant @encoding == old @encoding and @rounds == old @rounds and pieces.size == done
     invariant every at, piece in pieces {
       piece.field == shape.fields[at]
         and piece.text.size == piece.field.width
-        and says_its_cell(piece.value, schema, piece.field, row, @encoding)
+        and says_its_cell(piece.value, schema, piece.field, row, @encoding, @rounds)
     }
 
     pieces.push(@piece(schema, field, row))
@@ -199,6 +220,11 @@ pub fn FromCsv.record(edit self, schema: Schema, row: Row) -> List<u8> fails Dat
 
 // Returns what the user should know about the records so far.
 pub fn FromCsv.notes(self) -> List<Text> {
-  if @blank_numbers == 0 { return [] }
-  ["numbers left blank, which Fortran reads as zero: {@blank_numbers} (see --missing)"]
+  var notes = List<Text>()
+  if @blank_numbers > 0 {
+    notes.push("numbers left blank, which Fortran reads as zero: {@blank_numbers} (see --missing)")
+  }
+
+  if @rounded_numbers > 0 { notes.push("numbers rounded: {@rounded_numbers}") }
+  notes
 }

@@ -48,6 +48,7 @@ data Read {
 data Write {
   implied: Bool,    // leave the decimal point out of F fields
   no_header: Bool,  // the first row is data
+  round: Bool,      // round each number to the last digit that its descriptor shows
 }
 
 data Check {
@@ -205,7 +206,7 @@ fn write(format: Str, take input: io.Reader, options: Options, own: Write) {
   }
 
   schema = FileSchema(shape, headings else names.numbered(shape.value_count()), options.missing)
-  var converter = FromCsv(options.encoding, prefers_implied: own.implied)
+  var converter = FromCsv(options.encoding, prefers_implied: own.implied, rounds: own.round)
   io.with_stdout(print => {
     if schema.lead is some(lead) {
       var writer = BlockWriter()
