@@ -11,10 +11,15 @@ fn exponential_digits(places: Int, scale: Int) -> Int? {
 }
 
 // G is shown like F, with no scale factor, if its d digits come to at least 0.1 and under 10^d.
-fn is_shown_as_fixed(real: Real, number: Decimal) -> Bool {
-  magnitude =
-    number.rounded_at(number.magnitude() - real.places)?.magnitude() else number.magnitude()
-  real.places > 0 and 0 <= magnitude <= real.places
+// Returns how many places it then has.
+fn general_places(real: Real, number: Decimal) -> Int? {
+  magnitude = number.magnitude()
+  whole_digits = number.rounded_at(magnitude - real.places)?.magnitude() else magnitude
+  if real.places > 0 and 0 <= whole_digits <= real.places {
+    real.places - whole_digits
+  } else {
+    none
+  }
 }
 
 // Returns the power of ten that the last digit shown is worth, or none if Fortran shows no digits.
@@ -27,7 +32,7 @@ fn last_shown(field: Field, number: Decimal) -> Int? {
     :fixed => -real.places - field.modes.scale
     :scientific => magnitude - 1 - real.places
     :engineering => (magnitude - 1).floor_div(3) * 3 - real.places
-    :general if is_shown_as_fixed(real, number) => magnitude - real.places
+    :general if general_places(real, number) is some(places) => -places
     :exponential | :double | :general =>
       magnitude - try exponential_digits(real.places, field.modes.scale)
   }

@@ -40,7 +40,8 @@ test "G takes no notice of a scale factor where it's shown like F" {
   format = each("G10.3", "1PG10.3", "-1PG10.3", "9PG10.3")
   expect rounded(format, "12.345") == "12.3"
   expect rounded(format, "999.49") == "999"
-  expect rounded(format, "0.09995") == "0.1000"
+  expect rounded(format, "0.09995") == "0.100"
+  expect rounded(format, "-9.9995") == "-10.0"
 }
 
 test "G is rounded like E if its d digits would be under 0.1, or reach 10^d" {
