@@ -61,6 +61,17 @@ sed '$d' stations > short
 expect_exit 1 "$PROGRAM" check "$@" short
 expect_text err 'line 110001: the file ends after 499999 of 500000 records'
 
+# With --round, the grid comes back after a script has left a little noise in each number.
+awk '{ for (n = 1; n <= NF; n++) printf "%s%s", NR + n == 2 ? "" : ",", $n "0000000000001" }' grid > noisy
+expect_exit 0 "$PROGRAM" write '(10F8.2)' --values 1036800 --no-header --round noisy
+expect_text err 'numbers rounded: 1036800'
+cmp grid out
+
+# Rounding carries through ten million nines.
+{ head -c 10000000 /dev/zero | tr '\0' 9; echo .5; } > nines
+expect_exit 0 "$PROGRAM" write '(I10000001)' --no-header --round nines
+{ printf 1; head -c 10000000 /dev/zero | tr '\0' 0; echo; } | cmp - out
+
 # The widest field that a format may have.
 echo 1.5 > cell
 expect_exit 0 "$PROGRAM" write '(F100000000.1)' --no-header cell
