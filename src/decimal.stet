@@ -1,6 +1,6 @@
 // Exact decimal numbers. The digits stay characters from input to output, so there's no limit on
 // how many there are, and nothing passes through binary floating point.
-part proofs/decimal
+part proofs/decimal, proofs/rounded
 
 pub const digit_set = ascii_set("0123456789")
 
@@ -196,17 +196,55 @@ pub fn Decimal.is_same_as(self, other: Decimal) -> Bool {
 
 // Returns the digits of the next whole number.
 fn plus_one(digits: [u8]) -> List<u8> {
+  proved require digits.all(c => c.is_digit())
+
+  claim value_of_digits(result, 10) == value_of_digits(digits, 10) + 1
+  claim result.all(c => c.is_digit()) and (result.first() != '0' or digits.first() == '0')
+
   var sum = copy digits.trim_end_chars("9")
   nines = digits.size - sum.size
   if sum.is_empty() { sum.push('1') } else { sum[sum.size - 1] += 1 }
+  spec raised = sum
   sum.grow_by(nines, '0')
+  prove digits == digits[..digits.size - nines] + repeated_byte('9', nines)
+  prove sum == raised + repeated_byte('0', nines)
+  proof carries(digits[..digits.size - nines], raised, nines)
   sum
+}
+
+spec fn ten_to(power: Int) -> Int {
+  claim result >= 1
+
+  if power <= 0 { 1 } else { 10 * ten_to(power - 1) }
+}
+
+// Whether it has no digits below the one that's worth 10^`power`, but zeros.
+pub spec fn Decimal.is_multiple_of_ten_to(self, power: Int) -> Bool {
+  every lower: Int { lower >= power or @digit(lower) == '0' }
+}
+
+// Whether `rounded` is a whole number of units of 10^`power`, and is less than half a unit nearer
+// to zero than `number` is, or at most half a unit further. Both are counted in `number`'s last digit.
+pub spec fn is_nearest(rounded: Decimal, number: Decimal, power: Int) -> Bool {
+  unit = ten_to(power - number.exponent)
+  moved = value_of_digits(rounded.digits, 10) * unit - value_of_digits(number.digits, 10)
+
+  rounded.exponent == power
+    and power > number.exponent
+    and -unit < 2 * moved <= unit
+    and rounded.is_negative == (number.is_negative and not rounded.digits.is_empty())
 }
 
 // Returns the nearest multiple of 10^`power`, or none if the number is one already. A tie goes away
 // from zero, and a zero gets no minus sign.
 pub fn Decimal.rounded_at(self, power: Int) -> Decimal? {
+  require power.abs() <= 1 << 57
+
+  claim (result is none) == @is_multiple_of_ten_to(power)
+  claim if result is some(rounded) { is_nearest(rounded, self, power) }
+
   kept = max(@magnitude() - power, 0)
+  prove @digits.is_empty() or @digit(@magnitude() - @significant().size) != '0'
   if @significant().size <= kept { return none }
 
   digits = if @digit_for(power - 1) >= '5' {
@@ -215,6 +253,7 @@ pub fn Decimal.rounded_at(self, power: Int) -> Decimal? {
     copy @digits[..kept]
   }
 
+  proof next_digit_decides(@digits, power - @exponent)
   Decimal { is_negative: @is_negative and not digits.is_empty(), digits, exponent: power }
 }
 
