@@ -224,7 +224,8 @@ pub spec fn Decimal.is_multiple_of_ten_to(self, power: Int) -> Bool {
 }
 
 // Whether `rounded` is a whole number of units of 10^`power`, and is less than half a unit nearer
-// to zero than `number` is, or at most half a unit further. Both are counted in `number`'s last digit.
+// to zero than `number` is, or at most half a unit further. Both are counted in `number`'s last
+// digit.
 pub spec fn is_nearest(rounded: Decimal, number: Decimal, power: Int) -> Bool {
   unit = ten_to(power - number.exponent)
   moved = value_of_digits(rounded.digits, 10) * unit - value_of_digits(number.digits, 10)

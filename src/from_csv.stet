@@ -114,7 +114,8 @@ fn FromCsv.stand_in(edit self, field: Field, codes: [Code], writer: FieldWriter)
   :blank
 }
 
-// Whether the value is the cell's own. If `rounds`, a number is the cell's once that's rounded.
+// Whether the value is the cell's own. If `rounds`, a number is the cell's once that's rounded,
+// and never comes from a code.
 spec fn says_its_cell(
   value: Value,
   schema: Schema,
@@ -127,6 +128,7 @@ spec fn says_its_cell(
     and schema.codes.get(field.index) is some(codes)
     and if rounds and value is :number(number) {
       Decimal.parse(cell.trim_chars(" ")) is some(given)
+        and not codes.any(code => code.is_value_of(given))
         and number.is_same_as(rounded_for(field, given) else given)
     } else {
       stands_for(value, cell, codes, encoding)

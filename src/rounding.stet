@@ -1,5 +1,5 @@
 // Rounds a number to the last digit that Fortran shows under its field's descriptor.
-import ./decimal { Decimal }
+import ./decimal { Decimal, is_nearest }
 import ./descriptors { Real }
 import ./layout { Field }
 
@@ -38,7 +38,55 @@ fn last_shown(field: Field, number: Decimal) -> Int? {
   }
 }
 
+// Whether `after` is `number` rounded at 10^`power`, or none if it needs no rounding there.
+spec fn is_rounded_at(after: Decimal?, number: Decimal, power: Int) -> Bool {
+  if after is some(rounded) {
+    is_nearest(rounded, number, power) and not number.is_multiple_of_ten_to(power)
+  } else {
+    number.is_multiple_of_ten_to(power)
+  }
+}
+
 // Returns none if rounding doesn't change the number.
 pub fn rounded_for(field: Field, number: Decimal) -> Decimal? {
+  spec k = field.modes.scale
+  spec magnitude = number.magnitude()
+
+  claim if field.kind is :integer(_) { is_rounded_at(result, number, 0) }
+
+  // A real is rounded at its last place, which counts from the exponent that Fortran shows.
+  claim if field.kind is :real(real) {
+    d = real.places
+    is_like_e = if -d < k <= 0 {
+      is_rounded_at(result, number, magnitude - k - d)
+    } else if 0 < k < d + 2 {
+      is_rounded_at(result, number, magnitude - k - (d - k + 1))
+    } else {
+      result is none
+    }
+
+    match real.notation {
+      :fixed => is_rounded_at(result, number, -k - d)
+      :exponential | :double => is_like_e
+      :scientific => is_rounded_at(result, number, magnitude - 1 - d)
+      :engineering => every whole in 1..=3 {
+        (magnitude - whole) % 3 != 0 or is_rounded_at(result, number, magnitude - whole - d)
+      }
+      :general => {
+        whole = (number.rounded_at(magnitude - d) else number).magnitude()
+        if d > 0 and 0 <= whole <= d { is_rounded_at(result, number, whole - d) } else { is_like_e }
+      }
+    }
+  }
+
+  // No number changes sides, and only I and F can make a zero of a small measurement.
+  claim if result is some(rounded) {
+    if rounded.digits.is_empty() {
+      field.kind is :integer(_) or (field.kind is :real(real) and real.notation is :fixed)
+    } else {
+      rounded.is_negative == number.is_negative
+    }
+  }
+
   number.rounded_at(try last_shown(field, number))
 }
