@@ -207,7 +207,6 @@ fn plus_one(digits: [u8]) -> List<u8> {
   spec raised = sum
   sum.grow_by(nines, '0')
   prove digits == digits[..digits.size - nines] + repeated_byte('9', nines)
-  prove sum == raised + repeated_byte('0', nines)
   proof carries(digits[..digits.size - nines], raised, nines)
   sum
 }
@@ -245,7 +244,6 @@ pub fn Decimal.rounded_at(self, power: Int) -> Decimal? {
   claim if result is some(rounded) { is_nearest(rounded, self, power) }
 
   kept = max(@magnitude() - power, 0)
-  prove @digits.is_empty() or @digit(@magnitude() - @significant().size) != '0'
   if @significant().size <= kept { return none }
 
   digits = if @digit_for(power - 1) >= '5' {

@@ -5,10 +5,7 @@ proof fn value_of_joined(high: [u8], low: [u8]) {
   claim value_of_digits(high + low, 10)
     == value_of_digits(high, 10) * ten_to(low.size) + value_of_digits(low, 10)
 
-  if low.size > 0 {
-    value_of_joined(high, low[..low.size - 1])
-    prove (high + low)[..high.size + low.size - 1] == high + low[..low.size - 1]
-  }
+  if low.size > 0 { value_of_joined(high, low[..low.size - 1]) }
 }
 
 proof fn value_is_below(digits: [u8], places: Int) {
@@ -25,13 +22,7 @@ proof fn carries(before: [u8], after: [u8], nines: Int) {
   claim value_of_digits(after + repeated_byte('0', nines), 10)
     == value_of_digits(before + repeated_byte('9', nines), 10) + 1
 
-  if nines > 0 {
-    carries(before, after, nines - 1)
-    prove (after + repeated_byte('0', nines))[..after.size + nines - 1]
-      == after + repeated_byte('0', nines - 1)
-    prove (before + repeated_byte('9', nines))[..before.size + nines - 1]
-      == before + repeated_byte('9', nines - 1)
-  }
+  if nines > 0 { carries(before, after, nines - 1) }
 }
 
 // What's dropped is under one unit, and is half or more just if its first place has 5 or more.
@@ -48,7 +39,8 @@ proof fn next_digit_decides(digits: [u8], dropped: Int) {
   } else {
     prove digits == digits[..kept + 1] + digits[kept + 1..]
     value_of_joined(digits[..kept + 1], digits[kept + 1..])
+
+    // The later digits add up to less than one in the deciding digit's place.
     value_is_below(digits[kept + 1..], dropped - 1)
-    prove digits[..kept + 1][..kept] == digits[..kept]
   }
 }
