@@ -64,6 +64,16 @@ $ ./fortfmt write "$@" means.csv --implied | cmp - means.dat && echo same
 same
 ```
 
+### Rounding
+
+`write` refuses a number that it can't write exactly, unless you give `--round`.
+
+```console
+$ printf '%s\n' id,a,b,c BERN,12.600000000000001,-4.25,12.34 | ./fortfmt write '(A4,3F5.1)' --round
+BERN 12.6 -4.3 12.3
+fortfmt: numbers rounded: 3
+```
+
 ## Usage
 
 `fortfmt COMMAND FORMAT [FILE]` reads the file, or standard input, and prints to standard output.
@@ -80,6 +90,7 @@ same
 | `--no-header` | read, write | The CSV has no row of names. |
 | `--reasons` | read | Gives `<blank>`, `<overflow>` or `<missing -9999>` in place of an empty cell. `write` turns them back. |
 | `--implied` | write | Leaves the decimal point out of F fields. |
+| `--round` | write | Rounds each number to the last digit that Fortran shows under its descriptor. |
 | `--ignore HAZARD` | read, check | `check` leaves the hazard out of its report. `read` takes only `truncated` and `extra`, and notes them in place of stopping. May be repeated. |
 | `--summary` | check | Prints only the counts. |
 
@@ -101,8 +112,16 @@ whole row, and `--values` only the record. A block of no records has one row, wh
 empty. `explain` numbers the lead's lines `L1`, `L2` and so on. `read` and `check` stop at a count
 that's negative or has no value, and if the file ends inside a block. But a wrong count can't be
 noticed while the lines still fit their formats: a lead is then read as a record, or a record as a
-lead. `write` never changes a count, so if you add or remove a row, change the count in each row of
+lead. `write` never works out a count, so if you add or remove a row, change the count in each row of
 its block. It prints only whole blocks.
+
+`--round` gives a whole number under `Iw`, d places under `Fw.d`, d significant digits under `Ew.d`,
+`Dw.d` and `Gw.d`, and d places before the exponent under `ESw.d` and `ENw.d`, even if the field has
+room for more. A scale factor counts as in Fortran, so 0.12345 under `2PF6.1` is written as 12.3, and
+`1PE10.2` shows three digits. It goes to the nearest, by all of the cell's digits, and a tie goes away
+from zero. A number that's rounded to zero loses its minus sign. Missing-value codes aren't rounded. If
+the result doesn't fit, or would read as a code, the row is refused, and never rounded further. A note
+on standard error counts the numbers that changed, and those of a lead once for its block.
 
 The exit code is 1 if `check` flagged something or the data can't be converted, and 2 for a wrong
 command line, a wrong format, a file that can't be read or output that can't be written. `read` and
@@ -144,6 +163,11 @@ Proved, for all inputs on which the code doesn't panic or run out of memory:
   that's due. Which fields COUNT names, which lines make each lead and record, blank lines at the
   end, the empty cells of a block of no records, a written block's count and lines, and passing each
   lead and record on to be printed or checked are only tested.
+- **Rounding.** `--round` takes a number to the nearest unit of its descriptor's last digit, so it
+  moves by at most half of one. A tie goes away from zero, a number that's rounded to zero has no
+  sign, and one that would lose only zeros is left alone. Only `I` and `F` can round a number to zero.
+  Which digit is last is proved against Fortran's rules as they're given above and in NOTES.md. The
+  count in the note is only tested.
 - **The end of a file.** An unfinished record is never dropped if it has any text, and never read if
   a line with a value is lacking.
 - **Checking.** If `check` finds no hazard in a value, then the word in its place is the field's own
@@ -154,10 +178,12 @@ Proved, for all inputs on which the code doesn't panic or run out of memory:
 
 Checked on every call: `write` reads each line back with the program's own reader, and refuses the
 row unless every value is the same. It's proved that a line that passes says what the row's cells
-do: the same number, text or logical, and no measurement for an empty cell. A code's field is checked
-to hold that very code. It's also proved that the line has all of each field's columns and nothing
-past the format's last, so `read` needs no `--ignore` for it. Finding which code a cell stands for,
-telling a header from data, joining the lines, and that a row that fits is accepted are only tested.
+do: the same number, text or logical, and no measurement for an empty cell. With `--round`, a number
+is the cell's once that's rounded, and never comes from a cell that equals one of its codes. A code's
+field is checked to hold that very code. It's also proved that the line has all of each field's columns
+and nothing past the format's last, so `read` needs no `--ignore` for it. Finding which code a cell
+stands for, telling a header from data, joining the lines, and that a row that fits is accepted are
+only tested.
 
 Only tested: parsing formats, finding each field's line, columns and modes, dropping a final Ctrl-Z,
 noticing CRs in skipped lines, gathering lines into records, parsing CSV, passing on the command
@@ -165,5 +191,6 @@ line's options and the spellings that `write` chooses. The tests include models 
 gathering records and blocks, round trips of short fields and of random blocks, with `write` stopped
 early too, and a comparison with Python's decimals and `split` on random formats, which also cuts
 and lengthens lines. The layout's model and that comparison both draw `--values`, `:`, `kP` and
-`BZ`. The expected output comes from the Fortran standard's rules, and hasn't been compared with a
-Fortran compiler's.
+`BZ`. `--round` is compared with Python's rounding, under random descriptors and scale factors. The
+expected output comes from the Fortran standard's rules, and hasn't been compared with a Fortran
+compiler's.
