@@ -130,67 +130,74 @@ command line, a wrong format, a file that can't be read or output that can't be 
 
 ## What's proved, and what's tested
 
-Proved, for all inputs on which the code doesn't panic or run out of memory:
-- **Numbers.** Every number that a field's descriptor allows is read, unless it's one of the field's
-  codes or its exponent has over nine digits. It keeps its sign, its exponent and every digit, each
-  at the place that the point gives it. A written point overrides the implied one. A real field is
-  read with its own places and scale factor, and an integer with neither, under `BN` or `BZ` and
-  whatever codes are declared.
+The proofs hold for all inputs on which the code doesn't panic or run out of memory. They start from
+a field whose line, columns, descriptor and name are already known. So every rule below relies on
+these jobs, which are only tested:
+- parsing the format, and finding each field's line, columns and modes
+- finding the names, in `--names` or a CSV's header, and passing on the command line's options
+- gathering the file's lines into records and leads, and passing each on to be printed or checked
+- parsing, quoting and printing CSV
+
+Proved:
+- **Numbers.** A number keeps its sign, its exponent and every digit, each at its right place. A real
+  is read with its field's implied places and scale factor, and an integer with neither. A written
+  point overrides the implied one. Every number in digits that its descriptor allows is read, under
+  `BN` or `BZ`, unless it's one of the field's codes or its exponent has over nine digits.
 - **Text and logicals.** A text loses only its trailing blanks. A logical that's read has the value
   of its first letter. That every logical is accepted is only tested.
-- **Latin-1.** Decoding refuses no byte, encoding refuses no character up to 255, and each byte is
-  the character with its number. The whole trip through CSV is only tested, on every byte.
+- **Latin-1.** Each byte is decoded to the character with its number, and each character up to 255 is
+  encoded to that byte. The whole trip through CSV is only tested, on every byte.
 - **Codes.** Each name gets exactly the codes that were declared for it, for its group or for all
-  values. A code is a number if Fortran would read it as one. A blank field, a number's field of
-  asterisks, a field that holds one of its codes and a number that spells or equals one are never
-  read as measurements. Nothing is called missing unless one of its own codes matches, and a text or
-  a logical has to match letter for letter. Expanding `12(t)` into names, and which `--missing`
-  options are accepted, are only tested.
-- **Rows.** The row that `read` makes of a record has one cell for each name, in order, which holds
-  that field's value. A number's cell has exactly its digits, with or without an exponent. A value
-  that isn't a measurement has an empty cell, or a mark with `--reasons`. The proof stops at the
-  cells that the CSV library is given, so quoting and printing them are only tested. So are the
-  header, and that every readable record gets a row.
-- **Lines that don't fit.** Unless that hazard is ignored, `read` makes no row of a record in which a
-  line ends inside a number that isn't a code, or a line with values has text past the format's last
-  column. Finding that column, the messages and notes, and that no other line is refused are only
-  tested.
-- **Blocks.** A count is exactly its field's number, or last − first + 1, and is refused just if it's
-  negative or one of its fields has no number. Each lead is followed by exactly that many records,
-  or reading fails. A record's row has the cells of the latest lead and then its own, and what's
-  said above of cells, codes and lines that don't fit holds for leads too. Once `write` has begun a
-  block, it takes only rows with the same lead cells, and holds the block back until the last row
-  that's due. Which fields COUNT names, which lines make each lead and record, blank lines at the
-  end, the empty cells of a block of no records, a written block's count and lines, and passing each
-  lead and record on to be printed or checked are only tested.
+  values. A field is never read as a measurement if it's blank, is a number's asterisks, or matches
+  one of its codes. Only a match is called missing. A text or a logical matches a code letter for
+  letter, and a number also by its value or in another spelling. But a code with a point doesn't
+  match the same digits without one: under `F5.1`, the field `-9999` is -999.9 if the code is
+  -9999.0. Which `--missing` options are accepted is only tested.
+- **Rows.** A row that `read` makes has one cell for each name, in order, which holds that field's
+  value. A number's cell has exactly its digits. A value that isn't a measurement has an empty cell,
+  or a mark with `--reasons`. The header, and that every readable record gets a row, are only tested.
+- **Lines that don't fit.** Unless that hazard is ignored, `read` makes no row that has a number cut
+  short, or that has text past the format's last column on a line with values. This doesn't catch
+  every line that's been cut: if what's left of a field is blank, a code or a text, it's read as
+  that. The messages and notes, and that no other line is refused, are only tested.
+- **The end of a file.** An unfinished last record is never dropped if it has any text, and never
+  read if it lacks a line that has a value.
+- **Blocks.** A count is exactly its field's number, or last − first + 1. It's refused if it's
+  negative or one of its fields has no number, and never otherwise. Each lead is followed by exactly
+  that many records, or reading fails. A record's row has the cells of the latest lead and then its
+  own, and the rules above hold for leads too. Once `write` has begun a block, it takes only rows with
+  the same lead cells, and holds the block back until its last row. These are only tested: which
+  fields COUNT names, blank lines at the end, the empty cells of a block of no records, and the count
+  and lines of a block that's written.
 - **Rounding.** `--round` takes a number to the nearest unit of its descriptor's last digit, so it
-  moves by at most half of one. A tie goes away from zero, a number that's rounded to zero has no
-  sign, and one that would lose only zeros is left alone. Only `I` and `F` can round a number to zero.
-  Which digit is last is proved against Fortran's rules as they're given above and in NOTES.md. The
-  count in the note is only tested.
-- **The end of a file.** An unfinished record is never dropped if it has any text, and never read if
-  a line with a value is lacking.
-- **Checking.** If `check` finds no hazard in a value, then the word in its place is the field's own
-  text, without the blanks around it, and means the same number. If it finds none in a record, with
-  nothing ignored, that holds of each line's nth word and nth field. That's for splitting at
-  ASCII's blanks. Splitting at other spaces as Python does, naming the hazards, `--ignore`, the
-  report, the exit code and the lack of false alarms are only tested.
+  moves by at most half a unit. A tie goes away from zero. Only `I` and `F` can round a number to
+  zero, which then has no sign. A number that would lose only zeros is left alone, and so is any
+  under a descriptor that Fortran can't print with, such as `E8.0`. The last digit is the one that
+  Fortran would show, by the rules above and in NOTES.md. `write` may print a zero after it: under
+  `1PG10.3`, 12.345 is rounded to 12.3 and written as 1.230E+01. The count in the note is only tested.
+- **Checking.** If `check` flags nothing in a file, with nothing ignored, then splitting at ASCII's
+  blanks gets every value right: each line's nth word is the text of its nth field, and means the
+  same number. Once something is flagged, it's only tested that the other wrong values are flagged
+  too. So are splitting at other spaces as Python does, naming the hazards, `--ignore`, the report,
+  the exit code and the lack of false alarms.
 
 Checked on every call: `write` reads each line back with the program's own reader, and refuses the
-row unless every value is the same. It's proved that a line that passes says what the row's cells
-do: the same number, text or logical, and no measurement for an empty cell. With `--round`, a number
-is the cell's once that's rounded, and never comes from a cell that equals one of its codes. A code's
-field is checked to hold that very code. It's also proved that the line has all of each field's columns
-and nothing past the format's last, so `read` needs no `--ignore` for it. Finding which code a cell
-stands for, telling a header from data, joining the lines, and that a row that fits is accepted are
-only tested.
+row unless every value is the same. It's proved that in a line that passes:
+- Each field has its cell's number, text or logical, and an empty cell never becomes a measurement.
+- With `--round`, a number is its cell's rounded number, and a cell that equals one of its column's
+  codes is never rounded into a measurement.
+- A field that's written as a code holds that very code.
+- Each field has all of its columns, and nothing is past the format's last, so `read` needs no
+  `--ignore`.
 
-Only tested: parsing formats, finding each field's line, columns and modes, dropping a final Ctrl-Z,
-noticing CRs in skipped lines, gathering lines into records, parsing CSV, passing on the command
-line's options and the spellings that `write` chooses. The tests include models of the layout and of
-gathering records and blocks, round trips of short fields and of random blocks, with `write` stopped
-early too, and a comparison with Python's decimals and `split` on random formats, which also cuts
-and lengthens lines. The layout's model and that comparison both draw `--values`, `:`, `kP` and
-`BZ`. `--round` is compared with Python's rounding, under random descriptors and scale factors. The
-expected output comes from the Fortran standard's rules, and hasn't been compared with a Fortran
-compiler's.
+The rest of `write` is only tested: telling a header from data, finding which code a cell stands for,
+choosing a number's spelling, refusing a line break in a text, joining the lines, and that a row that
+fits is accepted. So are dropping a final Ctrl-Z and noticing CRs in skipped lines, in `read` and
+`check`.
+
+The tests include models of the layout and of gathering records and blocks, and round trips of short
+fields and of random blocks, with `write` stopped early too. They compare the program with Python's
+decimals and `split` on random formats, with lines that are also cut and lengthened. The layout's
+model and that comparison both draw `--values`, `:`, `kP` and `BZ`. `--round` is compared with
+Python's rounding, under random descriptors and scale factors. The expected output comes from the
+Fortran standard's rules, and hasn't been compared with a Fortran compiler's.
