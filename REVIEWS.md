@@ -70,3 +70,100 @@ README.md or NOTES.md allows each of these, but they could hurt a user. All end 
 8. **Should `write` spell a code with an exponent?** With `--missing -9000` and no `--implied`, an empty
    cell under `F5.1` is written as `-9.E3`, though `-9000` fits. A script that looks for the code's
    digits will miss it.
+
+## 2027-01-07, a second review, at 2f5f76c
+
+I read all of the code but src/proofs, and tried the built program where the first review didn't:
+- 8,800 random formats with `T`, `TL`, `TR`, quoted and `nH` literals, `L`, `--values`, stray blanks and
+  omitted commas, against a model of Fortran's layout that I wrote. Each was also damaged in two
+  characters and given to `explain`. Nothing differed, and nothing panicked.
+- 34,000 records under those formats, in UTF-8 and Latin-1, with shared columns and Unicode's spaces.
+  `check` flagged every value that Python's `split` got wrong. The 25,000 readable ones were read
+  right, and came back through `write`, but for 292 that it refused over shared columns, as NOTES.md
+  allows. There's no Fortran compiler here to compare with.
+- Odd command lines, codes as they'd be pasted from a document, two files joined by `cat`, CSV of one
+  column, and `check --ignore`.
+- Time and memory on one record of up to 9,000,000 values, a line of a million touching numbers, a lead
+  of 1,000 values and a quote that stays open for 2,000,000 lines. Nothing took over 11 s.
+
+### Bugs
+None of these is mended, and nor are the first review's two.
+
+**1. A no-break space beside a code silently turns that code off.** A list that's pasted from a web
+page can have one, and it looks like a blank.
+
+```console
+$ printf '1901  -99\n1902-9999\n' | fortfmt read '(I4,F5.1)' --missing $'-99,\xc2\xa0-9999'
+field_1,field_2
+1901,
+1902,-999.9
+fortfmt: cells left empty: 1 missing
+```
+
+The right answer is `1902,`, as it is with a plain blank, or else a refusal of the option. The program
+gives the code as a measurement, with exit code 0, against rule 4. It does the same if the space
+follows the code. NOTES.md does say that a code that never matches gets no warning, but also that any
+of Unicode's spaces separates a code's words, and this code's one word is -9999.
+
+**2. `check` passes a file whose byte-order mark makes splitting get a whole line wrong.**
+
+```console
+$ printf '\357\273\277 1901 12.3\n 1902  4.5\n' > bom.dat
+$ fortfmt check '(I5,F5.1)' bom.dat
+0 of 4 values flagged
+$ awk '{ print $2 }' bom.dat
+1901
+4.5
+```
+
+Python's `split` also takes the mark for a word, so the year becomes the temperature. Both values of
+line 1 should be flagged, with exit code 1, by rule 6. README.md also calls it proved that splitting
+gets every value right in a file that passes. The program exits with 0. NOTES.md says that this
+program drops the mark, and not that the splitting reader does. Likewise, `1901 12.3` with a final
+Ctrl-Z passes under `(I4,F5.1)`, though its last word isn't a number.
+
+**3. A record that's within the limits is refused as too long.** A 5-minute grid of the globe has
+9,331,200 values.
+
+```console
+$ fortfmt read '(10F8.2)' --values 9331200 --no-header < /dev/null
+fortfmt: the format can't be used: a record takes more than 10,000,000 descriptors
+```
+
+It should be accepted, since NOTES.md allows 10,000,000 descriptors once a record is unrolled, and
+this has 9,331,200, in 74,649,600 columns. It's accepted if `F8.2` is written out ten times. The
+program exits with 2, as it does for `(2F8.2)` with only 7,000,000 values.
+
+**4. With `--encoding latin1`, `check` garbles the text that it quotes.** This is minor, since the
+right values are flagged.
+
+```console
+$ printf 'S\303O JOS\311 1901\n' | fortfmt check '(A8,I5)' --encoding latin1 | head -1
+line 1: field_1 (columns 1-8) "S�O JOS�": split (splitting gives "S�O")
+```
+
+The field is `SÃO JOSÉ`, as `read` says under the same option. The messages of `read` garble it too.
+
+**5. A record can take more memory than the 4 GB that NOTES.md gives for the limits.** This is minor.
+`read '(10F8.2)' --values 9000000 --missing -9999,-999,-99.99,M` took 5.3 GB on a file of 73 MB, and
+2.7 GB with the first code alone. With those four codes, `write` took 4.5 GB for 6,480,000 values.
+
+### For the owner to decide
+README.md or NOTES.md allows each of these, but they could hurt a user. All end with exit code 0. The
+numbers go on from the first review's.
+
+9. **Should `read` stop at a Ctrl-Z or a byte-order mark that starts a later line?** `cat a.dat b.dat`
+   leaves one there, which shifts that line. Under `(A8,I4,F5.1,A1)`, a Ctrl-Z and then
+   `GENF    1902  456 ` gives the year 190, the value 24.5 and the flag 6, with no note.
+10. **Should a code with Unicode's minus sign be refused?** `--missing −9999`, as a paper prints it,
+    is taken for a word, so the `F5.1` field `-9999` gives -999.9. So is the slip `t:-9999`.
+11. **Should a code for `rain` reach a column that was named `rain_24` by hand?** With `--names
+    year,rain,rain_24 --missing rain=99`, a measured 99 in `rain_24` is left empty. There's no way to
+    give a code to `rain` alone.
+12. **Should a blank line at the end of a one-column CSV be a record?** With `--missing -99.9`, `write`
+    adds a record of `-99.9` for it, with no note. A blank line at the start of a one-column CSV of
+    text is taken for the header, and the real header is written as a record.
+13. **Should `check` flag text that isn't UTF-8?** Without `--encoding latin1` it passes a Latin-1
+    file with `ZÜRICH` in it, at which `read` stops.
+14. **Should a file that has only a byte-order mark be empty?** `read` gives a row of blanks for it,
+    and no row for a file with no bytes.
