@@ -952,3 +952,16 @@ test "a lead is rounded too, and counted once for its block" with scenarios {
       )
   })
 }
+
+test "a blank beside a header's name doesn't turn its code off" with scenarios {
+  with_tool(() => {
+    expect run_command(
+      "write '(I4,2F7.1)' --missing t=-99.99 --round",
+      input: "year,t_1, t_2\n1901,-99.99,-99.99\n",
+    ) == CommandResult { stdout: "1901 -99.99 -99.99\n" }
+    expect run_command(
+      "write '(2F5.1)' --lead '(A4,I3)' --count n --names 'id,n,2(t)' --missing t=9999 --implied",
+      input: "id, n,t_1\u{a0},\" t_2\"\nBERN,1,999.9,\n",
+    ) == CommandResult { stdout: "BERN  1\n999.9 9999\n" }
+  })
+}
