@@ -20,6 +20,7 @@ None.
     no lead is lost.
 11. `--round` moves no number by more than half a unit of the last digit that its descriptor shows.
 12. Without `--round`, `write` never rounds.
+13. Spaces around a name never change an answer.
 
 ## Other rules
 
@@ -31,6 +32,11 @@ None.
 - Every descriptor needs a width above 0, so a bare `A` is refused. So are `B`, `O`, `Z`, `$` and `*`.
 - A record has at most 100,000,000 columns and 10,000,000 descriptors once it's unrolled, and groups
   nest under 100 deep. One record is held in memory, which takes up to 4 GB at those limits.
+
+### Names
+- Blanks, tabs and Unicode's other spaces at either end of a name are no part of it, in a header,
+  `--names`, `--missing` or `--count`. A quoted heading may have them inside its quotes. Outside the
+  quotes they aren't CSV, and are refused.
 
 ### Reading
 - Columns count bytes. Lines end in LF or CR LF, and a short one is padded with blanks. A UTF-8

@@ -1,6 +1,7 @@
 // The fields of a block's lead that say how many records follow it.
 import big
 import system
+import unicode
 import ./decimal { Decimal }
 import ./layout { Field }
 import ./records { DataError, Record }
@@ -13,7 +14,8 @@ pub data LeadField { offset: Size, field: Field }
 
 pub type Counter = number(LeadField) | range(first: LeadField, last: LeadField)
 
-fn integers_named(lead: Schema, name: Str) -> List<LeadField> {
+fn integers_named(lead: Schema, text: Str) -> List<LeadField> {
+  name = unicode.trim(text)
   var found = List<LeadField>()
   for offset, line in lead.layout.lines {
     for field in line.fields {
@@ -44,7 +46,8 @@ fn ranges_named(lead: Schema, text: Str) -> List<Counter> {
 }
 
 // Parses the argument of --count.
-pub fn Counter.parse(text: Str, lead: Schema) -> Counter fails CountError {
+pub fn Counter.parse(argument: Str, lead: Schema) -> Counter fails CountError {
+  text = unicode.trim(argument)
   var meanings = integers_named(lead, text).map(field => Counter.number(field))
   if meanings.is_empty() { meanings = ranges_named(lead, text) }
   match meanings {

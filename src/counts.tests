@@ -11,11 +11,10 @@ fn named(count: Str, format: Str, names: [Text]) -> List<Int> {
 
 test "COUNT names one of the lead's I fields, or two" {
   (format, names) = ("A4,I2/F2.0,L1,I2.2", ["id", "a", "t", "ok", "b"].map(name => "{name}"))
-  expect named("a", format, names) == [1]
+  expect named(each("a", " a"), format, names) == [1]
   expect named("b..a", format, names) == [4, 1]
 
-  wrong =
-    each("", "2", "A", " a", "id", "t", "ok", "a..", "..b", "a..t", "a..a", "a...b", "a..b..a")
+  wrong = each("", "2", "A", "id", "t", "ok", "a..", "..b", "a..t", "a..a", "a...b", "a..b..a")
   expect named(wrong, format, names) fails CountError { .. }
 }
 

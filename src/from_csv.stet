@@ -1,6 +1,7 @@
 // Converts rows of CSV to records.
 import csv
 import system
+import unicode
 import ./cells { Encoding, from_cell, stands_for }
 import ./decimal { Decimal }
 import ./file_schema { FileLayout }
@@ -56,7 +57,7 @@ pub fn Rows.finish(edit self) fails DataError {
 }
 
 fn Row.has_value_for(self, field: Field, codes: [Code]) -> Bool {
-  from_cell(@cells[field.index].trim(), field, codes, :utf8) is not some(:unreadable)
+  from_cell(@cells[field.index], field, codes, :utf8) is not some(:unreadable)
 }
 
 // One number's cell shows that a row is data. A code or a logical, such as M or T, may be a
@@ -68,12 +69,17 @@ fn Row.looks_like_data(self, layout: FileLayout, codes: [Code]) -> Bool {
     or (not fields.is_empty() and fields.all(field => @has_value_for(field, codes)))
 }
 
-// Makes sure that the first row is a header, since taking data for one would lose a record.
-// `codes` are those that are declared for every value.
-pub fn check_header(header: Row, layout: FileLayout, names: [Text]?, codes: [Code])
-    fails DataError {
+// Returns the names in the first row. It has to be a header, since taking data for one would lose a
+// record. `codes` are those that are declared for every value.
+pub fn header_names(
+  take header: Row,
+  layout: FileLayout,
+  names: [Text]?,
+  codes: [Code],
+) -> List<Text> fails DataError {
+  for edit cell in header.cells { cell = unicode.trim(cell) }
   if names is some(expected) {
-    if header.cells == expected { return }
+    if header.cells == expected { return header.cells }
     fail DataError { line: header.line, message: "the header doesn't match --names" }
   }
 
@@ -83,6 +89,8 @@ pub fn check_header(header: Row, layout: FileLayout, names: [Text]?, codes: [Cod
       message: "this looks like data, so give --no-header or --names",
     }
   }
+
+  header.cells
 }
 
 pub type FromCsv {

@@ -9,7 +9,7 @@ import ./cells { Encoding }
 import ./counts { CountError }
 import ./descriptors { Count, FormatError, Positive }
 import ./file_schema { FileLayout, FileSchema, Lead, LeadLayout }
-import ./from_csv { FromCsv, Row, Rows, check_header }
+import ./from_csv { FromCsv, Row, Rows, header_names }
 import ./hazards { Hazard }
 import ./layout { Layout, LayoutError }
 import ./missing { MissingError }
@@ -201,8 +201,7 @@ fn write(format: Str, take input: io.Reader, options: Options, own: Write) {
   if shape.lead is not none and headings is some(given) { _ = FileSchema(shape, given, []) }
   if not own.no_header {
     header = next_row(edit input, edit rows) else return
-    check_header(header, shape, headings, missing.for_every_value(options.missing))
-    headings = header.cells
+    headings = header_names(header, shape, headings, missing.for_every_value(options.missing))
   }
 
   schema = FileSchema(shape, headings else names.numbered(shape.value_count()), options.missing)

@@ -57,9 +57,11 @@ pub spec fn selects(selector: [u8], name: [u8]) -> Bool {
       and value_of_digits(number, 10) < 1 << 64)
 }
 
-pub spec fn applies_to(declaration: [u8], name: [u8]) -> Bool {
+pub spec fn applies_to(declaration: Str, name: [u8]) -> Bool {
   not declaration.has('=')
-    or declaration.cut('=').0.parts(',').any(selector => selects(selector.trim(), name))
+    or declaration.cut('=').0
+      .split(',')
+      .any(selector => selects(unicode.trim(selector).bytes, name))
 }
 
 pub spec fn listed_codes(declaration: [u8]) -> List<List<u8>> {
@@ -68,7 +70,7 @@ pub spec fn listed_codes(declaration: [u8]) -> List<List<u8>> {
 
 // The codes that are declared for a name, in the order given.
 pub spec fn declared_for(declarations: [Text], name: [u8]) -> List<List<u8>> {
-  declarations.flat_map(declaration => if applies_to(declaration.bytes, name) {
+  declarations.flat_map(declaration => if applies_to(declaration, name) {
     listed_codes(declaration.bytes)
   } else {
     []
@@ -135,7 +137,7 @@ pub fn assign(declarations: [Text], names: [Text]) -> List<List<Code>> fails Mis
     selectors: List<Str> = if after is none {
       []
     } else {
-      before.split(',').map(name => name.trim())
+      before.split(',').map(name => unicode.trim(name))
     }
 
     if selectors.first_where(selector => not names.any(name => covers(selector, name)))
@@ -151,7 +153,7 @@ pub fn assign(declarations: [Text], names: [Text]) -> List<List<Code>> fails Mis
         texts(assigned[at]) == declared_for(declarations[..done + 1], names[at].bytes)
       }
 
-      prove applies_to(declaration.bytes, name.bytes)
+      prove applies_to(declaration, name.bytes)
         == (after is none or selectors.any(selector => covers(selector, name)))
       if after is none or selectors.any(selector => covers(selector, name)) {
         assigned[index].extend(codes)
@@ -174,7 +176,7 @@ pub proof fn group_covers_each_member(stem: Str, number: Size) {
 
 pub proof fn is_declared(declarations: [Text], declaration: Text, name: [u8], code: [u8]) {
   require declarations.has(declaration),
-    applies_to(declaration.bytes, name),
+    applies_to(declaration, name),
     listed_codes(declaration.bytes).has(code)
 
   claim declared_for(declarations, name).has(code)

@@ -1,4 +1,5 @@
 // The names of a record's values, which head the columns of the CSV.
+import unicode
 
 pub data NamesError { message: Text }
 
@@ -7,7 +8,7 @@ fn refuse(message: Str) -> never { fail NamesError { message } }
 pub fn numbered(count: Size) -> List<Text> { List.filled_by(count, index => "field_{index + 1}") }
 
 fn checked_name(text: Str) -> Text {
-  name = text.trim()
+  name = unicode.trim(text)
   if name.is_empty() { refuse("a name is empty") }
   if name.has('(') or name.has(')') { refuse("a group has to look like 12(temp,flag)") }
   name
@@ -35,9 +36,9 @@ pub fn parse(text: Str, count: Size, holder: Str = "record") -> List<Text> fails
 
   var names = List<Text>()
   for entry in entries(text) {
-    (before, after) = entry.trim().cut('(')
+    (before, after) = unicode.trim(entry).cut('(')
     if after?.strip_suffix(")") is some(group)
-        and before.trim().to_int() is some(times)
+        and unicode.trim(before).to_int() is some(times)
         and times > 0 {
       stems = group.split(',').map(stem => checked_name(stem))
       for number in 1..=times {
