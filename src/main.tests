@@ -1019,3 +1019,14 @@ test "nor do they hide a mistake in the names" with scenarios {
     expect_same_with_spaces(template, u8(exit_code))
   })
 }
+
+test "a pasted code doesn't come out as a measurement" with scenarios {
+  with_tool(() => {
+    expect run_command(
+      "read '(I4,F5.1)' --names 'year,\u{a0}t' --missing 't=-99,\u{a0}-9999\u{202f}' --reasons",
+      input: "1901  -99\n1902-9999\n1903  123\n",
+    ) == CommandResult { stdout: "year,t\n1901,<missing -99>\n1902,<missing -9999>\n1903,12.3\n" }
+    expect run_command("read '(I4,F5.1)' --missing \u{2212}9999", input: "1902-9999\n")
+      == refused(2, "--missing: \"\u{2212}9999\" has a digit, so all of it has to be ASCII")
+  })
+}
