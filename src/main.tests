@@ -1030,3 +1030,39 @@ test "a pasted code doesn't come out as a measurement" with scenarios {
       == refused(2, "--missing: \"\u{2212}9999\" has a digit, so all of it has to be ASCII")
   })
 }
+
+test "spaces around a code never change an answer" with scenarios {
+  with_tool(() => {
+    options = "F5.1,A2 --names t,flag --encoding {each("utf8", "latin1")}"
+    codes = "--missing '~-9999~,~M~' --missing 't=~-99.0~'"
+    records = "-9999M\n-99.0 x\n  -99\n"
+    (template, exit_code) = each(
+      ("explain {options} {codes}", 0),
+      ("read {options} {codes} --reasons <{records}", 0),
+      ("check {options} {codes} <{records}", 1),
+      ("write {options} {codes} <t,flag\n,M\n<missing -99.0>,\n", 0),
+      ("read {options} --missing '-9,~'", 2),
+      ("read {options} --missing '~-99 -9~'", 2),
+    )
+    expect_same_with_spaces(template, u8(exit_code))
+  })
+}
+
+test "every command refuses a code that has both a digit and more than ASCII" with scenarios {
+  with_tool(() => {
+    options = "{each("read", "write", "check", "explain")} I4 --names é --missing"
+    prefix = each("", "é=M,")
+
+    // Minus signs and dashes, spaces that are inside or have no width, and other scripts' digits.
+    pasted = ["\u{2212}99", "\u{2013}9.9", "9\u{202f}999", "\u{200b}-99", "99\u{feff}", "-９９"]
+    for code in pasted[..] + ["9°", "\u{2212}99 \u{2212}9", "é 9x"] {
+      result = run_command("{options} '{prefix}{code}'")
+      expect result.exit_code == 2 and result.stdout == "" and result.stderr.contains("ASCII")
+    }
+
+    for code in ["\u{2014}", "NO\u{a0}DATA", "m²", "é,9", "t:-99"] {
+      result = run_command("{options} '{prefix}{code}'")
+      expect result.exit_code == 0 and result.stderr == ""
+    }
+  })
+}

@@ -64,14 +64,14 @@ pub spec fn applies_to(declaration: Str, name: [u8]) -> Bool {
       .any(selector => selects(unicode.trim(selector).bytes, name))
 }
 
-pub spec fn listed_codes(declaration: [u8]) -> List<List<u8>> {
-  (declaration.cut('=').1 else declaration).parts(',').map(code => code.trim())
+pub spec fn listed_codes(declaration: Str) -> List<List<u8>> {
+  (declaration.cut('=').1 else declaration).split(',').map(code => unicode.trim(code).bytes)
 }
 
 // The codes that are declared for a name, in the order given.
 pub spec fn declared_for(declarations: [Text], name: [u8]) -> List<List<u8>> {
   declarations.flat_map(declaration => if applies_to(declaration, name) {
-    listed_codes(declaration.bytes)
+    listed_codes(declaration)
   } else {
     []
   })
@@ -99,7 +99,14 @@ fn lacks_comma(text: Str) -> Bool {
 
 // Returns the codes that a declaration lists, whichever names they're for.
 pub fn codes_in(declaration: Str) -> List<Code> fails MissingError {
-  claim if succeeds { texts(result) == listed_codes(declaration.bytes) }
+  claim if succeeds { texts(result) == listed_codes(declaration) }
+
+  // A field's number is ASCII, so a code that's meant as one and isn't would never match.
+  claim if succeeds {
+    every code in result {
+      code.text.is_ascii() or not code.text.bytes.any(c => c.is_digit())
+    }
+  }
 
   codes = (declaration.cut('=').1 else declaration).split(',').map(text => Code(text.trim()))
   if codes.any(code => code.text.is_empty()) { fail MissingError { message: "a code is empty" } }
@@ -177,7 +184,7 @@ pub proof fn group_covers_each_member(stem: Str, number: Size) {
 pub proof fn is_declared(declarations: [Text], declaration: Text, name: [u8], code: [u8]) {
   require declarations.has(declaration),
     applies_to(declaration, name),
-    listed_codes(declaration.bytes).has(code)
+    listed_codes(declaration).has(code)
 
   claim declared_for(declarations, name).has(code)
 }
