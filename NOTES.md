@@ -20,7 +20,7 @@ None.
     no lead is lost.
 11. `--round` moves no number by more than half a unit of the last digit that its descriptor shows.
 12. Without `--round`, `write` never rounds.
-13. Spaces around a name never change an answer.
+13. Spaces around a name or a code never change an answer.
 
 ## Other rules
 
@@ -92,7 +92,9 @@ None.
   -9999 and -999.9. The match is exact, with -0 different from 0. A code with a point doesn't match
   digits that have none, except by value: under `F5.1`, the field `-99` is missing if the code is
   -99, and is -9.9 if the code is -99.0.
-- A code that never matches gets no warning.
+- The spaces that are no part of a name are no part of a code in `--missing` either, in both
+  encodings. A code that then has a digit, of any script, and a character outside ASCII is refused.
+- Any other code that never matches gets no warning.
 - If a field matches several codes, `--reasons` names the one that was declared first.
 - A code with no name applies to text and logical fields too. They're matched letter for letter, in
   `write` as in `read`, so the text `009999` isn't the code 9999, and nor is `9999.0`.

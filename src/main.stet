@@ -12,7 +12,7 @@ import ./file_schema { FileLayout, FileSchema, Lead, LeadLayout }
 import ./from_csv { FromCsv, Row, Rows, header_names }
 import ./hazards { Hazard }
 import ./layout { Layout, LayoutError }
-import ./missing { MissingError }
+import ./missing { MissingError, has_ascii_codes }
 import ./names { NamesError }
 import ./records { DataError, Gatherer, Record }
 import ./schema { Schema }
@@ -29,7 +29,7 @@ data Options {
   command: Command,
 }
   where (lead is none) == (count is none), "--lead and --count have to be given together",
-    encoding is :utf8 or missing.all(text => (text.cut('=').1 else text).is_ascii()),
+    encoding is :utf8 or missing.all(text => has_ascii_codes(text)),
     "a missing-value code has to be ASCII with --encoding latin1"
 
 type Command =

@@ -1056,12 +1056,12 @@ test "every command refuses a code that has both a digit and more than ASCII" wi
     // Minus signs and dashes, spaces that are inside or have no width, and other scripts' digits.
     pasted = ["\u{2212}99", "\u{2013}9.9", "9\u{202f}999", "\u{200b}-99", "99\u{feff}", "-９９"]
     for code in pasted[..] + ["9°", "\u{2212}99 \u{2212}9", "é 9x"] {
-      result = run_command("{options} '{prefix}{code}'")
+      result = run_command("{options}='{prefix}{code}'")
       expect result.exit_code == 2 and result.stdout == "" and result.stderr.contains("ASCII")
     }
 
     for code in ["\u{2014}", "NO\u{a0}DATA", "m²", "é,9", "t:-99"] {
-      result = run_command("{options} '{prefix}{code}'")
+      result = run_command("{options}='{prefix}{code}'")
       expect result.exit_code == 0 and result.stderr == ""
     }
   })

@@ -57,21 +57,28 @@ pub spec fn selects(selector: [u8], name: [u8]) -> Bool {
       and value_of_digits(number, 10) < 1 << 64)
 }
 
-pub spec fn applies_to(declaration: Str, name: [u8]) -> Bool {
-  not declaration.has('=')
-    or declaration.cut('=').0
-      .split(',')
-      .any(selector => selects(unicode.trim(selector).bytes, name))
+// A name or a code, without the spaces around it.
+pub spec fn trimmed(item: [u8]) -> [u8] {
+  if item.size <= Size.max_items() and item.utf8() is some(text) {
+    unicode.trim(text).bytes
+  } else {
+    item
+  }
 }
 
-pub spec fn listed_codes(declaration: Str) -> List<List<u8>> {
-  (declaration.cut('=').1 else declaration).split(',').map(code => unicode.trim(code).bytes)
+pub spec fn applies_to(declaration: [u8], name: [u8]) -> Bool {
+  not declaration.has('=')
+    or declaration.cut('=').0.parts(',').any(selector => selects(trimmed(selector), name))
+}
+
+pub spec fn listed_codes(declaration: [u8]) -> List<List<u8>> {
+  (declaration.cut('=').1 else declaration).parts(',').map(code => trimmed(code))
 }
 
 // The codes that are declared for a name, in the order given.
 pub spec fn declared_for(declarations: [Text], name: [u8]) -> List<List<u8>> {
-  declarations.flat_map(declaration => if applies_to(declaration, name) {
-    listed_codes(declaration)
+  declarations.flat_map(declaration => if applies_to(declaration.bytes, name) {
+    listed_codes(declaration.bytes)
   } else {
     []
   })
@@ -97,21 +104,31 @@ fn lacks_comma(text: Str) -> Bool {
   words.size > 1 and words.any(word => Numeral.parse(word) is not none)
 }
 
+// A paper prints -9999 with Unicode's minus sign. But a dash by itself may be a code.
+fn has_digit_and_non_ascii(text: Str) -> Bool {
+  not text.is_ascii() and text.char_list().any(c => unicode.is_digit(c))
+}
+
 // Returns the codes that a declaration lists, whichever names they're for.
 pub fn codes_in(declaration: Str) -> List<Code> fails MissingError {
-  claim if succeeds { texts(result) == listed_codes(declaration) }
+  claim if succeeds { texts(result) == listed_codes(declaration.bytes) }
 
   // A field's number is ASCII, so a code that's meant as one and isn't would never match.
   claim if succeeds {
     every code in result {
-      code.text.is_ascii() or not code.text.bytes.any(c => c.is_digit())
+      code.text.is_ascii() or not code.text.char_list().any(c => unicode.is_digit(c))
     }
   }
 
-  codes = (declaration.cut('=').1 else declaration).split(',').map(text => Code(text.trim()))
+  codes = (declaration.cut('=').1 else declaration).split(',').map(text => Code(unicode.trim(text)))
   if codes.any(code => code.text.is_empty()) { fail MissingError { message: "a code is empty" } }
   if codes.first_where(code => is_declaration(code.text)) is some(code) {
     fail MissingError { message: "\"{code.text}\" needs a --missing of its own" }
+  }
+
+  if codes.first_where(code => has_digit_and_non_ascii(code.text)) is some(code) {
+    hint = if lacks_comma(code.text) { ". If it's several, put a comma between codes" } else { "" }
+    fail MissingError { message: "\"{code.text}\" has a digit, so all of it has to be ASCII{hint}" }
   }
 
   if codes.first_where(code => lacks_comma(code.text)) is some(code) {
@@ -160,7 +177,7 @@ pub fn assign(declarations: [Text], names: [Text]) -> List<List<Code>> fails Mis
         texts(assigned[at]) == declared_for(declarations[..done + 1], names[at].bytes)
       }
 
-      prove applies_to(declaration, name.bytes)
+      prove applies_to(declaration.bytes, name.bytes)
         == (after is none or selectors.any(selector => covers(selector, name)))
       if after is none or selectors.any(selector => covers(selector, name)) {
         assigned[index].extend(codes)
@@ -169,6 +186,11 @@ pub fn assign(declarations: [Text], names: [Text]) -> List<List<Code>> fails Mis
   }
 
   assigned
+}
+
+// The names and the spaces around the codes needn't be ASCII.
+pub fn has_ascii_codes(declaration: Str) -> Bool {
+  (declaration.cut('=').1 else declaration).split(',').all(code => unicode.trim(code).is_ascii())
 }
 
 // Returns the codes that are declared with no name.
@@ -183,8 +205,8 @@ pub proof fn group_covers_each_member(stem: Str, number: Size) {
 
 pub proof fn is_declared(declarations: [Text], declaration: Text, name: [u8], code: [u8]) {
   require declarations.has(declaration),
-    applies_to(declaration, name),
-    listed_codes(declaration).has(code)
+    applies_to(declaration.bytes, name),
+    listed_codes(declaration.bytes).has(code)
 
   claim declared_for(declarations, name).has(code)
 }

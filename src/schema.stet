@@ -35,8 +35,8 @@ pub proof fn declared_code_is_never_a_value(
   line: [u8],
 ) {
   require missing_codes.has(declaration), field.index < names.size
-  require applies_to(declaration, names[field.index].bytes)
-  require listed_codes(declaration).has(field.text_in(line).trim_chars(" "))
+  require applies_to(declaration.bytes, names[field.index].bytes)
+  require listed_codes(declaration.bytes).has(field.text_in(line).trim_chars(" "))
 
   claim if Schema(layout, names, missing_codes) returns schema
       and schema.read(field, line) returns value {
