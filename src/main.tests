@@ -1066,3 +1066,23 @@ test "every command refuses a code that has both a digit and more than ASCII" wi
     }
   })
 }
+
+fn stray(line: Int, name: Str, stdout: Str = "") -> CommandResult {
+  advice = "as if two files were joined here, so remove it"
+  refused(1, "line {line}: the line starts with {name}, {advice}", stdout)
+}
+
+test "joined files don't give wrong numbers" with scenarios {
+  with_tool(() => {
+    expect run_command(
+      "read '(A8,I4,F5.1,A1)' --names id,year,t,flag --ignore truncated --ignore extra",
+      input: "BERN    1901  123 \r\n\u{1a}GENF    1902  456 \r\n\u{1a}",
+    ) == stray(2, "a Ctrl-Z", stdout: "id,year,t,flag\nBERN,1901,12.3,\n")
+    expect run_command("write '(A8,I4)'", input: "id,year\nBERN,1901\n\u{feff}GENF,1902\n")
+      == refused(
+        1,
+        "line 3: a line would start with a byte-order mark, at which reading stops",
+        stdout: "BERN    1901\n",
+      )
+  })
+}
