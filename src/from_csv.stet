@@ -8,7 +8,7 @@ import ./file_schema { FileLayout }
 import ./layout { Field, Line }
 import ./missing { Code }
 import ./reading { Value }
-import ./records { DataError }
+import ./records { DataError, is_join }
 import ./rounding { rounded_for }
 import ./schema { Schema, quoted }
 import ./writing { FieldWriter, Piece, join_line }
@@ -185,6 +185,9 @@ fn FromCsv.line(edit self, schema: Schema, shape: Line, row: Row) -> List<u8> fa
   claim if succeeds and schema.layout.lines.has(shape) {
     result.size <= shape.width and shape.fields.all(field => field.end() <= result.size)
   }
+
+  // Nor does read stop at its start.
+  claim if succeeds { not is_join(shape, result) }
 
   var pieces = List<Piece>()
   pieces.reserve(shape.fields.size)

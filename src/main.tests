@@ -1086,3 +1086,61 @@ test "joined files don't give wrong numbers" with scenarios {
       )
   })
 }
+
+// A block, whose lead and record each have a line that the format skips whole, after a title.
+const joined_lines: List<Text> = ["TITLE", "AB", "--", " 1", "--", " 5", "CD"]
+const joined_options = "'(2X/I2/A2)' --lead '(A2/2X/I2)' --count field_2"
+
+test "read and check stop at just the lines that have a field and start with a stray"
+    with scenarios {
+  with_tool(() => {
+    (text, name) = each(("\u{1a}", "a Ctrl-Z"), ("\u{feff}", "a byte-order mark"))
+    command = each(
+      "read --no-header --ignore truncated --ignore extra",
+      "check --summary {Hazard.all.map(hazard => "--ignore {hazard.name}").join(" ")}",
+    )
+    arguments = "{command} {joined_options} --skip 1 --encoding {each("utf8", "latin1")}"
+    for at, line in joined_lines {
+      var texts = copy joined_lines
+      texts[at] = "{text}{line}"
+      whole = run_command(arguments, input: texts.join("\n"))
+      if line == "TITLE" or line == "--" {
+        expect whole.exit_code == 0
+          and whole.stdout == run_command(arguments, input: joined_lines.join("\n")).stdout
+      } else {
+        // It comes before a bad count, an unreadable field and a file that ends too soon.
+        expect whole == stray(at + 1, name)
+        expect run_command(arguments, input: texts[..at + 1].join("\n")) == whole
+      }
+    }
+  })
+}
+
+test "write refuses just the rows that would start a line with a stray" with scenarios {
+  with_tool(() => {
+    (encoding, text) =
+      each(("utf8", "\u{1a}"), ("utf8", "\u{feff}"), ("latin1", "\u{1a}"), ("latin1", "ï»¿"))
+    (format, row, is_refused) = each(
+      ("A4,A4", "~,x", true),
+      ("A4/A4", "x,~x", true),
+      ("T5,A4,T1,A4", "x,~", true),
+      ("A4/'~',A4", "x,x", true),
+      ("A4 --lead A4,I1", "~,1,x", true),
+      ("A4 --lead A4,I1", "x,1,~", true),
+      ("A4,A4", "x~,~", false),
+      ("A4,A4", " ~,x", false),
+      ("1X,A4/1X,A4", "~,~", false),
+      ("A4/'~'/A4", "x,x", false),
+    )
+    (record, lead) = format.replace("~", text).cut(' ')
+    names = if lead is some(option) { "id,n,a {option} --count n" } else { "a,b" }
+    options = "\"{record}\" --encoding {encoding} --names {names}"
+    rows = "{names.cut(' ').0}\n{row.replace("~", text)}\n"
+    written = run_command("write {options}", input: rows)
+    expect written.exit_code == (if is_refused { 1 } else { 0 })
+    expect written.stdout.is_empty() == is_refused
+    if not is_refused and text != "ï»¿" {
+      expect run_command("read {options}", input: written.stdout).stdout == rows
+    }
+  })
+}

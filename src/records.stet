@@ -1,5 +1,5 @@
 // Gathers a file's lines into records.
-import ./layout { Layout }
+import ./layout { Layout, Line }
 
 // The input can't be converted. `line` counts the input's lines from 1.
 pub data DataError { line: Int, message: Text }
@@ -22,8 +22,17 @@ pub fn Gatherer.new(header_lines: Size) -> Gatherer {
 
 fn has_text_after_cr(line: [u8]) -> Bool { line.trim_end().has('\r') }
 
+// Whether a line has values, and starts with what ends or begins a file.
+pub spec fn is_join(shape: Line, line: [u8]) -> Bool {
+  shape.fields.size > 0 and (line.starts_with([0x1a]) or line.starts_with([0xef, 0xbb, 0xbf]))
+}
+
 // Returns the record that this line completes, if it does.
-pub fn Gatherer.add(edit self, layout: Layout, take line: List<u8>) -> Record? {
+pub fn Gatherer.add(edit self, layout: Layout, take line: List<u8>) -> Record? fails DataError {
+  // No record or lead gets a line whose columns were shifted by a join, and any other is taken.
+  claim fails
+    == (old @headers_left == 0 and is_join(layout.lines[old @partial.lines.size], old line))
+
   if @headers_left > 0 {
     if @line_with_cr is none and has_text_after_cr(line) {
       @line_with_cr = @partial.first_line - @headers_left

@@ -12,6 +12,7 @@ from decimal import Decimal, InvalidOperation
 rng = random.Random(1950)
 CODE = "-999"
 VALUE_LETTERS = set("IFEDGA")
+STRAYS = {"a Ctrl-Z": "\x1a", "a byte-order mark": "\ufeff"}
 
 
 def run(*arguments, text, codes=(0,)):
@@ -122,6 +123,25 @@ def cells(text):
     return [cell for row in list(csv.reader(io.StringIO(text)))[1:] for cell in row]
 
 
+def check_join(arguments, lines, rows_before):
+    """Starts a line with what joining two files leaves. read and check have to stop there if it has
+    a field. `rows_before` gives the cells of the rows that end before a line."""
+    at, (name, stray) = rng.randrange(len(lines)), rng.choice(list(STRAYS.items()))
+    texts = [line for line, _ in lines]
+    texts[at] = stray + texts[at]
+    text = "\ufeff" + "".join(line + "\n" for line in texts) + "\x1a"
+    options = [*arguments, "--encoding", rng.choice(["utf8", "latin1"]),
+               "--ignore=truncated", "--ignore=extra"]
+    stops = bool(lines[at][1])
+    done = run("read", *options, text=text, codes=(1 if stops else 0,))
+    rows = rows_before(at if stops else len(lines))
+    assert all(means(cell, value) for cell, value in zip(cells(done.stdout), rows, strict=True)), text
+    checked = run("check", *options, "--summary", text=text, codes=(1,) if stops else (0, 1))
+    assert (checked.stdout == "") == stops, (options, text)
+    for errors in [done.stderr, checked.stderr]:
+        assert (f"line {at + 1}: the line starts with {name}" in errors) == stops, (options, text)
+
+
 def damage(line, fields):
     """Lengthens or cuts the line. Returns it, and what read has to stop at, if anything."""
     if rng.random() < 0.4:
@@ -177,6 +197,8 @@ for _ in range(600):
             assert cells(done.stdout) == cells(table)[:at // (len(lines) // 8) * count], form
         else:
             assert len(cells(done.stdout)) == len(values), (form, texts[at])
+
+    check_join([form, *options], lines, lambda at: values[:at // (len(lines) // 8) * count])
 
     # A value is flagged if splitting gets it wrong. One that splitting gets right is flagged
     # only if a neighbor touches it, or if the word came from another field by luck.
