@@ -12,7 +12,8 @@ None.
    with no `--ignore`, and gives the same values, or with `--round` the rounded ones. The CSV's
    header counts as `--names`. A row that wouldn't read back is refused.
 6. Every value that a whitespace-splitting reader would get wrong is flagged.
-7. With `--encoding latin1`, every byte but CR and LF goes to CSV and back inside a text.
+7. With `--encoding latin1`, every byte but CR and LF goes to CSV and back inside a text, except as
+   rule 14 says.
 8. Without `--ignore truncated`, `read` never prints a row that has a number cut short.
 9. Without `--ignore extra`, `read` never prints a row that has text past the format on a line with
    values.
@@ -21,6 +22,8 @@ None.
 11. `--round` moves no number by more than half a unit of the last digit that its descriptor shows.
 12. Without `--round`, `write` never rounds.
 13. Spaces around a name or a code never change an answer.
+14. `read` never prints a row that has a value from a line that starts with a stray Ctrl-Z or
+    byte-order mark, and `write` never prints such a line.
 
 ## Other rules
 
@@ -41,8 +44,12 @@ None.
 ### Reading
 - Columns count bytes. Lines end in LF or CR LF, and a short one is padded with blanks. A UTF-8
   byte-order mark at the start of the file is dropped.
-- `read` and `check` end the file before any run of Ctrl-Z bytes at its very end. Anywhere else that
-  byte is data, even before a last line ending, and so it is in `write`'s CSV.
+- `read` and `check` end the file before any run of Ctrl-Z bytes at its very end. Any other Ctrl-Z is
+  a stray, even before a last line ending, and so is any byte-order mark but the file's opening one.
+- They stop at a line that has a field and starts with a stray, in either encoding and whatever is
+  ignored. That's reported before any other fault of its record or lead, and `check` flags nothing of
+  that one and prints no summary. Further along a line, a stray is data. Lines that `--skip` or the
+  format skips whole may start with one.
 - If `--skip` drops every line of a file, and one of them has a CR with text after it, `read` and
   `check` stop with exit code 1 at the first such line. Otherwise skipped lines aren't checked,
   even if all that's left is blank lines.
@@ -71,9 +78,9 @@ None.
   a header.
 - A count may have any number of digits. A count of -0 is 0, and so is a `last` just below `first`.
 - `read` and `check` stop at a count that's negative, or that needs a value that's blank, overflowed,
-  missing or unreadable, whatever is ignored. That's reported before the lead's other faults, and
-  `check` flags nothing of that lead. A count that's cut short is used by `check`, and by `read` with
-  `--ignore truncated`.
+  missing or unreadable, whatever is ignored. That's reported before the lead's other faults but a
+  stray, and `check` flags nothing of that lead. A count that's cut short is used by `check`, and by
+  `read` with `--ignore truncated`.
 - They also stop if the file ends inside a block. As without blocks, its last record or lead may lack
   lines that hold no values, and blank lines that don't fill a record aren't one.
 - Both messages give the lead's first line, and `check` prints no summary after either.
@@ -125,7 +132,9 @@ None.
   if its values only agree in another spelling, such as an implied point without `--implied`.
 - `write` always takes marks. A cell such as `<missing M>` stands for that code in any column, even
   one of text, and is refused if the code isn't declared.
-- The first record or lead is refused if it would start with the bytes of a byte-order mark.
+- A row is refused if it would start a line that has a field with a Ctrl-Z or the bytes of a
+  byte-order mark, even from a literal. The file's first line can't start with that mark even if it
+  has no field. A Ctrl-Z at the end of the CSV is data.
 - Blank lines in the CSV are skipped, unless it has one column, where each is an empty cell.
 
 ### Rounding

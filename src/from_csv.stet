@@ -8,7 +8,7 @@ import ./file_schema { FileLayout }
 import ./layout { Field, Line }
 import ./missing { Code }
 import ./reading { Value }
-import ./records { DataError, is_join }
+import ./records { DataError, is_join, stray_at_start }
 import ./rounding { rounded_for }
 import ./schema { Schema, quoted }
 import ./writing { FieldWriter, Piece, join_line }
@@ -97,7 +97,7 @@ pub type FromCsv {
   encoding: Encoding,
   prefers_implied: Bool,
   rounds: Bool,
-  is_first_record: Bool = true,
+  is_first_line: Bool = true,
   blank_numbers: Size = 0,
   rounded_numbers: Size = 0,
 }
@@ -202,7 +202,7 @@ fn FromCsv.line(edit self, schema: Schema, shape: Line, row: Row) -> List<u8> fa
     pieces.push(@piece(schema, field, row))
   }
 
-  join_line(schema, shape.captions, pieces) catch e {
+  line = join_line(schema, shape.captions, pieces) catch e {
     fail refusal(
       schema,
       e.field,
@@ -210,6 +210,23 @@ fn FromCsv.line(edit self, schema: Schema, shape: Line, row: Row) -> List<u8> fa
       "shares columns with a value that's spelled differently there",
     )
   }
+
+  // Every column of the file's first line would move left by three.
+  if replace(edit @is_first_line, false) and line.starts_with("\u{feff}") {
+    fail DataError {
+      line: row.line,
+      message: "the record would start with a byte-order mark, which reading drops",
+    }
+  }
+
+  if stray_at_start(shape, line) is some(stray) {
+    fail DataError {
+      line: row.line,
+      message: "a line would start with {stray}, at which reading stops",
+    }
+  }
+
+  line
 }
 
 // Returns the record's lines.
@@ -218,14 +235,6 @@ pub fn FromCsv.record(edit self, schema: Schema, row: Row) -> List<u8> fails Dat
   for shape in schema.layout.lines {
     record.extend(@line(schema, shape, row))
     record.push('\n')
-  }
-
-  // Every column of the file's first line would move left by three.
-  if replace(edit @is_first_record, false) and record.starts_with("\u{feff}") {
-    fail DataError {
-      line: row.line,
-      message: "the record would start with a byte-order mark, which reading drops",
-    }
   }
 
   record

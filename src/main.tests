@@ -1,4 +1,5 @@
 // These tests run the real main on a simulated machine.
+import csv
 import server/scenarios { CommandResult, run_command, start_command, write_file }
 
 fn with_tool(scene: fn()) { scenarios.run(main, autostart: false, scene) }
@@ -250,8 +251,10 @@ test "write doesn't start a file with bytes that read drops as a byte-order mark
       == refused(1, "line 2: {message}")
     expect run_command("write A4 --no-header --encoding latin1", input: "ï»¿x\n")
       == refused(1, "line 1: {message}")
-    expect run_command("write A4", input: "a\nx\n\u{feff}x\n")
-      == CommandResult { stdout: "x   \n\u{feff}x\n" }
+    expect run_command("write \"'\u{feff}'/A4\"", input: "a\nx\n")
+      == refused(1, "line 2: {message}")
+    expect run_command("write A4", input: "a\nx\nx\u{feff}\n")
+      == CommandResult { stdout: "x   \nx\u{feff}\n" }
   })
 }
 
@@ -534,16 +537,28 @@ test "a DOS end-of-file mark doesn't make a row" with scenarios {
   })
 }
 
-test "Ctrl-Z is nothing at a file's very end, and like Ctrl-Y anywhere else" with scenarios {
+test "Ctrl-Z is nothing at a file's very end, and like Ctrl-Y unless it starts a line"
+    with scenarios {
   with_tool(() => {
-    command = each("read A2,I1", "check A2,I1", "read A2/A2 --skip 1")
+    (command, skip) = each(("read A2,I1", 0), ("check A2,I1", 0), ("read A2/A2 --skip 1", 1))
     start = each("", "\u{feff}")
     keys = ["A", "\u{1a}", "\r", "\n"]
     size = each(0..=3)
     for n in 0..4.pow(size) {
       body = start + List.filled_by(size, place => keys[n / 4.pow(place) % 4]).join("")
       plain = body.trim_end_chars("\u{1a}").replace("\u{1a}", "\u{19}")
-      expected = run_command(command, input: plain)
+      var expected = run_command(command, input: plain)
+      texts = plain.trim_prefix(start).split('\n').list()
+      if texts[skip..].find_where(text => text.starts_with("\u{19}")) is some(at) {
+        // What comes before that line is printed as usual, but for check's summary.
+        before = if skip + at == 0 { "" } else { start + lines(texts[..skip + at]) }
+        printed = run_command(command, input: before).stdout
+          .lines()
+          .filter(text => command.starts_with("read") or text.starts_with("line "))
+          .map(text => "{text}\n")
+        expected = stray(skip + at + 1, "a Ctrl-Z", stdout: printed.join(""))
+      }
+
       for end in ["", "\u{1a}\u{1a}"] {
         var found = run_command(command, input: body + end)
         found.stdout = found.stdout.replace("\u{1a}", "\u{19}")
@@ -839,7 +854,7 @@ test "write's rules for the start of the CSV and of the file cover the lead" wit
     expect run_command(command, input: "id,n,name,p\n\u{feff}x,0,,\n")
       == refused(1, "line 2: the record would start with a byte-order mark, which reading drops")
     expect run_command(command, input: "id,n,name,p\nx,1,\u{feff}x,5\n")
-      == CommandResult { stdout: "x    1\n\u{feff}x 5\n" }
+      == refused(1, "line 2: a line would start with a byte-order mark, at which reading stops")
   })
 }
 
@@ -1140,7 +1155,8 @@ test "write refuses just the rows that would start a line with a stray" with sce
     expect written.exit_code == (if is_refused { 1 } else { 0 })
     expect written.stdout.is_empty() == is_refused
     if not is_refused and text != "ï»¿" {
-      expect run_command("read {options}", input: written.stdout).stdout == rows
+      again = run_command("read {options}", input: written.stdout)
+      expect csv.rows(again.stdout, ',') == csv.rows(rows, ',')
     }
   })
 }

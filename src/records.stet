@@ -27,6 +27,14 @@ pub spec fn is_join(shape: Line, line: [u8]) -> Bool {
   shape.fields.size > 0 and (line.starts_with([0x1a]) or line.starts_with([0xef, 0xbb, 0xbf]))
 }
 
+// Names what joining two files left at the start of the line, if it would shift a field.
+pub fn stray_at_start(shape: Line, line: [u8]) -> Str? {
+  if shape.fields.is_empty() { return none }
+  if line.starts_with("\u{1a}") { return "a Ctrl-Z" }
+  if line.starts_with("\u{feff}") { return "a byte-order mark" }
+  none
+}
+
 // Returns the record that this line completes, if it does.
 pub fn Gatherer.add(edit self, layout: Layout, take line: List<u8>) -> Record? fails DataError {
   // No record or lead gets a line whose columns were shifted by a join, and any other is taken.
@@ -40,6 +48,13 @@ pub fn Gatherer.add(edit self, layout: Layout, take line: List<u8>) -> Record? f
 
     @headers_left -= 1
     return none
+  }
+
+  if stray_at_start(layout.lines[@partial.lines.size], line) is some(stray) {
+    fail DataError {
+      line: @partial.first_line + @partial.lines.size,
+      message: "the line starts with {stray}, as if two files were joined here, so remove it",
+    }
   }
 
   @line_with_cr = none
