@@ -1160,3 +1160,18 @@ test "write refuses just the rows that would start a line with a stray" with sce
     }
   })
 }
+
+test "an empty integer doesn't get a code that Fortran can't read" with scenarios {
+  with_tool(() => {
+    expect run_command("write I6 --missing -99.9,-9999", input: "days\n\n")
+      == CommandResult { stdout: " -9999\n" }
+    expect run_command(
+      "write '(I4,I6,F6.1,I6)' --missing -99.9 --missing days=-9999",
+      input: "year,days,t,n\n1901,,,\n",
+    )
+      == CommandResult {
+        stdout: "1901 -9999 -99.9      \n",
+        stderr: "fortfmt: numbers left blank, which Fortran reads as zero: 1 (see --missing)\n",
+      }
+  })
+}
