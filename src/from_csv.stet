@@ -3,7 +3,7 @@ import csv
 import system
 import unicode
 import ./cells { Encoding, from_cell, stands_for }
-import ./decimal { Decimal }
+import ./decimal { Decimal, Numeral }
 import ./file_schema { FileLayout }
 import ./layout { Field, Line }
 import ./missing { Code }
@@ -143,6 +143,18 @@ spec fn says_its_cell(
     }
 }
 
+spec fn is_empty_integer(field: Field, row: Row) -> Bool {
+  field.kind is :integer(_)
+    and row.cells.get(field.index) is some(cell)
+    and cell.bytes.all(c => c == ' ')
+}
+
+// Whether any number in the field has neither a point nor an exponent.
+spec fn has_only_plain_number(field: Field, line: [u8]) -> Bool {
+  numeral = Numeral.parse(field.text_in(line).trim_chars(" ")) else return true
+  numeral.fraction is none and numeral.exponent is none
+}
+
 fn FromCsv.piece(edit self, schema: Schema, field: Field, row: Row) -> Piece {
   claim @encoding == old @encoding and @rounds == old @rounds
   claim if succeeds {
@@ -188,6 +200,13 @@ fn FromCsv.line(edit self, schema: Schema, shape: Line, row: Row) -> List<u8> fa
 
   // Nor does read stop at its start.
   claim if succeeds { not is_join(shape, result) }
+
+  // An empty cell under I never becomes a number that Fortran can't read there.
+  claim if succeeds {
+    every field in shape.fields {
+      if is_empty_integer(field, row) { has_only_plain_number(field, result) }
+    }
+  }
 
   var pieces = List<Piece>()
   pieces.reserve(shape.fields.size)

@@ -46,3 +46,46 @@ test "digits that several fields read can be written back, however the fields ov
     }
   }
 }
+
+fn written(format: Str, codes: [Text], cells: [Text], implied: Bool) -> Text {
+  schema = Schema(Layout(descriptors.parse(format)), cells.map(_ => "x"), codes)
+  var writer = FromCsv(:utf8, prefers_implied: implied)
+  writer.record(schema, Row { line: 1, cells }).utf8_lossy().trim_suffix("\n")
+}
+
+// `digits` is the shortest that an I field can hold for the code, if it can hold it at all.
+table Gap    | code: Str | digits: Str? {
+  plain      | "-99"     | "-99"
+  long       | "-9999"   | "-9999"
+  padded     | "+0099"   | "99"
+  point      | "-999.0"  | "-999"
+  exponent   | "1E3"     | "1000"
+  double     | "9D1"     | "90"
+  letterless | "7+2"     | "700"
+  huge       | "1E20"    | none
+  fraction   | "-9.9"    | none
+  small      | "1E-1"    | none
+  word       | "M"       | "M"
+}
+
+test "an empty integer gets the first code that's a word or fits in plain digits" {
+  (gaps, implied) = ([each(Gap.all), each(Gap.all)], each(false, true))
+  codes = gaps.map(gap => "{gap.code}")
+  for width in 1..=7 {
+    fitting = gaps.filter_map(gap => gap.digits).first_where(digits => digits.size <= width)
+    found = written("I{width}", codes, [""], implied)
+    expect found.size == width
+    expect found.trim().replace("+0099", "99") == (fitting else "")
+  }
+}
+
+test "it keeps its plain digits under a real that shares its columns" {
+  format = each("I7,T1,F7.1", "F7.1,T1,I7", "I7,T1,E7.1")
+  expect written(format, ["-9999"], ["", ""], implied: false) == "  -9999"
+}
+
+test "a cell that gives a code or a mark is written as that code, even under I" {
+  (code, implied) = each(("-9.9", false), ("1E20", false), ("1E3", true))
+  expect written("I6", ["-99", code], [each("{code}", "<missing {code}>")], implied)
+    == code.pad_start(6)
+}
