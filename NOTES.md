@@ -125,6 +125,9 @@ None.
 - An empty number or logical cell gets the first of its codes that fits, or else blanks, with a
   warning for numbers. A code is written as a value (-9999.0) if that fits, unless `--implied` is
   given and the code has no point.
+- For an empty cell under `I`, a code that's a number fits only in plain digits, with any sign, so
+  -99.9 never does, and `1E3` is written as 1000. That holds in shared columns too, or the row is
+  refused. A word such as `M` fits as it is, and so does a code that a cell or a mark gives.
 - A cell's exponent needs an E. Text is left-justified, and is refused if it's too long or has a
   line break.
 - Fields that share columns all have to read back. If they don't in the format's order, a text goes

@@ -112,14 +112,17 @@ fn refusal(schema: Schema, field: Field, row: Row, problem: Str) -> DataError {
 }
 
 // Fortran reads blanks as zero, so an empty cell gets the first of its codes that fits.
-fn FromCsv.stand_in(edit self, field: Field, codes: [Code], writer: FieldWriter) -> Value {
-  if field.kind is :text { return :blank }
-  if codes.first_where(code => writer.write(:missing(code.text)) is not none) is some(code) {
-    return :missing(code.text)
+fn FromCsv.stand_in(edit self, field: Field, codes: [Code], writer: FieldWriter) -> Piece {
+  if field.kind is not :text {
+    for code in codes {
+      if writer.stand_in(code) is some(text) {
+        return Piece { field, value: :missing(code.text), text, is_stand_in: true }
+      }
+    }
   }
 
   if field.is_number() { @blank_numbers += 1 }
-  :blank
+  Piece { field, value: :blank, text: List.filled(field.width, ' '), is_stand_in: true }
 }
 
 // Whether the value is the cell's own. If `rounds`, a number is the cell's once that's rounded,
@@ -161,12 +164,14 @@ fn FromCsv.piece(edit self, schema: Schema, field: Field, row: Row) -> Piece {
     result.field == field
       and result.text.size == field.width
       and says_its_cell(result.value, schema, field, row, @encoding, @rounds)
+      and (result.is_stand_in or not is_empty_integer(field, row))
   }
 
   codes = schema.codes[field.index]
   writer = FieldWriter(field, codes, @prefers_implied)
-  value =
-    from_cell(row.cells[field.index], field, codes, @encoding) else @stand_in(field, codes, writer)
+  value = from_cell(row.cells[field.index], field, codes, @encoding)
+    else return @stand_in(field, codes, writer)
+
   if @rounds and value is :number(given) and rounded_for(field, given) is some(number) {
     text = writer.write(:number(number)) else {
       problem = "rounds to {number.text()}, which can't be written exactly as {field.descriptor()}"
@@ -216,6 +221,7 @@ fn FromCsv.line(edit self, schema: Schema, shape: Line, row: Row) -> List<u8> fa
       piece.field == shape.fields[at]
         and piece.text.size == piece.field.width
         and says_its_cell(piece.value, schema, piece.field, row, @encoding, @rounds)
+        and (piece.is_stand_in or not is_empty_integer(piece.field, row))
     }
 
     pieces.push(@piece(schema, field, row))

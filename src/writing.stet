@@ -1,5 +1,5 @@
 // Writes values into fields and lines. Whatever is written is read back first.
-import ./decimal { Decimal }
+import ./decimal { Decimal, Numeral }
 import ./layout { Caption, Field }
 import ./missing { Code }
 import ./reading { Value, read_field }
@@ -26,6 +26,13 @@ fn holds(field: Field, codes: [Code], line: [u8], meant: Value) -> Bool {
     } else {
       true
     }
+}
+
+// Whether it's an I field with a number that Fortran can't read there, such as -99.9 or 1E3.
+fn has_non_integer(field: Field, line: [u8]) -> Bool {
+  field.kind is :integer(_)
+    and Numeral.parse(field.text_in(line).trim_chars(" ")) is some(numeral)
+    and not numeral.is_integer()
 }
 
 // Text goes at the left of its field, and all else at the right.
@@ -89,11 +96,21 @@ pub fn FieldWriter.write(self, value: Value) -> List<u8>? {
   }
 }
 
+// Writes a code for an empty cell. Under I, one that's a number only fits in plain digits.
+pub fn FieldWriter.stand_in(self, code: Code) -> List<u8>? {
+  claim if result is some(text) { text.size == @field.width }
+
+  meant: Value = :missing(code.text)
+  text = try @write(meant)
+  if has_non_integer(@field, text) { @spelled(try code.number, meant) } else { text }
+}
+
 // `text` is what a FieldWriter made of the value.
-pub data Piece { field: Field, value: Value, text: List<u8> }
+pub data Piece { field: Field, value: Value, text: List<u8>, is_stand_in: Bool = false }
 
 fn Piece.is_in(self, schema: Schema, line: [u8]) -> Bool {
   holds(@field, schema.codes[@field.index], line, @value)
+    and not (@is_stand_in and has_non_integer(@field, line))
 }
 
 // Where fields share columns, the one with the fewest spellings should be on top, and then the
@@ -146,6 +163,11 @@ pub fn join_line(schema: Schema, captions: [Caption], pieces: [Piece]) -> List<u
   }
 
   claim if succeeds { just_holds(result, captions, pieces) }
+  claim if succeeds {
+    every piece in pieces {
+      not (piece.is_stand_in and has_non_integer(piece.field, result))
+    }
+  }
 
   // A code is never replaced by another: its field would be missing if it were the only code.
   claim if succeeds {
