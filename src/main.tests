@@ -1175,3 +1175,17 @@ test "an empty integer doesn't get a code that Fortran can't read" with scenario
       }
   })
 }
+
+test "check flags what the opening mark shifts, and what a final Ctrl-Z touches" with scenarios {
+  with_tool(() => {
+    expect run_command("check '(I5,F5.1)' --summary", input: "\u{feff} 1901 12.3\n 1902  4.5\u{1a}")
+      == CommandResult {
+        exit_code: 1,
+        stdout: lines([
+          "3 of 4 values flagged",
+          "1  touching  no blank separates the value from its neighbor",
+          "2  shifted   splitting puts another word, or none, in this value's place",
+        ]),
+      }
+  })
+}
