@@ -1189,3 +1189,53 @@ test "check flags what the opening mark shifts, and what a final Ctrl-Z touches"
       }
   })
 }
+
+// Returns what check says, without the columns, which differ between the formats that are compared.
+fn verdicts(format: Str, input: Str) -> List<Text> {
+  run_command("check {format}", input: input).stdout.lines().map(line => {
+    (name, rest) = line.cut('(')
+    "{name}{rest?.cut(')').1 else ""}"
+  })
+}
+
+test "splitting sees the opening mark and final Ctrl-Zs as it does text in skipped columns"
+    with scenarios {
+  with_tool(() => {
+    format = each("I2,A2", "A3,I1", "1X,A3", "A1,A2,A1")
+    (start, end) = each(("\u{feff}", ""), ("", "\u{1a}"), ("\u{feff}", "\u{1a}\u{1a}"))
+    keys = [" ", "1", "\u{b}"]
+    for n in 0..3.pow(4) {
+      input = start + List.filled_by(4, place => keys[n / 3.pow(place) % 3]).join("") + end
+
+      // Here the same bytes are in columns that the format skips. U+2060 is as long as the mark.
+      skipping = "{if start == "" { "" } else { "3X," }}{format},2X"
+      same_size = input.replace("\u{feff}", "\u{2060}") + "\n"
+      expect verdicts(format, input).map(line => line.replace("\u{feff}", "\u{2060}"))
+        == verdicts(skipping, same_size)
+    }
+  })
+}
+
+test "a final Ctrl-Z touches a value whose line ends inside its field" with scenarios {
+  with_tool(() => {
+    (format, line, hazards) = each(
+      ("A8", "BERN", "touching"),
+      ("A8", "BERN ", ""),
+      ("A8", "BERN\r", "split"),
+      ("F6.1", " 4.5", "touching, truncated"),
+      ("F4.1,2X", " 4.5 ", ""),
+      ("F4.1", " 4.5\n", ""),
+      ("F4.1/", " 4.5", "touching"),
+      ("F4.1/", " 4.5\nx", ""),
+    )
+    report = run_command("check {format} --ignore extra", input: "{line}\u{1a}").stdout
+    expect (report.cut_text("\": ").1?.cut_text(" (").0 else "") == hazards
+  })
+}
+
+test "the opening mark only bears on the file's first line" with scenarios {
+  with_tool(() => {
+    expect run_command("check {each("I5 --skip 1", "4X/I5")}", input: "\u{feff}YEAR\n 1901\n")
+      == CommandResult { stdout: "0 of 1 value flagged\n" }
+  })
+}

@@ -123,6 +123,12 @@ def cells(text):
     return [cell for row in list(csv.reader(io.StringIO(text)))[1:] for cell in row]
 
 
+def find_flagged(report):
+    """Returns the hazards that check lists, by each value's line and first column."""
+    return {(int(line), int(column)): hazards for line, column, hazards
+            in re.findall(r'^line (\d+): \w+ \(columns (\d+)-\d+\) ".*": ([a-z, ]+) \(', report, re.M)}
+
+
 def check_join(arguments, lines, rows_before):
     """Starts a line with what joining two files leaves. read and check have to stop there if it has
     a field. `rows_before` gives the cells of the rows that end before a line."""
@@ -203,8 +209,7 @@ for _ in range(600):
     # A value is flagged if splitting gets it wrong. One that splitting gets right is flagged
     # only if a neighbor touches it, or if the word came from another field by luck.
     report = run("check", form, *options, text=text, codes=(0, 1)).stdout
-    flagged = {(int(line), int(column)): hazards for line, column, hazards
-               in re.findall(r'^line (\d+): \w+ \(columns (\d+)-\d+\) ".*": ([a-z, ]+) \(', report, re.M)}
+    flagged = find_flagged(report)
     for number, (line, fields) in enumerate(lines, 1):
         words = line.split()
         for position, (column, *_, value) in enumerate(fields):
@@ -289,3 +294,33 @@ table = subprocess.check_output([os.environ["PROGRAM"], "read", *options], input
 quoted = [b'"%s"' % text.replace(b'"', b'""') if text[1] in b',"' else text for text in texts]
 assert table.decode().split("\n")[1:-1] == [cell.decode("latin1") for cell in quoted], table
 assert subprocess.check_output([os.environ["PROGRAM"], "write", *options], input=table) == records
+
+# Splitting sees the file's own bytes, with its opening mark and final Ctrl-Zs. A value whose word
+# they change is flagged, unless it's now right by luck. They add only touching and shifted.
+for _ in range(600):
+    form, flat = make_format()
+    if not count_values(flat):
+        continue
+    lines = [line for _ in range(rng.randint(1, 2)) for line in make_record(flat)]
+    options = [form]
+    if rng.random() < 0.3:
+        count = len(lines) // len(make_record(flat))
+        lead = rng.choice([f"{count:<2}", f"{count:2}"])
+        lines.insert(0, [lead, [(1, 2, False, Decimal(count))]])
+        options += ["--lead", "I2", "--count", "field_1"]
+    texts = [line for line, _ in lines]
+    texts[-1] = rng.choice([texts[-1], texts[-1].rstrip(" ")]) or " "
+    plain = "\n".join(texts) + rng.choice(["", "", "\n"])
+    whole = rng.choice(["", "\ufeff"]) + plain + "\x1a" * rng.randint(0, 2)
+    options += ["--encoding", rng.choice(["utf8", "latin1"])]
+    before, after = (find_flagged(run("check", *options, text=text, codes=(0, 1)).stdout)
+                     for text in [plain, whole])
+    for number, ((_, fields), line, seen) in enumerate(zip(lines, texts, whole.split("\n")), 1):
+        for position, (column, *_) in enumerate(fields):
+            was, now = (set(found.get((number, column), "").split(", ")) - {""}
+                        for found in [before, after])
+            if seen.split()[position:position + 1] != line.split()[position:position + 1]:
+                assert now or seen.split()[position] == line[column - 1:].split()[0], (options, whole)
+            elif seen == line:
+                assert now == was, (options, whole)
+            assert now - {"touching", "shifted"} == was - {"touching", "shifted"}, (options, whole)
