@@ -163,4 +163,7 @@ None.
 - It splits at a space, tab, CR or form feed. A value is also flagged if Python's `split` gets it
   wrong, which splits at a vertical tab and at Unicode's spaces too. Those count as padding at a
   text's ends.
+- It sees the file's opening byte-order mark and final Ctrl-Zs, as it sees text in skipped columns, so
+  they can make a value `touching` or `shifted`. A Ctrl-Z touches a value even if the line ends inside
+  its field. Neither takes a column, or is `extra`.
 - A text that only loses its leading blanks passes, as ` RIO` does.

@@ -4,6 +4,7 @@ import ./cells { Encoding }
 import ./decimal { Decimal }
 import ./hazards { Hazard, find_hazards, with_spaces_blanked }
 import ./layout { Field }
+import ./margins { FileEnds, Margins, in_file }
 import ./reading { Value }
 import ./records { Record }
 import ./schema { Schema, quoted }
@@ -30,10 +31,11 @@ fn comparison(value: Value, word: [u8]?) -> Text {
   }
 }
 
-// Whether the line's nth word is the text of the nth field, and means what that field holds.
-spec fn splits_right(schema: Schema, fields: [Field], line: [u8]) -> Bool {
+// Whether the nth word of the line, as the file has it, is the text of the nth field, and means
+// what that field holds.
+spec fn splits_right(schema: Schema, fields: [Field], line: [u8], margins: Margins) -> Bool {
   every position, field in fields {
-    line.word_list().get(position) is some(word)
+    in_file(line, margins).word_list().get(position) is some(word)
       and word == field.text_in(line).trim_chars(" ")
       and schema.read(field, line) returns _
       and match schema.read(field, line) {
@@ -44,47 +46,54 @@ spec fn splits_right(schema: Schema, fields: [Field], line: [u8]) -> Bool {
   }
 }
 
-spec fn all_split_right(schema: Schema, lines: [List<u8>]) -> Bool {
+spec fn all_split_right(schema: Schema, lines: [List<u8>], first: Int, ends: FileEnds) -> Bool {
   every offset, line in lines {
-    schema.layout.lines.get(offset) is some(shape) and splits_right(schema, shape.fields, line)
+    schema.layout.lines.get(offset) is some(shape)
+      and splits_right(schema, shape.fields, line, ends.margins_of(first + offset))
   }
 }
 
 spec fn Audit.has_passed(self) -> Bool { @ignored.is_empty() and @is_clean() }
 
 // Returns the report's lines for this record.
-pub fn Audit.add(edit self, schema: Schema, record: Record) -> Text {
+pub fn Audit.add(edit self, schema: Schema, record: Record, ends: FileEnds) -> Text {
   // With nothing ignored, a file only passes if splitting gets all of every record right.
   claim if @has_passed() {
-    (old self).has_passed() and all_split_right(schema, record.lines)
+    (old self).has_passed() and all_split_right(schema, record.lines, record.first_line, ends)
   }
 
   var report = ""
   for offset, line in record.lines {
     invariant if @has_passed() {
-      (old self).has_passed() and all_split_right(schema, record.lines[..offset])
+      (old self).has_passed()
+        and all_split_right(schema, record.lines[..offset], record.first_line, ends)
     }
 
     shape = schema.layout.lines[offset]
     line_number = record.first_line + offset
-    words = line.words().list()
+    margins = ends.margins_of(line_number)
+    whole = margins.around(line)
+    words = (whole else line).words().list()
     blanked = with_spaces_blanked(line, @encoding) else []
-    python_words = blanked.words().list()
+    python_whole = margins.around(blanked)
+    python_words = (python_whole else blanked).words().list()
     for position, field in shape.fields {
       invariant if @has_passed() {
         (old self).has_passed()
-          and all_split_right(schema, record.lines[..offset])
-          and splits_right(schema, shape.fields[..position], line)
+          and all_split_right(schema, record.lines[..offset], record.first_line, ends)
+          and splits_right(schema, shape.fields[..position], line, margins)
       }
 
       value = schema.read(field, line)
       var word = words.get(position)
-      var found = find_hazards(field, line, value, word)
+      var found = find_hazards(field, line, value, word, margins)
 
       // Python may get a word wrong that a reader that only knows ASCII's blanks gets right.
       if not blanked.is_empty() and word == field.text_in(line).trim_chars(" ") {
         word = python_words.get(position)
-        for hazard in find_hazards(field, blanked, value, word) { found.push_unique(hazard) }
+        for hazard in find_hazards(field, blanked, value, word, margins) {
+          found.push_unique(hazard)
+        }
       }
 
       found.retain(hazard => not @ignored.has(hazard))

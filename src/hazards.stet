@@ -2,6 +2,7 @@
 import ./cells { Encoding }
 import ./decimal { Decimal, Numeral }
 import ./layout { Field }
+import ./margins { Margins }
 import ./reading { Value }
 
 pub table Hazard | meaning: Str {
@@ -42,8 +43,22 @@ fn is_touching(field: Field, line: [u8]) -> Bool {
     or (is_word_byte(line, field.end() - 1) and is_word_byte(line, field.end()))
 }
 
+// A line may end inside a field, so a Ctrl-Z needn't be at the field's edge to touch its value.
+fn touches_margin(field: Field, line: [u8], margins: Margins) -> Bool {
+  (margins.has_mark and field.start == 0 and is_word_byte(line, 0))
+    or (margins.ctrl_zs > 0
+      and field.start < line.size <= field.end()
+      and is_word_byte(line, line.size - 1))
+}
+
 // `value` is what the field holds, and `word` is what splitting gives in its place.
-pub fn find_hazards(field: Field, line: [u8], value: Value, word: [u8]?) -> List<Hazard> {
+pub fn find_hazards(
+  field: Field,
+  line: [u8],
+  value: Value,
+  word: [u8]?,
+  margins: Margins,
+) -> List<Hazard> {
   // If nothing is flagged, then splitting gives this field's own characters, and they mean what
   // they seem to.
   claim if result.is_empty() { word == field.text_in(line).trim_chars(" ") }
@@ -55,7 +70,7 @@ pub fn find_hazards(field: Field, line: [u8], value: Value, word: [u8]?) -> List
   var found = List<Hazard>()
   written = field.text_in(line).trim_chars(" ")
   is_split = written.any(c => c.is_space())
-  touches = is_touching(field, line)
+  touches = is_touching(field, line) or touches_margin(field, line, margins)
   if touches { found.push(:touching) }
 
   match value {

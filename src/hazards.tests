@@ -7,7 +7,7 @@ import ./reading { read_field }
 fn hazards(format: Str, line: Str) -> List<Text> {
   Layout(descriptors.parse(format)).lines[0].fields.map(field => {
     value = read_field(field, [Code("-99")], line)
-    find_hazards(field, line, value, line.bytes.words().get(field.index))
+    find_hazards(field, line, value, line.bytes.words().get(field.index), Margins {})
       .map(each => each.name)
       .join(" ")
   })

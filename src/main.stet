@@ -12,6 +12,7 @@ import ./file_schema { FileLayout, FileSchema, Lead, LeadLayout }
 import ./from_csv { FromCsv, Row, Rows, header_names }
 import ./hazards { Hazard }
 import ./layout { Layout, LayoutError }
+import ./margins { FileEnds }
 import ./missing { MissingError, has_ascii_codes }
 import ./names { NamesError }
 import ./records { DataError, Gatherer, Record }
@@ -124,26 +125,34 @@ fn print_notes(notes: [Text]) {
 }
 
 // Reads a line as if the input ended before any DOS end-of-file marks at its very end.
-fn next_line(edit input: io.Reader) -> List<u8>? {
+fn next_line(edit input: io.Reader, edit ends: FileEnds) -> List<u8>? {
   start = input.position()
   var line = try input.read_line()
 
   // read_line drops a line ending of one or two bytes, and a byte-order mark of three.
   dropped = input.position() - start - line.size
+  ends.lines_read += 1
+  if dropped >= 3 { ends.has_mark = true }
   has_ending = dropped is not 0 | 3
   if has_ending { return line }
 
-  line.truncate(line.trim_end_chars(ctrl_z).size)
+  ends.ctrl_zs = line.size - line.trim_end_chars(ctrl_z).size
+  line.truncate(line.size - ends.ctrl_zs)
   if line.is_empty() and dropped == 0 { none } else { line }
 }
 
-fn each_record<E>(edit input: io.Reader, shape: Layout, skip: Count, handle: fn(Record) fails E) {
-  var gatherer = Gatherer(skip)
-  while next_line(edit input) is some(line) {
-    if gatherer.add(shape, line) is some(record) { handle(record) }
+fn each_record<E>(
+  edit input: io.Reader,
+  shape: Layout,
+  skip: Count,
+  handle: fn(Record, FileEnds) fails E,
+) {
+  var gatherer = Gatherer(skip), ends = FileEnds {}
+  while next_line(edit input, edit ends) is some(line) {
+    if gatherer.add(shape, line) is some(record) { handle(record, ends) }
   }
 
-  if gatherer.finish(shape) is some(record) { handle(record) }
+  if gatherer.finish(shape) is some(record) { handle(record, ends) }
 }
 
 fn each_part<E>(
@@ -151,14 +160,14 @@ fn each_part<E>(
   lead: Lead,
   shape: Layout,
   skip: Count,
-  handle: fn(Part) fails E,
+  handle: fn(Part, FileEnds) fails E,
 ) {
-  var parts = Parts(skip)
-  while next_line(edit input) is some(line) {
-    if parts.add(lead, shape, line) is some(part) { handle(part) }
+  var parts = Parts(skip), ends = FileEnds {}
+  while next_line(edit input, edit ends) is some(line) {
+    if parts.add(lead, shape, line) is some(part) { handle(part, ends) }
   }
 
-  if parts.flush(lead, shape) is some(part) { handle(part) }
+  if parts.flush(lead, shape) is some(part) { handle(part, ends) }
   parts.finish()
 }
 
@@ -167,11 +176,11 @@ fn read(schema: FileSchema, take input: io.Reader, encoding: Encoding, options: 
   io.with_stdout(print => {
     if not options.no_header { print(to_csv.header(schema)) }
     if schema.lead is some(lead) {
-      each_part(edit input, lead, schema.record.layout, options.skip, part => {
+      each_part(edit input, lead, schema.record.layout, options.skip, (part, _) => {
         print(converter.block_row(lead.schema, schema.record, part))
       })
     } else {
-      each_record(edit input, schema.record.layout, options.skip, record => {
+      each_record(edit input, schema.record.layout, options.skip, (record, _) => {
         print(converter.row(schema.record, record))
       })
     }
@@ -229,13 +238,13 @@ fn check(schema: FileSchema, take input: io.Reader, encoding: Encoding, options:
   var audit = Audit(encoding, options.ignore, lists_values: not options.summary)
   io.with_stdout(print => {
     if schema.lead is some(lead) {
-      each_part(edit input, lead, schema.record.layout, options.skip, part => match part {
-        :lead(lines, _) => print(audit.add(lead.schema, lines))
-        :record(lines) => print(audit.add(schema.record, lines))
+      each_part(edit input, lead, schema.record.layout, options.skip, (part, ends) => match part {
+        :lead(lines, _) => print(audit.add(lead.schema, lines, ends))
+        :record(lines) => print(audit.add(schema.record, lines, ends))
       })
     } else {
-      each_record(edit input, schema.record.layout, options.skip, record => {
-        print(audit.add(schema.record, record))
+      each_record(edit input, schema.record.layout, options.skip, (record, ends) => {
+        print(audit.add(schema.record, record, ends))
       })
     }
 

@@ -537,10 +537,15 @@ test "a DOS end-of-file mark doesn't make a row" with scenarios {
   })
 }
 
-test "Ctrl-Z is nothing at a file's very end, and like Ctrl-Y unless it starts a line"
+test "Ctrl-Z isn't data at a file's very end, and is like Ctrl-Y unless it starts a line"
     with scenarios {
   with_tool(() => {
-    (command, skip) = each(("read A2,I1", 0), ("check A2,I1", 0), ("read A2/A2 --skip 1", 1))
+    (command, skip) = each(
+      ("read A2,I1", 0),
+      ("check A2,I1", 0),
+      ("check A2,I1 --summary --ignore touching --ignore shifted", 0),
+      ("read A2/A2 --skip 1", 1),
+    )
     start = each("", "\u{feff}")
     keys = ["A", "\u{1a}", "\r", "\n"]
     size = each(0..=3)
@@ -560,6 +565,9 @@ test "Ctrl-Z is nothing at a file's very end, and like Ctrl-Y unless it starts a
       }
 
       for end in ["", "\u{1a}\u{1a}"] {
+        // Splitting sees a final Ctrl-Z, so check's whole report on one is tested further down.
+        if command == "check A2,I1" and (body + end).ends_with("\u{1a}") { continue }
+
         var found = run_command(command, input: body + end)
         found.stdout = found.stdout.replace("\u{1a}", "\u{19}")
         expect found == expected
