@@ -41,12 +41,23 @@ expect_exit 1 "$PROGRAM" read "$format" one_line --missing -9999
 expect_text err 'line 1: there'
 [ "$(wc -c < err)" -lt 200 ]
 
+# Two copies that are joined after a Ctrl-Z are read up to the join.
+{ cat daily; printf '\032'; cat daily; } > joined
+expect_exit 1 "$PROGRAM" read "$format" joined --missing -9999 --ignore extra
+expect_text err 'line 50001: the line starts with a Ctrl-Z'
+cmp daily.csv out
+
 # One record that holds a quarter-degree grid of the globe comes back byte for byte too.
 awk 'BEGIN { for (n = 1; n <= 1036800; n++) printf "%8.2f%s", n % 9000 / 100, n % 10 ? "" : "\n" }' > grid
 "$PROGRAM" read '(10F8.2)' --values 1036800 grid | "$PROGRAM" write '(10F8.2)' --values 1036800 > out
 cmp grid out
 
-# So do 20,000 blocks of up to 9 years, and then one of 500,000.
+# Its opening mark shifts the first line's ten values for splitting, and a Ctrl-Z touches the last.
+printf '\357\273\277%s\032' "$(cat grid)" > marked
+expect_exit 1 "$PROGRAM" check '(10F8.2)' --values 1036800 marked --summary
+expect_text out '11 of 1,036,800 values flagged'
+
+# 20,000 blocks of up to 9 years, and then one of 500,000, come back byte for byte.
 awk 'BEGIN {
   for (station = 0; station <= 20000; station++) {
     years = station < 20000 ? station % 10 : 500000
