@@ -33,8 +33,9 @@ None.
 - A format may take several lines. But it's refused if a later line starts in column 6, or with a tab
   and a digit, since that may be a continuation mark.
 - Every descriptor needs a width above 0, so a bare `A` is refused. So are `B`, `O`, `Z`, `$` and `*`.
-- A record has at most 100,000,000 columns and 10,000,000 descriptors once it's unrolled, and groups
-  nest under 100 deep. One record is held in memory, which takes up to 4 GB at those limits.
+- A record has at most 100,000,000 columns and 10,000,000 descriptors once it's unrolled, where each
+  use of a repeat count or a group is one more. Groups nest under 100 deep. One record is held in
+  memory, which grows with its values and their codes, with no fixed bound (see README.md's limits).
 
 ### Names
 - Blanks, tabs and Unicode's other spaces at either end of a name are no part of it, in a header,
@@ -53,6 +54,7 @@ None.
 - If `--skip` drops every line of a file, and one of them has a CR with text after it, `read` and
   `check` stop with exit code 1 at the first such line. Otherwise skipped lines aren't checked,
   even if all that's left is blank lines.
+- Messages and `check`'s report quote a line's bytes as UTF-8, even with `--encoding latin1`.
 - A literal in the format skips its columns, whatever they hold.
 - A blank field is an empty cell, never zero, even under `BZ`.
 - Blanks inside a number are ignored, or are zeros under `BZ`. A lone sign or point, a comma, a tab,
@@ -72,10 +74,10 @@ None.
 ### Blocks
 - A lead has a record's limits to itself, so it may take as much memory again. The rules for a
   record's fields and lines apply to it.
-- COUNT is matched letter for letter against the names of the lead's I fields. A whole name wins over
-  a pair, so a name may have `..` in it. COUNT is refused if it could mean several fields or pairs,
-  or if it names one field twice, as `n..n` does. `write` can't check it if it has neither names nor
-  a header.
+- COUNT is matched letter for letter, but for spaces around a name, against the names of the lead's I
+  fields. A whole name wins over a pair, so a name may have `..` in it. COUNT is refused if it could
+  mean several fields or pairs, or if it names one field twice, as `n..n` does. `write` can't check it
+  if it has neither names nor a header.
 - A count may have any number of digits. A count of -0 is 0, and so is a `last` just below `first`.
 - `read` and `check` stop at a count that's negative, or that needs a value that's blank, overflowed,
   missing or unreadable, whatever is ignored. That's reported before the lead's other faults but a
@@ -105,7 +107,7 @@ None.
 - If a field matches several codes, `--reasons` names the one that was declared first.
 - A code with no name applies to text and logical fields too. They're matched letter for letter, in
   `write` as in `read`, so the text `009999` isn't the code 9999, and nor is `9999.0`.
-- With `--encoding latin1`, a code that isn't ASCII is refused.
+- With `--encoding latin1`, any code that isn't ASCII is refused.
 - One `--missing` has one list of names, so `t=-99,rain=-9` is refused. A code can only have `=` in
   it if it has nothing else.
 - A code of several words is refused if any of them is a number, so `-99 -9` is and `NO DATA` isn't.
@@ -134,7 +136,8 @@ None.
   over an integer and an integer over a real, and leading zeros are kept. A row may still be refused
   if its values only agree in another spelling, such as an implied point without `--implied`.
 - `write` always takes marks. A cell such as `<missing M>` stands for that code in any column, even
-  one of text, and is refused if the code isn't declared.
+  one of text, and is refused if the code isn't declared, unless it can be spelled in that field as one
+  that is.
 - A row is refused if it would start a line that has a field with a Ctrl-Z or the bytes of a
   byte-order mark, even from a literal. The file's first line can't start with that mark even if it
   has no field. A Ctrl-Z at the end of the CSV is data.

@@ -94,6 +94,10 @@ fortfmt: numbers rounded: 3
 | `--ignore HAZARD` | read, check | `check` leaves the hazard out of its report. `read` takes only `truncated` and `extra`, and notes them in place of stopping. May be repeated. |
 | `--summary` | check | Prints only the counts. |
 
+Spaces around a name or a code don't matter, even Unicode's. A code that has both a digit and a
+character outside ASCII, such as `−9999` from a paper, is refused. `write` gives an empty cell the
+first of its codes that fits, and under `I` a number only fits in plain digits.
+
 A format may have `Iw`, `Iw.m`, `Fw.d`, `Ew.d`, `ESw.d`, `ENw.d`, `Gw.d` (the last four with `Ee`),
 `Dw.d`, `Aw`, `Lw`, `nX`, `Tn`, `TLn`, `TRn`, `/`, `:`, `kP`, `BN`, `BZ`, `S`, `SP`, `SS`, quoted and
 `nH` literals, repeat counts and nested groups.
@@ -106,6 +110,11 @@ The hazards are `touching`, `overflow`, `blank`, `missing`, `implied`, `exponent
 and text past the last column. For a sound file, give `--ignore truncated` if its lines are trimmed,
 and `--ignore extra` if they end in sequence numbers. A shifted line that still fits its format can't
 be noticed.
+
+A file's opening byte-order mark and final Ctrl-Zs take no column, but `check` flags the values that
+they touch or shift for splitting. Joining files can leave one at the start of a later line. If that
+line has a field, `read` and `check` stop there, whatever is ignored. `write` refuses a row that would
+start such a line.
 
 With `--lead`, a row has the lead's values and then the record's. `--names` and `--missing` cover the
 whole row, and `--values` only the record. A block of no records has one row, whose record cells are
@@ -128,13 +137,27 @@ command line, a wrong format, a file that can't be read or output that can't be 
 `write` stop at the first bad record, after printing those before it. `read` and `check` also stop if
 `--skip` drops a whole file whose lines end in CR alone. NOTES.md has the finer rules.
 
+## Limits
+
+- **Marks.** `write` accepts a mark whose code isn't declared, if it can be spelled as one that is.
+  Under `F5.1` with `--missing -9999`, `<missing -999.9>` is written as `-9999`. It stays missing.
+- **Descriptors.** A record has at most 100,000,000 columns and 10,000,000 descriptors, and each use
+  of a repeat count or a group counts as a descriptor too. So `(10F8.2)` holds about 9,090,000 values,
+  and `(2F8.2)` about 6,660,000. For more, write the repeats out.
+- **Quoted Latin-1.** With `--encoding latin1`, `check`'s report and the messages quote a field as if
+  it were UTF-8, so `SÃO` shows as `S�O`. The CSV and the flags are right.
+- **Memory.** A whole record is held in memory, and each value has its own copy of its codes. A record
+  of 9,000,000 values takes about 2.8 GB to read with one code. With four it takes 5.4 GB, and 6.5 GB
+  to write.
+
 ## What's proved, and what's tested
 
 The proofs hold for all inputs on which the code doesn't panic or run out of memory. They start from
 a field whose line, columns, descriptor and name are already known. So every rule below relies on
 these jobs, which are only tested:
 - parsing the format, and finding each field's line, columns and modes
-- finding the names, in `--names` or a CSV's header, and passing on the command line's options
+- finding the names, in `--names` or a CSV's header, dropping the spaces around them, and passing on
+  the command line's options
 - gathering the file's lines into records and leads, and passing each on to be printed or checked
 - parsing, quoting and printing CSV
 
@@ -148,11 +171,12 @@ Proved:
 - **Latin-1.** Each byte is decoded to the character with its number, and each character up to 255 is
   encoded to that byte. The whole trip through CSV is only tested, on every byte.
 - **Codes.** Each name gets exactly the codes that were declared for it, for its group or for all
-  values. A field is never read as a measurement if it's blank, is a number's asterisks, or matches
-  one of its codes. Only a match is called missing. A text or a logical matches a code letter for
-  letter, and a number also by its value or in another spelling. But a code with a point doesn't
-  match the same digits without one: under `F5.1`, the field `-9999` is -999.9 if the code is
-  -9999.0. Which `--missing` options are accepted is only tested.
+  values, whatever spaces `--missing` has around its names and codes. A field is never read as a
+  measurement if it's blank, is a number's asterisks, or matches one of its codes. Only a match is
+  called missing. A text or a logical matches a code letter for letter, and a number also by its
+  value or in another spelling. But a code with a point doesn't match the same digits without one:
+  under `F5.1`, the field `-9999` is -999.9 if the code is -9999.0. No code is accepted that has both
+  a digit and a character outside ASCII. Which others are accepted is only tested.
 - **Rows.** A row that `read` makes has one cell for each name, in order, which holds that field's
   value. A number's cell has exactly its digits. A value that isn't a measurement has an empty cell,
   or a mark with `--reasons`. The header, and that every readable record gets a row, are only tested.
@@ -160,6 +184,8 @@ Proved:
   short, or that has text past the format's last column on a line with values. This doesn't catch
   every line that's been cut: if what's left of a field is blank, a code or a text, it's read as
   that. The messages and notes, and that no other line is refused, are only tested.
+- **Joined files.** Gathering a record or a lead stops at a line just if it isn't skipped, has a field
+  and starts with a Ctrl-Z or a byte-order mark. The message, and that it comes first, are only tested.
 - **The end of a file.** An unfinished last record is never dropped if it has any text, and never
   read if it lacks a line that has a value.
 - **Blocks.** A count is exactly its field's number, or last − first + 1. It's refused if it's
@@ -177,9 +203,10 @@ Proved:
   `1PG10.3`, 12.345 is rounded to 12.3 and written as 1.230E+01. The count in the note is only tested.
 - **Checking.** If `check` flags nothing in a file, with nothing ignored, then splitting at ASCII's
   blanks gets every value right: each line's nth word is the text of its nth field, and means the
-  same number. Once something is flagged, it's only tested that the other wrong values are flagged
-  too. So are splitting at other spaces as Python does, naming the hazards, `--ignore`, the report,
-  the exit code and the lack of false alarms.
+  same number. That's with the opening mark and final Ctrl-Zs put back, though finding them and their
+  lines is only tested. Once something is flagged, it's only tested that the other wrong values are
+  flagged too. So are splitting at other spaces as Python does, naming the hazards, `--ignore`, the
+  report, the exit code and the lack of false alarms.
 
 Checked on every call: `write` reads each line back with the program's own reader, and refuses the
 row unless every value is the same. It's proved that in a line that passes:
@@ -187,13 +214,15 @@ row unless every value is the same. It's proved that in a line that passes:
 - With `--round`, a number is its cell's rounded number, and a cell that equals one of its column's
   codes is never rounded into a measurement.
 - A field that's written as a code holds that very code.
+- An empty cell under `I` never becomes a number with a point or an exponent.
+- If it has a field, it doesn't start with a Ctrl-Z or a byte-order mark.
 - Each field has all of its columns, and nothing is past the format's last, so `read` needs no
   `--ignore`.
 
 The rest of `write` is only tested: telling a header from data, finding which code a cell stands for,
-choosing a number's spelling, refusing a line break in a text, joining the lines, and that a row that
-fits is accepted. So are dropping a final Ctrl-Z and noticing CRs in skipped lines, in `read` and
-`check`.
+choosing an empty cell's code and a number's spelling, refusing a line break in a text, joining the
+lines, and that a row that fits is accepted. So are dropping a final Ctrl-Z and noticing CRs in skipped
+lines, in `read` and `check`.
 
 The tests include models of the layout and of gathering records and blocks, and round trips of short
 fields and of random blocks, with `write` stopped early too. They compare the program with Python's

@@ -1,5 +1,11 @@
 # Reviews
 
+Each review describes the commit that it names. The owner has since settled all that these two found:
+- Mended: the first review's bug 1, the second's bugs 1 and 2, question 9, question 1 for `I` fields,
+  and question 10 for codes that aren't ASCII.
+- The four other bugs stay, and README.md gives them as limits.
+- Every other question stays as it is.
+
 ## 2027-01-07, at c612cd6
 
 I read all of the code, and tried the built program on:
