@@ -253,6 +253,8 @@ test "write doesn't start a file with bytes that read drops as a byte-order mark
       == refused(1, "line 1: {message}")
     expect run_command("write \"'\u{feff}'/A4\"", input: "a\nx\n")
       == refused(1, "line 2: {message}")
+    expect run_command("write \"('\u{feff}'/A4)\"", input: "id\nBERN\n")
+      == refused(1, "line 2: {message}")
     expect run_command("write A4", input: "a\nx\nx\u{feff}\n")
       == CommandResult { stdout: "x   \nx\u{feff}\n" }
   })
@@ -1245,5 +1247,101 @@ test "the opening mark only bears on the file's first line" with scenarios {
   with_tool(() => {
     expect run_command("check {each("I5 --skip 1", "4X/I5")}", input: "\u{feff}YEAR\n 1901\n")
       == CommandResult { stdout: "0 of 1 value flagged\n" }
+  })
+}
+
+test "a file's last lead may lack a line that holds no value" with scenarios {
+  with_tool(() => {
+    options = "'(I3)' --lead '(I3/)' --count field_1"
+    input = "  1\n\n  5\n  0\n"
+    expect run_command("read {options}", input: input)
+      == CommandResult { stdout: "field_1,field_2\n1,5\n0,\n" }
+    expect run_command("check {options}", input: input)
+      == CommandResult { stdout: "0 of 3 values flagged\n" }
+  })
+}
+
+test "check sees the opening mark in a lead, and a final Ctrl-Z in a record" with scenarios {
+  with_tool(() => {
+    expect run_command(
+      "check '(I4,F5.1)' --lead '(A4,I3)' --count n --names id,n,p,t",
+      input: "\u{feff}BERN  2\n 850 12.3\n 700  4.5\u{1a}",
+    )
+      == CommandResult {
+        exit_code: 1,
+        stdout: lines([
+          "line 1: id (columns 1-4) \"BERN\": touching (splitting gives \"\u{feff}BERN\")",
+          "line 3: t (columns 5-9) \"  4.5\": touching (it's 4.5, and splitting gives \"4.5\u{fffd}\")",
+          "2 of 6 values flagged",
+          "2  touching  no blank separates the value from its neighbor",
+        ]),
+      }
+  })
+}
+
+test "write fills empty cells and rounds the others in one run" with scenarios {
+  with_tool(() => {
+    expect run_command(
+      "write '(I6,F6.1)' --missing -99.9,-9999 --round",
+      input: "n,t\n,12.35\n2.5,\n1,-99.94\n",
+    )
+      == refused(
+        1,
+        `line 4: t "-99.94" rounds to -99.9, which can't be written exactly as F6.1`,
+        stdout: " -9999  12.4\n     3 -99.9\n",
+      )
+  })
+}
+
+test "a first row of codes for every value is data, though other codes have names" with scenarios {
+  with_tool(() => {
+    expect run_command(
+      "write '(A4,I4,F5.1)' --missing t=-9 --missing M",
+      input: "BERN,M,M\nGENF,1901,4.5\n",
+    ) == refused(1, "line 1: this looks like data, so give --no-header or --names")
+  })
+}
+
+test "check reports a line's values before its extra text" with scenarios {
+  with_tool(() => {
+    expect run_command("check '(A9,I3)' --names id,n", input: "SAN\u{a0}JOSE 12 x\nBERN      34\n")
+      == CommandResult {
+        exit_code: 1,
+        stdout: lines([
+          "line 1: id (columns 1-9) \"SAN\u{a0}JOSE\": split (splitting gives \"SAN\")",
+          `line 1: n (columns 10-12) " 12": shifted (it's 12, and splitting gives "JOSE")`,
+          `line 1: "x" after column 12: extra`,
+          "2 of 4 values flagged",
+          "1  split    a blank inside the value makes two words of it",
+          "1  shifted  splitting puts another word, or none, in this value's place",
+          "1  extra    the line has text past the format's last column",
+        ]),
+      }
+  })
+}
+
+test "read keeps a format's modes when it goes back to its last group" with scenarios {
+  with_tool(() => {
+    write_file("flux.dat", "1901 12   -4.5  1.5D2    125\n1.5-100\n")
+    expect run_command("read '(I4,BZ,2(1X,F4.1),1P,(2E7.1))' flux.dat --values 6 --no-header")
+      == CommandResult { stdout: "1901,120.0,-4.5,1.5E+2,1.25,1.5E-100\n" }
+  })
+}
+
+test "of several mistakes in the options, each command reports the first that it can see"
+    with scenarios {
+  with_tool(() => {
+    options = "I2 --lead I2 --count x --names n,t"
+    unknown = refused(2, `--missing: no value is named "y"`)
+    malformed = refused(2, "--missing: a code is empty")
+    command = each("read", "check", "explain")
+    expect run_command("{command} {options} --missing y=9 --missing t=") == unknown
+    expect run_command("{command} {options} --missing t= --missing y=9") == malformed
+
+    // write only looks for a code's names once it has read the header.
+    expect run_command("write {options} --missing y=9 --missing t=") == malformed
+    expect run_command("write {options} --missing y=9").stderr.starts_with("fortfmt: --count")
+    expect run_command("write I2 --lead I2 --count x --missing y=9", input: "n,t\n") == unknown
+    expect run_command("write I2 --names t --missing y=9") == CommandResult {}
   })
 }
