@@ -2,9 +2,9 @@
 import unicode
 import ./cells { Encoding }
 import ./decimal { Decimal }
-import ./hazards { Hazard, find_hazards, with_spaces_blanked }
+import ./file_ends { FileEnds, in_file }
+import ./hazards { Hazard, SplitLine, find_hazards }
 import ./layout { Field }
-import ./margins { FileEnds, Margins, in_file }
 import ./reading { Value }
 import ./records { Record }
 import ./schema { Schema, quoted }
@@ -31,11 +31,11 @@ fn comparison(value: Value, word: [u8]?) -> Text {
   }
 }
 
-// Whether the nth word of the line, as the file has it, is the text of the nth field, and means
-// what that field holds.
-spec fn splits_right(schema: Schema, fields: [Field], line: [u8], margins: Margins) -> Bool {
+// Whether the nth word of `whole`, which is the line as the file has it, is the text of the nth
+// field, and means what that field holds.
+spec fn splits_right(schema: Schema, fields: [Field], line: [u8], whole: [u8]) -> Bool {
   every position, field in fields {
-    in_file(line, margins).word_list().get(position) is some(word)
+    whole.word_list().get(position) is some(word)
       and word == field.text_in(line).trim_chars(" ")
       and schema.read(field, line) returns _
       and match schema.read(field, line) {
@@ -49,7 +49,7 @@ spec fn splits_right(schema: Schema, fields: [Field], line: [u8], margins: Margi
 spec fn all_split_right(schema: Schema, lines: [List<u8>], first: Int, ends: FileEnds) -> Bool {
   every offset, line in lines {
     schema.layout.lines.get(offset) is some(shape)
-      and splits_right(schema, shape.fields, line, ends.margins_of(first + offset))
+      and splits_right(schema, shape.fields, line, in_file(line, first + offset, ends))
   }
 }
 
@@ -71,29 +71,30 @@ pub fn Audit.add(edit self, schema: Schema, record: Record, ends: FileEnds) -> T
 
     shape = schema.layout.lines[offset]
     line_number = record.first_line + offset
-    margins = ends.margins_of(line_number)
-    whole = margins.around(line)
-    words = (whole else line).words().list()
-    blanked = with_spaces_blanked(line, @encoding) else []
-    python_whole = margins.around(blanked)
-    python_words = (python_whole else blanked).words().list()
+    restored = ends.put_back(line, line_number)
+    by_ascii = SplitLine(restored else line, ends.bom_size(line_number), line.size)
+    blanked = by_ascii.with_spaces_blanked(@encoding)
+    by_python: SplitLine? = if blanked is some(bytes) {
+      SplitLine(bytes, by_ascii.start, line.size)
+    } else {
+      none
+    }
+
     for position, field in shape.fields {
       invariant if @has_passed() {
         (old self).has_passed()
           and all_split_right(schema, record.lines[..offset], record.first_line, ends)
-          and splits_right(schema, shape.fields[..position], line, margins)
+          and splits_right(schema, shape.fields[..position], line, in_file(line, line_number, ends))
       }
 
       value = schema.read(field, line)
-      var word = words.get(position)
-      var found = find_hazards(field, line, value, word, margins)
+      var word = by_ascii.words.get(position)
+      var found = find_hazards(field, by_ascii, value, word)
 
       // Python may get a word wrong that a reader that only knows ASCII's blanks gets right.
-      if not blanked.is_empty() and word == field.text_in(line).trim_chars(" ") {
-        word = python_words.get(position)
-        for hazard in find_hazards(field, blanked, value, word, margins) {
-          found.push_unique(hazard)
-        }
+      if by_python is some(split) and word == field.text_in(line).trim_chars(" ") {
+        word = split.words.get(position)
+        for hazard in find_hazards(field, split, value, word) { found.push_unique(hazard) }
       }
 
       found.retain(hazard => not @ignored.has(hazard))

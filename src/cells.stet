@@ -36,15 +36,15 @@ pub fn Encoding.encode(self, text: Str) -> List<u8>? {
   bytes
 }
 
-// Whether the cell gives the value. What isn't a measurement is empty, or a mark if `has_marks`.
-pub spec fn shows(cell: Str, value: Value, encoding: Encoding, has_marks: Bool) -> Bool {
+// Whether the cell gives the value. What isn't a measurement is empty, or else gives its reason.
+pub spec fn shows(cell: Str, value: Value, encoding: Encoding, gives_reasons: Bool) -> Bool {
   match value {
     :number(number) => spells(cell.bytes, number)
     :text(bytes) => encoding.stores(cell, bytes)
     :logical(is_true) => cell == if is_true { "T" } else { "F" }
-    :blank => cell == "" or (has_marks and cell == "<blank>")
-    :overflow => cell == if has_marks { "<overflow>" } else { "" }
-    :missing(code) => if has_marks { cell == "<missing {code}>" } else { cell == "" }
+    :blank => cell == "" or (gives_reasons and cell == "<blank>")
+    :overflow => cell == if gives_reasons { "<overflow>" } else { "" }
+    :missing(code) => if gives_reasons { cell == "<missing {code}>" } else { cell == "" }
     :unreadable => false
   }
 }

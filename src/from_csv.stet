@@ -4,11 +4,12 @@ import system
 import unicode
 import ./cells { Encoding, from_cell, stands_for }
 import ./decimal { Decimal, Numeral }
+import ./file_ends { is_join }
 import ./file_schema { FileLayout }
 import ./layout { Field, Line }
 import ./missing { Code }
 import ./reading { Value }
-import ./records { DataError, is_join, stray_at_start }
+import ./records { DataError }
 import ./rounding { rounded_for }
 import ./schema { Schema, quoted }
 import ./writing { FieldWriter, Piece, join_line }
@@ -236,19 +237,9 @@ fn FromCsv.line(edit self, schema: Schema, shape: Line, row: Row) -> List<u8> fa
     )
   }
 
-  // Every column of the file's first line would move left by three.
-  if replace(edit @is_first_line, false) and line.starts_with("\u{feff}") {
-    fail DataError {
-      line: row.line,
-      message: "the record would start with a byte-order mark, which reading drops",
-    }
-  }
-
-  if stray_at_start(shape, line) is some(stray) {
-    fail DataError {
-      line: row.line,
-      message: "a line would start with {stray}, at which reading stops",
-    }
+  is_first_line = replace(edit @is_first_line, false)
+  if file_ends.problem_writing(shape, line, is_first_line) is some(message) {
+    fail DataError { line: row.line, message }
   }
 
   line

@@ -2,7 +2,6 @@
 import ./cells { Encoding }
 import ./decimal { Decimal, Numeral }
 import ./layout { Field }
-import ./margins { Margins }
 import ./reading { Value }
 
 pub table Hazard | meaning: Str {
@@ -19,15 +18,28 @@ pub table Hazard | meaning: Str {
   extra          | "the line has text past the format's last column"
 }
 
-// Python's split also splits at Unicode's spaces, and at four of ASCII's control characters.
-// Returns the line with blanks over those, or none if it can't have any.
-pub fn with_spaces_blanked(line: [u8], encoding: Encoding) -> List<u8>? {
-  if line.all(c => c is ' '..='~') { return none }
+// A line as a splitting reader sees it. `in_file` also has what was dropped from the file's ends,
+// and `line` is the part of it from `start` on that the format reads.
+pub type SplitLine {
+  in_file: [u8],
+  pub readonly start: Size,
+  pub readonly line: [u8],
+  pub readonly words: List<[u8]>,
+}
 
-  var blanked = copy line, at = 0
-  while at < line.size {
-    decoded = if encoding is :utf8 { line.decode_char(at) } else { none }
-    (c, size) = decoded else (Char(line[at]), 1)
+pub fn SplitLine.new(in_file: [u8], start: Size, size: Size) -> SplitLine {
+  SplitLine { in_file, start, line: in_file[start..start + size], words: in_file.words().list() }
+}
+
+// Python's split also splits at Unicode's spaces, and at four of ASCII's control characters.
+// Returns the file's line with blanks over those, or none if it can't have any.
+pub fn SplitLine.with_spaces_blanked(self, encoding: Encoding) -> List<u8>? {
+  if @line.all(c => c is ' '..='~') { return none }
+
+  var blanked = copy @in_file, at = 0
+  while at < @in_file.size {
+    decoded = if encoding is :utf8 { @in_file.decode_char(at) } else { none }
+    (c, size) = decoded else (Char(@in_file[at]), 1)
     if c.is_space() or Int(c) is 0x1c..=0x1f { blanked[at..at + size].fill(' ') }
     at += size
   }
@@ -35,42 +47,33 @@ pub fn with_spaces_blanked(line: [u8], encoding: Encoding) -> List<u8>? {
   blanked
 }
 
-fn is_word_byte(line: [u8], at: Int) -> Bool { line.get(at) is some(c) and not c.is_space() }
-
-// A value needn't fill its field to touch another, but it has to reach the field's edge.
-fn is_touching(field: Field, line: [u8]) -> Bool {
-  (is_word_byte(line, field.start - 1) and is_word_byte(line, field.start))
-    or (is_word_byte(line, field.end() - 1) and is_word_byte(line, field.end()))
+fn SplitLine.is_word_byte(self, at: Int) -> Bool {
+  @in_file.get(@start + at) is some(c) and not c.is_space()
 }
 
-// A line may end inside a field, so a Ctrl-Z needn't be at the field's edge to touch its value.
-fn touches_margin(field: Field, line: [u8], margins: Margins) -> Bool {
-  (margins.has_mark and field.start == 0 and is_word_byte(line, 0))
-    or (margins.ctrl_zs > 0
-      and field.start < line.size <= field.end()
-      and is_word_byte(line, line.size - 1))
+// Whether one word has the bytes on both sides of this place in the line.
+fn SplitLine.is_inside_word(self, at: Int) -> Bool { @is_word_byte(at - 1) and @is_word_byte(at) }
+
+// A value needn't fill its field to touch another, but it has to reach the field's edge, or the end
+// of a line that stops inside the field.
+fn SplitLine.is_touching(self, field: Field) -> Bool {
+  @is_inside_word(field.start) or @is_inside_word(min(field.end(), @line.size))
 }
 
 // `value` is what the field holds, and `word` is what splitting gives in its place.
-pub fn find_hazards(
-  field: Field,
-  line: [u8],
-  value: Value,
-  word: [u8]?,
-  margins: Margins,
-) -> List<Hazard> {
+pub fn find_hazards(field: Field, split: SplitLine, value: Value, word: [u8]?) -> List<Hazard> {
   // If nothing is flagged, then splitting gives this field's own characters, and they mean what
   // they seem to.
-  claim if result.is_empty() { word == field.text_in(line).trim_chars(" ") }
+  claim if result.is_empty() { word == field.text_in(split.line).trim_chars(" ") }
   claim if result.is_empty() { value is :number(_) | :text(_) | :logical(_) }
   claim if result.is_empty() and value is :number(number) {
     word is some(text) and Decimal.parse(text) is some(seen) and seen.is_same_as(number)
   }
 
   var found = List<Hazard>()
-  written = field.text_in(line).trim_chars(" ")
+  written = field.text_in(split.line).trim_chars(" ")
   is_split = written.any(c => c.is_space())
-  touches = is_touching(field, line) or touches_margin(field, line, margins)
+  touches = split.is_touching(field)
   if touches { found.push(:touching) }
 
   match value {
@@ -89,7 +92,7 @@ pub fn find_hazards(
         }
       }
 
-      if field.is_cut_short(line) { found.push(:truncated) }
+      if field.is_cut_short(split.line) { found.push(:truncated) }
     }
     :text(_) | :logical(_) => {}
   }

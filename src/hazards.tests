@@ -5,11 +5,10 @@ import ./reading { read_field }
 
 // Returns each field's hazards. The missing-value code is -99.
 fn hazards(format: Str, line: Str) -> List<Text> {
+  split = SplitLine(line, 0, line.size)
   Layout(descriptors.parse(format)).lines[0].fields.map(field => {
     value = read_field(field, [Code("-99")], line)
-    find_hazards(field, line, value, line.bytes.words().get(field.index), Margins {})
-      .map(each => each.name)
-      .join(" ")
+    find_hazards(field, split, value, split.words.get(field.index)).map(each => each.name).join(" ")
   })
 }
 

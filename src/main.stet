@@ -8,11 +8,11 @@ import ./blocks { Part, Parts }
 import ./cells { Encoding }
 import ./counts { CountError }
 import ./descriptors { Count, FormatError, Positive }
+import ./file_ends { FileEnds }
 import ./file_schema { FileLayout, FileSchema, Lead, LeadLayout }
 import ./from_csv { FromCsv, Row, Rows, header_names }
 import ./hazards { Hazard }
 import ./layout { Layout, LayoutError }
-import ./margins { FileEnds }
 import ./missing { MissingError, has_ascii_codes }
 import ./names { NamesError }
 import ./records { DataError, Gatherer, Record }
@@ -76,7 +76,6 @@ data LeadError { message: Text }
 
 const data_code: u8 = 1
 const usage_code: u8 = 2
-const ctrl_z = ascii_set("\u{1a}")
 
 // A literal takes a column for each of its bytes, so the format is encoded as the records are.
 fn parse_format(format: Str, encoding: Encoding, values: Positive?) -> Layout {
@@ -124,23 +123,6 @@ fn print_notes(notes: [Text]) {
   for note in notes { io.print_error("fortfmt: {note}") }
 }
 
-// Reads a line as if the input ended before any DOS end-of-file marks at its very end.
-fn next_line(edit input: io.Reader, edit ends: FileEnds) -> List<u8>? {
-  start = input.position()
-  var line = try input.read_line()
-
-  // read_line drops a line ending of one or two bytes, and a byte-order mark of three.
-  dropped = input.position() - start - line.size
-  ends.lines_read += 1
-  if dropped >= 3 { ends.has_mark = true }
-  has_ending = dropped is not 0 | 3
-  if has_ending { return line }
-
-  ends.ctrl_zs = line.size - line.trim_end_chars(ctrl_z).size
-  line.truncate(line.size - ends.ctrl_zs)
-  if line.is_empty() and dropped == 0 { none } else { line }
-}
-
 fn each_record<E>(
   edit input: io.Reader,
   shape: Layout,
@@ -148,7 +130,7 @@ fn each_record<E>(
   handle: fn(Record, FileEnds) fails E,
 ) {
   var gatherer = Gatherer(skip), ends = FileEnds {}
-  while next_line(edit input, edit ends) is some(line) {
+  while ends.read_line(edit input) is some(line) {
     if gatherer.add(shape, line) is some(record) { handle(record, ends) }
   }
 
@@ -163,7 +145,7 @@ fn each_part<E>(
   handle: fn(Part, FileEnds) fails E,
 ) {
   var parts = Parts(skip), ends = FileEnds {}
-  while next_line(edit input, edit ends) is some(line) {
+  while ends.read_line(edit input) is some(line) {
     if parts.add(lead, shape, line) is some(part) { handle(part, ends) }
   }
 

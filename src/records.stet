@@ -1,5 +1,6 @@
 // Gathers a file's lines into records.
-import ./layout { Layout, Line }
+import ./file_ends { is_join }
+import ./layout { Layout }
 
 // The input can't be converted. `line` counts the input's lines from 1.
 pub data DataError { line: Int, message: Text }
@@ -22,19 +23,6 @@ pub fn Gatherer.new(header_lines: Size) -> Gatherer {
 
 fn has_text_after_cr(line: [u8]) -> Bool { line.trim_end().has('\r') }
 
-// Whether a line has values, and starts with what ends or begins a file.
-pub spec fn is_join(shape: Line, line: [u8]) -> Bool {
-  shape.fields.size > 0 and (line.starts_with([0x1a]) or line.starts_with([0xef, 0xbb, 0xbf]))
-}
-
-// Names what joining two files left at the start of the line, if it would shift a field.
-pub fn stray_at_start(shape: Line, line: [u8]) -> Str? {
-  if shape.fields.is_empty() { return none }
-  if line.starts_with("\u{1a}") { return "a Ctrl-Z" }
-  if line.starts_with("\u{feff}") { return "a byte-order mark" }
-  none
-}
-
 // Returns the record that this line completes, if it does.
 pub fn Gatherer.add(edit self, layout: Layout, take line: List<u8>) -> Record? fails DataError {
   // No record or lead gets a line whose columns were shifted by a join, and any other is taken.
@@ -50,11 +38,8 @@ pub fn Gatherer.add(edit self, layout: Layout, take line: List<u8>) -> Record? f
     return none
   }
 
-  if stray_at_start(layout.lines[@partial.lines.size], line) is some(stray) {
-    fail DataError {
-      line: @partial.first_line + @partial.lines.size,
-      message: "the line starts with {stray}, as if two files were joined here, so remove it",
-    }
+  if file_ends.problem_reading(layout.lines[@partial.lines.size], line) is some(message) {
+    fail DataError { line: @partial.first_line + @partial.lines.size, message }
   }
 
   @line_with_cr = none
