@@ -3,8 +3,8 @@ import unicode
 import ./cells { Encoding }
 import ./decimal { Decimal }
 import ./file_ends { FileEnds, in_file }
-import ./hazards { Hazard, SplitLine, find_hazards }
-import ./layout { Field }
+import ./hazards { Hazard, SplitLine, Verdict, judge }
+import ./layout { Field, Line }
 import ./reading { Value }
 import ./records { Record }
 import ./schema { Schema, quoted }
@@ -31,6 +31,11 @@ fn comparison(value: Value, word: [u8]?) -> Text {
   }
 }
 
+fn list_value(edit report: Text, line_number: Int, field: Str, value: Value, verdict: Verdict) {
+  kinds = verdict.hazards.map(hazard => hazard.name).join(", ")
+  report.add("line {line_number}: {field}: {kinds} ({comparison(value, verdict.word)})\n")
+}
+
 // Whether the nth word of `whole`, which is the line as the file has it, is the text of the nth
 // field, and means what that field holds.
 spec fn splits_right(schema: Schema, fields: [Field], line: [u8], whole: [u8]) -> Bool {
@@ -55,6 +60,64 @@ spec fn all_split_right(schema: Schema, lines: [List<u8>], first: Int, ends: Fil
 
 spec fn Audit.has_passed(self) -> Bool { @ignored.is_empty() and @is_clean() }
 
+// Counts one value, and the hazards that it's flagged for.
+fn Audit.count_value(edit self, hazards: [Hazard]) {
+  claim @ignored == old @ignored
+  claim if @is_clean() { (old self).is_clean() and hazards.is_empty() }
+
+  @values += 1
+  if not hazards.is_empty() { @flagged_values += 1 }
+  for done, hazard in hazards {
+    invariant if @is_clean() { (old self).is_clean() and done == 0 }
+
+    @counts[Int(hazard)] += 1
+  }
+}
+
+fn Audit.check_values(
+  edit self,
+  edit report: Text,
+  schema: Schema,
+  fields: [Field],
+  line: [u8],
+  line_number: Int,
+  ends: FileEnds,
+) {
+  spec whole = in_file(line, line_number, ends)
+
+  claim if @has_passed() {
+    (old self).has_passed() and splits_right(schema, fields, line, whole)
+  }
+
+  restored = ends.put_back(line, line_number)
+  by_ascii = SplitLine(restored else line, ends.bom_size(line_number), line.size)
+  blanked = by_ascii.with_spaces_blanked(@encoding)
+  by_python: SplitLine? = if blanked is some(bytes) { by_ascii.with_bytes(bytes) } else { none }
+  for position, field in fields {
+    invariant if @has_passed() {
+      (old self).has_passed() and splits_right(schema, fields[..position], line, whole)
+    }
+
+    value = schema.read(field, line)
+    var verdict = judge(field, position, value, by_ascii, by_python)
+    verdict.hazards.retain(hazard => not @ignored.has(hazard))
+    @count_value(verdict.hazards)
+    if @lists_values and not verdict.hazards.is_empty() {
+      list_value(edit report, line_number, schema.describe(field, line), value, verdict)
+    }
+  }
+}
+
+fn Audit.check_end(edit self, edit report: Text, shape: Line, line: [u8], line_number: Int) {
+  extra = shape.text_past_end(line)
+  if extra.is_empty() or @ignored.has(:extra) { return }
+
+  @counts[Int(Hazard.extra)] += 1
+  if @lists_values {
+    report.add("line {line_number}: {quoted(extra)} after column {shape.width}: extra\n")
+  }
+}
+
 // Returns the report's lines for this record.
 pub fn Audit.add(edit self, schema: Schema, record: Record, ends: FileEnds) -> Text {
   // With nothing ignored, a file only passes if splitting gets all of every record right.
@@ -71,58 +134,8 @@ pub fn Audit.add(edit self, schema: Schema, record: Record, ends: FileEnds) -> T
 
     shape = schema.layout.lines[offset]
     line_number = record.first_line + offset
-    restored = ends.put_back(line, line_number)
-    by_ascii = SplitLine(restored else line, ends.bom_size(line_number), line.size)
-    blanked = by_ascii.with_spaces_blanked(@encoding)
-    by_python: SplitLine? = if blanked is some(bytes) {
-      SplitLine(bytes, by_ascii.start, line.size)
-    } else {
-      none
-    }
-
-    for position, field in shape.fields {
-      invariant if @has_passed() {
-        (old self).has_passed()
-          and all_split_right(schema, record.lines[..offset], record.first_line, ends)
-          and splits_right(schema, shape.fields[..position], line, in_file(line, line_number, ends))
-      }
-
-      value = schema.read(field, line)
-      var word = by_ascii.words.get(position)
-      var found = find_hazards(field, by_ascii, value, word)
-
-      // Python may get a word wrong that a reader that only knows ASCII's blanks gets right.
-      if by_python is some(split) and word == field.text_in(line).trim_chars(" ") {
-        word = split.words.get(position)
-        for hazard in find_hazards(field, split, value, word) { found.push_unique(hazard) }
-      }
-
-      found.retain(hazard => not @ignored.has(hazard))
-      @values += 1
-      if found.is_empty() { continue }
-
-      @flagged_values += 1
-      for done, hazard in found {
-        invariant done == 0 or not @is_clean()
-
-        @counts[Int(hazard)] += 1
-      }
-
-      if @lists_values {
-        kinds = found.map(hazard => hazard.name).join(", ")
-        report.add(
-          "line {line_number}: {schema.describe(field, line)}: {kinds} ({comparison(value, word)})\n"
-        )
-      }
-    }
-
-    extra = shape.text_past_end(line)
-    if not extra.is_empty() and not @ignored.has(:extra) {
-      @counts[Int(Hazard.extra)] += 1
-      if @lists_values {
-        report.add("line {line_number}: {quoted(extra)} after column {shape.width}: extra\n")
-      }
-    }
+    @check_values(edit report, schema, shape.fields, line, line_number, ends)
+    @check_end(edit report, shape, line, line_number)
   }
 
   report

@@ -20,19 +20,14 @@ pub table Hazard | meaning: Str {
 
 // A line as a splitting reader sees it. `in_file` also has what was dropped from the file's ends,
 // and `line` is the part of it from `start` on that the format reads.
-pub type SplitLine {
-  in_file: [u8],
-  pub readonly start: Size,
-  pub readonly line: [u8],
-  pub readonly words: List<[u8]>,
-}
+pub type SplitLine { in_file: [u8], start: Size, line: [u8], words: List<[u8]> }
 
 pub fn SplitLine.new(in_file: [u8], start: Size, size: Size) -> SplitLine {
   SplitLine { in_file, start, line: in_file[start..start + size], words: in_file.words().list() }
 }
 
 // Python's split also splits at Unicode's spaces, and at four of ASCII's control characters.
-// Returns the file's line with blanks over those, or none if it can't have any.
+// Returns the file's line with blanks over those, or none if it has none.
 pub fn SplitLine.with_spaces_blanked(self, encoding: Encoding) -> List<u8>? {
   if @line.all(c => c is ' '..='~') { return none }
 
@@ -44,7 +39,14 @@ pub fn SplitLine.with_spaces_blanked(self, encoding: Encoding) -> List<u8>? {
     at += size
   }
 
-  blanked
+  if blanked == @in_file { none } else { blanked }
+}
+
+// Splits the bytes that `with_spaces_blanked` returned, in place of the file's own.
+pub fn SplitLine.with_bytes(self, bytes: [u8]) -> SplitLine {
+  from bytes
+
+  SplitLine(bytes, @start, @line.size)
 }
 
 fn SplitLine.is_word_byte(self, at: Int) -> Bool {
@@ -61,7 +63,7 @@ fn SplitLine.is_touching(self, field: Field) -> Bool {
 }
 
 // `value` is what the field holds, and `word` is what splitting gives in its place.
-pub fn find_hazards(field: Field, split: SplitLine, value: Value, word: [u8]?) -> List<Hazard> {
+fn find_hazards(field: Field, split: SplitLine, value: Value, word: [u8]?) -> List<Hazard> {
   // If nothing is flagged, then splitting gives this field's own characters, and they mean what
   // they seem to.
   claim if result.is_empty() { word == field.text_in(split.line).trim_chars(" ") }
@@ -83,13 +85,9 @@ pub fn find_hazards(field: Field, split: SplitLine, value: Value, word: [u8]?) -
     :unreadable => found.push(:unreadable)
     :number(number) => {
       if not is_split {
-        if not (Numeral.parse(written) is some(seen) and seen.value().is_same_as(number)) {
-          found.push(:implied)
-        }
-
-        if Numeral.parse(written) is not none and Decimal.parse(written) is none {
-          found.push(:exponent)
-        }
+        numeral = Numeral.parse(written)
+        if not (numeral is some(seen) and seen.value().is_same_as(number)) { found.push(:implied) }
+        if numeral is not none and Decimal.parse(written) is none { found.push(:exponent) }
       }
 
       if field.is_cut_short(split.line) { found.push(:truncated) }
@@ -100,4 +98,28 @@ pub fn find_hazards(field: Field, split: SplitLine, value: Value, word: [u8]?) -
   if is_split { found.push(:split) }
   if not touches and not is_split and word != written { found.push(:shifted) }
   found
+}
+
+// `word` is what splitting gives in a value's place.
+pub data Verdict { word: [u8]?, hazards: List<Hazard> }
+
+// Judges the value that's at `position` in its line. `by_python` is none if Python splits the line
+// just as a reader that only knows ASCII's blanks does.
+pub inline fn judge(
+  field: Field,
+  position: Size,
+  value: Value,
+  by_ascii: SplitLine,
+  by_python: SplitLine?,
+) -> Verdict {
+  var word = by_ascii.words.get(position)
+  var hazards = find_hazards(field, by_ascii, value, word)
+
+  // Python may get a word wrong that the other reader gets right.
+  if by_python is some(split) and word == field.text_in(by_ascii.line).trim_chars(" ") {
+    word = split.words.get(position)
+    for hazard in find_hazards(field, split, value, word) { hazards.push_unique(hazard) }
+  }
+
+  Verdict { word, hazards }
 }

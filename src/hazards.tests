@@ -8,7 +8,9 @@ fn hazards(format: Str, line: Str) -> List<Text> {
   split = SplitLine(line, 0, line.size)
   Layout(descriptors.parse(format)).lines[0].fields.map(field => {
     value = read_field(field, [Code("-99")], line)
-    find_hazards(field, split, value, split.words.get(field.index)).map(each => each.name).join(" ")
+    judge(field, field.index, value, split, by_python: none).hazards
+      .map(each => each.name)
+      .join(" ")
   })
 }
 
