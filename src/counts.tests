@@ -1,5 +1,6 @@
 import ./descriptors
 import ./layout { Layout }
+import ./missing { Declaration }
 
 // Returns the places of the values that COUNT names.
 fn named(count: Str, format: Str, names: [Text]) -> List<Int> {
@@ -27,7 +28,7 @@ test "a name may have dots in it, so long as COUNT has one meaning" {
 
 // Returns the count of a lead that starts on line 7, or why it has none.
 fn counted(count: Str, format: Str, lines: [Str]) -> Text {
-  schema = Schema(Layout(descriptors.parse(format)), ["a", "b"], ["999"])
+  schema = Schema(Layout(descriptors.parse(format)), ["a", "b"], [Declaration("999")])
   lead = Record { first_line: 7, lines: lines.map(line => copy line.bytes) }
   tally = Tally(Counter.parse(count, schema), schema, lead) catch DataError(e) {
     return "line {e.line}: {e.message}"

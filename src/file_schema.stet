@@ -3,7 +3,7 @@
 import unicode
 import ./counts { Counter }
 import ./layout { Field, Layout }
-import ./missing { declared_for, texts }
+import ./missing { Declaration, declared_for, texts }
 import ./schema { Schema }
 
 pub data LeadLayout { layout: Layout, count: Text }  // `count` is the argument of --count
@@ -30,27 +30,27 @@ pub data Lead { schema: Schema, counter: Counter }
 
 pub data FileSchema { lead: Lead?, record: Schema }
 
-spec fn has_own_codes(schema: Schema, missing_codes: [Text]) -> Bool {
+spec fn has_own_codes(schema: Schema, declarations: [Declaration]) -> Bool {
   every index, name in schema.names {
-    texts(schema.codes[index]) == declared_for(missing_codes, name.bytes)
+    texts(schema.codes[index]) == declared_for(declarations, name.bytes)
   }
 }
 
-// `names` and `missing_codes` cover the whole row.
+// `names` and `declarations` cover the whole row.
 pub fn FileSchema.new(
   take shape: FileLayout,
   take names: List<Text>,
-  missing_codes: [Text],
+  declarations: [Declaration],
 ) -> FileSchema {
   claim if succeeds {
-    result.record.layout == old shape.record and has_own_codes(result.record, missing_codes)
+    result.record.layout == old shape.record and has_own_codes(result.record, declarations)
   }
 
   claim if succeeds {
     if result.lead is some(found) {
       (old shape).lead?.layout == found.schema.layout
         and found.schema.names + result.record.names == old names
-        and has_own_codes(found.schema, missing_codes)
+        and has_own_codes(found.schema, declarations)
     } else {
       (old shape).lead is none and result.record.names == old names
     }
@@ -58,9 +58,9 @@ pub fn FileSchema.new(
 
   FileLayout { lead, record } = take shape
   given = take lead
-    else return FileSchema { lead: none, record: Schema(record, names, missing_codes) }
+    else return FileSchema { lead: none, record: Schema(record, names, declarations) }
 
-  var codes = missing.assign(missing_codes, names)
+  var codes = missing.assign(declarations, names)
   size = given.layout.value_count
   rest = Schema { layout: record, names: names.split_off(size), codes: codes.split_off(size) }
   schema = Schema { layout: given.layout, names, codes }

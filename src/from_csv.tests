@@ -1,5 +1,6 @@
 import ./descriptors
 import ./layout { Layout }
+import ./missing { Declaration }
 import ./records { Record }
 import ./to_csv { ToCsv }
 import ./writing { agrees }
@@ -7,7 +8,7 @@ import ./writing { agrees }
 test "whatever read gives, write takes back as the same value" {
   format = each("A3", "L3", "I3", "BZ,I3", "F3.1", "BZ,1PF3.1", "E3.0")
   codes: List<Text> = each([], ["9"], ["9.0", "-9"], ["1D1"], ["M", "*"])
-  schema = Schema(Layout(descriptors.parse(format)), ["x"], codes)
+  schema = Schema(Layout(descriptors.parse(format)), ["x"], codes.map(code => Declaration(code)))
   field = schema.layout.lines[0].fields[0]
   keys = [" ", "0", "1", "9", "-", ".", "t", "F", "M", "*"]
   var reader = ToCsv(:utf8, gives_reasons: true), writer = FromCsv(:utf8, prefers_implied: false)
@@ -48,7 +49,11 @@ test "digits that several fields read can be written back, however the fields ov
 }
 
 fn written(format: Str, codes: [Text], cells: [Text], implied: Bool) -> Text {
-  schema = Schema(Layout(descriptors.parse(format)), cells.map(_ => "x"), codes)
+  schema = Schema(
+    Layout(descriptors.parse(format)),
+    cells.map(_ => "x"),
+    codes.map(code => Declaration(code)),
+  )
   var writer = FromCsv(:utf8, prefers_implied: implied)
   writer.record(schema, Row { line: 1, cells }).utf8_lossy().trim_suffix("\n")
 }

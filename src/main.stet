@@ -13,7 +13,7 @@ import ./file_schema { FileLayout, FileSchema, Lead, LeadLayout }
 import ./from_csv { FromCsv, Row, Rows, header_names }
 import ./hazards { Hazard }
 import ./layout { Layout, LayoutError }
-import ./missing { MissingError, has_ascii_codes }
+import ./missing { Declaration, MissingError }
 import ./names { NamesError }
 import ./records { DataError, Gatherer, Record }
 import ./schema { Schema }
@@ -23,14 +23,14 @@ import ./to_csv { Misfit, ToCsv }
 data Options {
   names: Text?,  // name the values, as in 'id,year,12(temp,flag)'
   values: Positive?,  // a record has N values, and the format repeats to hold them
-  missing: List<Text>,  // declare missing-value codes, as in -9999,M or temp=-99.9
+  missing: List<Declaration>,  // declare missing-value codes, as in -9999,M or temp=-99.9
   encoding: Encoding = :utf8,  // how the records' text is encoded
   lead: Text?,  // the file comes in blocks, which each start with this format
   count: Text?,  // the lead's field that counts a block's records, or two as in first..last
   command: Command,
 }
   where (lead is none) == (count is none), "--lead and --count have to be given together",
-    encoding is :utf8 or missing.all(text => has_ascii_codes(text)),
+    encoding is :utf8 or missing.all(declaration => declaration.has_ascii_codes()),
     "a missing-value code has to be ASCII with --encoding latin1"
 
 type Command =
@@ -186,7 +186,7 @@ fn write(format: Str, take input: io.Reader, options: Options, own: Write) {
   var rows = Rows(shape), headings = given_names(shape, options)
 
   // A wrong code is refused even if the input has no header to give the names.
-  for declaration in options.missing { _ = missing.codes_in(declaration) }
+  for declaration in options.missing { declaration.check_codes() }
 
   // So is a wrong count, if --names gives them.
   if shape.lead is not none and headings is some(given) { _ = FileSchema(shape, given, []) }

@@ -71,20 +71,53 @@ pub spec fn applies_to(declaration: [u8], name: [u8]) -> Bool {
     or declaration.cut('=').0.parts(',').any(selector => selects(trimmed(selector), name))
 }
 
+spec fn listed_selectors(declaration: [u8]) -> List<List<u8>> {
+  if declaration.has('=') {
+    declaration.cut('=').0.parts(',').map(name => trimmed(name))
+  } else {
+    []
+  }
+}
+
 pub spec fn listed_codes(declaration: [u8]) -> List<List<u8>> {
   (declaration.cut('=').1 else declaration).parts(',').map(code => trimmed(code))
 }
 
 // The codes that are declared for a name, in the order given.
-pub spec fn declared_for(declarations: [Text], name: [u8]) -> List<List<u8>> {
-  declarations.flat_map(declaration => if applies_to(declaration.bytes, name) {
-    listed_codes(declaration.bytes)
+pub spec fn declared_for(declarations: [Declaration], name: [u8]) -> List<List<u8>> {
+  declarations.flat_map(declaration => if applies_to(declaration.argument.bytes, name) {
+    listed_codes(declaration.argument.bytes)
   } else {
     []
   })
 }
 
 pub spec fn texts(codes: [Code]) -> List<List<u8>> { codes.map(code => code.text.bytes) }
+
+// One use of --missing. Its argument is `CODE,…` for every value, or `NAME,…=CODE,…` for those that
+// the names select. It's parsed whatever it says, and checked later.
+pub type Declaration { pub readonly argument: Text, selectors: List<Text>, codes: List<Code> }
+  claim @selectors.map(selector => selector.bytes) == listed_selectors(@argument.bytes)
+  claim texts(@codes) == listed_codes(@argument.bytes)
+
+pub fn Declaration.new(argument: Str) -> Declaration {
+  claim result.argument == argument
+
+  (before, after) = argument.cut('=')
+  selectors: List<Text> = if after is none {
+    []
+  } else {
+    before.split(',').map(name => copy unicode.trim(name))
+  }
+
+  codes = (after else argument).split(',').map(text => Code(unicode.trim(text)))
+  Declaration { argument, selectors, codes }
+}
+
+pub Declaration is Shown, FromText {
+  fn text(self) -> Text { @argument }
+  fn read(text: Str) -> Declaration? { Declaration(text) }
+}
 
 fn covers(selector: Str, name: Str) -> Bool {
   claim result == selects(selector.bytes, name.bytes)
@@ -94,6 +127,15 @@ fn covers(selector: Str, name: Str) -> Bool {
       and stem == selector
       and number.to_u64() is not none)
 }
+
+fn Declaration.is_for(self, name: Str) -> Bool {
+  claim result == applies_to(@argument.bytes, name.bytes)
+
+  @selectors.is_empty() or @selectors.any(selector => covers(selector, name))
+}
+
+// The names needn't be ASCII.
+pub fn Declaration.has_ascii_codes(self) -> Bool { @codes.all(code => code.text.is_ascii()) }
 
 // In `t=-99,rain=-9`, the last part is meant for rain, and isn't a code for t. But === may be one.
 fn is_declaration(text: Str) -> Bool { text.has('=') and text.bytes.any(c => c != '=') }
@@ -109,37 +151,40 @@ fn has_digit_and_non_ascii(text: Str) -> Bool {
   not text.is_ascii() and text.char_list().any(c => unicode.is_digit(c))
 }
 
-// Returns the codes that a declaration lists, whichever names they're for.
-pub fn codes_in(declaration: Str) -> List<Code> fails MissingError {
-  claim if succeeds { texts(result) == listed_codes(declaration.bytes) }
-
+// Refuses a code that's malformed, whichever names it's for.
+pub fn Declaration.check_codes(self) fails MissingError {
   // A field's number is ASCII, so a code that's meant as one and isn't would never match.
   claim if succeeds {
-    every code in result {
+    every code in @codes {
       code.text.is_ascii() or not code.text.char_list().any(c => unicode.is_digit(c))
     }
   }
 
-  codes = (declaration.cut('=').1 else declaration).split(',').map(text => Code(unicode.trim(text)))
-  if codes.any(code => code.text.is_empty()) { fail MissingError { message: "a code is empty" } }
-  if codes.first_where(code => is_declaration(code.text)) is some(code) {
+  if @codes.any(code => code.text.is_empty()) { fail MissingError { message: "a code is empty" } }
+  if @codes.first_where(code => is_declaration(code.text)) is some(code) {
     fail MissingError { message: "\"{code.text}\" needs a --missing of its own" }
   }
 
-  if codes.first_where(code => has_digit_and_non_ascii(code.text)) is some(code) {
+  if @codes.first_where(code => has_digit_and_non_ascii(code.text)) is some(code) {
     hint = if lacks_comma(code.text) { ". If it's several, put a comma between codes" } else { "" }
     fail MissingError { message: "\"{code.text}\" has a digit, so all of it has to be ASCII{hint}" }
   }
 
-  if codes.first_where(code => lacks_comma(code.text)) is some(code) {
+  if @codes.first_where(code => lacks_comma(code.text)) is some(code) {
     fail MissingError { message: "\"{code.text}\" is several words, so put a comma between codes" }
   }
-
-  codes
 }
 
-// Returns the codes for each name. A declaration is `CODE,…` for all of them, or `NAME,…=CODE,…`.
-pub fn assign(declarations: [Text], names: [Text]) -> List<List<Code>> fails MissingError {
+fn Declaration.check_names(self, names: [Text]) fails MissingError {
+  for selector in @selectors {
+    if not names.any(name => covers(selector, name)) {
+      fail MissingError { message: "no value is named \"{selector}\"" }
+    }
+  }
+}
+
+// Returns the codes for each name.
+pub fn assign(declarations: [Declaration], names: [Text]) -> List<List<Code>> fails MissingError {
   claim if succeeds { result.size == names.size }
 
   // Each name gets all of its own codes, and no others.
@@ -156,19 +201,8 @@ pub fn assign(declarations: [Text], names: [Text]) -> List<List<Code>> fails Mis
       texts(assigned[index]) == declared_for(declarations[..done], name.bytes)
     }
 
-    codes = codes_in(declaration)
-    (before, after) = declaration.cut('=')
-    selectors: List<Str> = if after is none {
-      []
-    } else {
-      before.split(',').map(name => unicode.trim(name))
-    }
-
-    if selectors.first_where(selector => not names.any(name => covers(selector, name)))
-        is some(unknown) {
-      fail MissingError { message: "no value is named \"{unknown}\"" }
-    }
-
+    declaration.check_codes()
+    declaration.check_names(names)
     spec earlier = assigned
     for index, name in names {
       invariant assigned.size == names.size
@@ -177,25 +211,16 @@ pub fn assign(declarations: [Text], names: [Text]) -> List<List<Code>> fails Mis
         texts(assigned[at]) == declared_for(declarations[..done + 1], names[at].bytes)
       }
 
-      prove applies_to(declaration.bytes, name.bytes)
-        == (after is none or selectors.any(selector => covers(selector, name)))
-      if after is none or selectors.any(selector => covers(selector, name)) {
-        assigned[index].extend(codes)
-      }
+      if declaration.is_for(name) { assigned[index].extend(declaration.codes) }
     }
   }
 
   assigned
 }
 
-// The names and the spaces around the codes needn't be ASCII.
-pub fn has_ascii_codes(declaration: Str) -> Bool {
-  (declaration.cut('=').1 else declaration).split(',').all(code => unicode.trim(code).is_ascii())
-}
-
 // Returns the codes that are declared with no name.
-pub fn for_every_value(declarations: [Text]) -> List<Code> fails MissingError {
-  assign(declarations.filter(declaration => not declaration.has('=')), ["any"])[0]
+pub fn for_every_value(declarations: [Declaration]) -> List<Code> {
+  declarations.filter(each => each.selectors.is_empty()).flat_map(each => each.codes)
 }
 
 // No member of a group is left out, however many it has.
@@ -203,10 +228,15 @@ pub proof fn group_covers_each_member(stem: Str, number: Size) {
   claim selects(stem.bytes, "{stem}_{number}".bytes)
 }
 
-pub proof fn is_declared(declarations: [Text], declaration: Text, name: [u8], code: [u8]) {
+pub proof fn is_declared(
+  declarations: [Declaration],
+  declaration: Declaration,
+  name: [u8],
+  code: [u8],
+) {
   require declarations.has(declaration),
-    applies_to(declaration.bytes, name),
-    listed_codes(declaration.bytes).has(code)
+    applies_to(declaration.argument.bytes, name),
+    listed_codes(declaration.argument.bytes).has(code)
 
   claim declared_for(declarations, name).has(code)
 }

@@ -1,7 +1,7 @@
 import ./names
 
-fn codes_by_name(declarations: [Text]) -> List<Text> {
-  assign(declarations, ["id", "t_1", "t_2", "t_max"])
+fn codes_by_name(arguments: [Text]) -> List<Text> {
+  assign(arguments.map(argument => Declaration(argument)), ["id", "t_1", "t_2", "t_max"])
     .map(codes => codes.map(code => code.text).join(" "))
 }
 
@@ -18,7 +18,9 @@ test "a declaration that would do nothing is refused" {
 test "a group's code reaches each of its members, whatever it's called" {
   (stem, other) = each(("t", "t_max"), ("t_max", "t"), ("t_2m", "t"), ("t", "tt"), ("t_0", "t"))
   headings = names.parse("year,366({stem},{other})", 733)
-  for index, codes in assign(["{stem}=-9999"], headings) { expect codes.size == index % 2 }
+  for index, codes in assign([Declaration("{stem}=-9999")], headings) {
+    expect codes.size == index % 2
+  }
 }
 
 test "a code is a number in any of Fortran's spellings" {
@@ -31,4 +33,9 @@ test "two declarations are accepted apart, and refused however they're joined" {
   second = each("t=-9", "t_1,t_2=-9,M", "t = -9", "t==")
   expect codes_by_name([first, second])[1] != ""
   expect codes_by_name(["{first}{each(",", ", ", " ", ";")}{second}"]) fails MissingError { .. }
+}
+
+test "the codes for every value are those that have no name, in order" {
+  declarations = ["M, -9", "any=1", "t=2", "-99"].map(argument => Declaration(argument))
+  expect for_every_value(declarations).map(code => code.text) == ["M", "-9", "-99"]
 }

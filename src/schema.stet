@@ -1,23 +1,26 @@
 // All that the user has said about a file's records, or about its leads.
 import printf
 import ./layout { Field, Layout }
-import ./missing { Code, applies_to, declared_for, listed_codes, texts }
+import ./missing { Code, Declaration, applies_to, declared_for, listed_codes, texts }
 import ./reading { Value, read_field }
 
 // `names` and `codes` have an entry for each value.
 pub data Schema { layout: Layout, names: List<Text>, codes: List<List<Code>> }
   where names.size == layout.value_count and codes.size == layout.value_count
 
-// `missing_codes` holds the arguments of --missing.
-pub fn Schema.new(take layout: Layout, take names: List<Text>, missing_codes: [Text]) -> Schema {
+pub fn Schema.new(
+  take layout: Layout,
+  take names: List<Text>,
+  declarations: [Declaration],
+) -> Schema {
   claim if succeeds { result.layout == old layout and result.names == old names }
   claim if succeeds {
     every index, name in result.names {
-      texts(result.codes[index]) == declared_for(missing_codes, name.bytes)
+      texts(result.codes[index]) == declared_for(declarations, name.bytes)
     }
   }
 
-  codes = missing.assign(missing_codes, names)
+  codes = missing.assign(declarations, names)
   Schema { layout, names, codes }
 }
 
@@ -29,22 +32,22 @@ pub fn Schema.read(self, field: Field, line: [u8]) -> Value {
 pub proof fn declared_code_is_never_a_value(
   layout: Layout,
   names: List<Text>,
-  missing_codes: [Text],
-  declaration: Text,
+  declarations: [Declaration],
+  declaration: Declaration,
   field: Field,
   line: [u8],
 ) {
-  require missing_codes.has(declaration), field.index < names.size
-  require applies_to(declaration.bytes, names[field.index].bytes)
-  require listed_codes(declaration.bytes).has(field.text_in(line).trim_chars(" "))
+  require declarations.has(declaration), field.index < names.size
+  require applies_to(declaration.argument.bytes, names[field.index].bytes)
+  require listed_codes(declaration.argument.bytes).has(field.text_in(line).trim_chars(" "))
 
-  claim if Schema(layout, names, missing_codes) returns schema
+  claim if Schema(layout, names, declarations) returns schema
       and schema.read(field, line) returns value {
     value is :blank | :missing(_)
   }
 
   written = field.text_in(line).trim_chars(" ")
-  missing.is_declared(missing_codes, declaration, names[field.index].bytes, written)
+  missing.is_declared(declarations, declaration, names[field.index].bytes, written)
 }
 
 // Quotes a piece of the input so that it's safe to print.
