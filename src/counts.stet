@@ -3,7 +3,7 @@ import big
 import system
 import unicode
 import ./decimal { Decimal }
-import ./layout { Field }
+import ./layout { Field, Layout }
 import ./records { DataError, Record }
 import ./schema { Schema }
 
@@ -14,12 +14,12 @@ pub data LeadField { offset: Size, field: Field }
 
 pub type Counter = number(LeadField) | range(first: LeadField, last: LeadField)
 
-fn integers_named(lead: Schema, text: Str) -> List<LeadField> {
+fn integers_named(lead: Layout, names: [Text], text: Str) -> List<LeadField> {
   name = unicode.trim(text)
   var found = List<LeadField>()
-  for offset, line in lead.layout.lines {
+  for offset, line in lead.lines {
     for field in line.fields {
-      if field.kind is :integer(_) and lead.names[field.index] == name {
+      if field.kind is :integer(_) and names[field.index] == name {
         found.push(LeadField { offset, field })
       }
     }
@@ -29,12 +29,12 @@ fn integers_named(lead: Schema, text: Str) -> List<LeadField> {
 }
 
 // A name may have dots in it, so each pair of dots is tried.
-fn ranges_named(lead: Schema, text: Str) -> List<Counter> {
+fn ranges_named(lead: Layout, names: [Text], text: Str) -> List<Counter> {
   var found = List<Counter>()
   for at in 0..text.size {
     if not text.bytes[at..].starts_with("..") { continue }
-    lasts = integers_named(lead, text[at + 2..])
-    for first in integers_named(lead, text[..at]) {
+    lasts = integers_named(lead, names, text[at + 2..])
+    for first in integers_named(lead, names, text[..at]) {
       for last in lasts {
         if first.field.index != last.field.index { found.push(:range(first, last)) }
         if found.size > 1 { return found }
@@ -45,11 +45,11 @@ fn ranges_named(lead: Schema, text: Str) -> List<Counter> {
   found
 }
 
-// Parses the argument of --count.
-pub fn Counter.parse(argument: Str, lead: Schema) -> Counter fails CountError {
+// Parses the argument of --count. `names` starts with those of the lead's values.
+pub fn Counter.parse(argument: Str, lead: Layout, names: [Text]) -> Counter fails CountError {
   text = unicode.trim(argument)
-  var meanings = integers_named(lead, text).map(field => Counter.number(field))
-  if meanings.is_empty() { meanings = ranges_named(lead, text) }
+  var meanings = integers_named(lead, names, text).map(field => Counter.number(field))
+  if meanings.is_empty() { meanings = ranges_named(lead, names, text) }
   match meanings {
     [counter] => counter
     [] => fail CountError {

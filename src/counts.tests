@@ -1,10 +1,9 @@
 import ./descriptors
-import ./layout { Layout }
 import ./missing { Declaration }
 
 // Returns the places of the values that COUNT names.
 fn named(count: Str, format: Str, names: [Text]) -> List<Int> {
-  match Counter.parse(count, Schema(Layout(descriptors.parse(format)), names, [])) {
+  match Counter.parse(count, Layout(descriptors.parse(format)), names) {
     :number(only) => [only.field.index]
     :range(first, last) => [first.field.index, last.field.index]
   }
@@ -30,7 +29,11 @@ test "a name may have dots in it, so long as COUNT has one meaning" {
 fn counted(count: Str, format: Str, lines: [Str]) -> Text {
   schema = Schema(Layout(descriptors.parse(format)), ["a", "b"], [Declaration("999")])
   lead = Record { first_line: 7, lines: lines.map(line => copy line.bytes) }
-  tally = Tally(Counter.parse(count, schema), schema, lead) catch DataError(e) {
+  tally = Tally(
+    Counter.parse(count, schema.layout, schema.names),
+    schema,
+    lead,
+  ) catch DataError(e) {
     return "line {e.line}: {e.message}"
   }
 

@@ -1,9 +1,9 @@
 // A file is a run of records, or a run of blocks that each have a lead and then records. A row of
 // the CSV has the lead's values and then the record's.
 import unicode
-import ./counts { Counter }
+import ./counts { CountError, Counter }
 import ./layout { Field, Layout }
-import ./missing { Declaration, declared_for, texts }
+import ./missing { Declaration }
 import ./schema { Schema }
 
 pub data LeadLayout { layout: Layout, count: Text }  // `count` is the argument of --count
@@ -26,15 +26,19 @@ pub fn FileLayout.fields(self) -> List<Field> {
   fields
 }
 
+// Refuses a --count that wouldn't fit these names for the row.
+pub fn FileLayout.check_count(self, names: [Text]) fails CountError {
+  if @lead is some(lead) { _ = Counter.parse(lead.count, lead.layout, names) }
+}
+
 pub data Lead { schema: Schema, counter: Counter }
 
-pub data FileSchema { lead: Lead?, record: Schema }
-
-spec fn has_own_codes(schema: Schema, declarations: [Declaration]) -> Bool {
-  every index, name in schema.names {
-    texts(schema.codes[index]) == declared_for(declarations, name.bytes)
-  }
+fn Lead.new(take given: LeadLayout, take names: List<Text>, declarations: [Declaration]) -> Lead {
+  counter = Counter.parse(given.count, given.layout, names)
+  Lead { schema: Schema(take given.layout, names, declarations), counter }
 }
+
+pub data FileSchema { lead: Lead?, record: Schema }
 
 // `names` and `declarations` cover the whole row.
 pub fn FileSchema.new(
@@ -43,29 +47,33 @@ pub fn FileSchema.new(
   declarations: [Declaration],
 ) -> FileSchema {
   claim if succeeds {
-    result.record.layout == old shape.record and has_own_codes(result.record, declarations)
+    result.record.layout == old shape.record and result.record.has_own_codes(declarations)
   }
 
   claim if succeeds {
     if result.lead is some(found) {
       (old shape).lead?.layout == found.schema.layout
         and found.schema.names + result.record.names == old names
-        and has_own_codes(found.schema, declarations)
+        and found.schema.has_own_codes(declarations)
     } else {
       (old shape).lead is none and result.record.names == old names
     }
   }
 
-  FileLayout { lead, record } = take shape
-  given = take lead
-    else return FileSchema { lead: none, record: Schema(record, names, declarations) }
+  claim if succeeds {
+    declarations.all(declaration => declaration.has_ascii_numbers())
+  }
 
-  var codes = missing.assign(declarations, names)
-  size = given.layout.value_count
-  rest = Schema { layout: record, names: names.split_off(size), codes: codes.split_off(size) }
-  schema = Schema { layout: given.layout, names, codes }
-  counter = Counter.parse(given.count, schema)
-  FileSchema { lead: Lead { schema, counter }, record: rest }
+  missing.check(declarations, names)
+  record_names = names.split_off(shape.lead_values())
+  FileLayout { lead, record } = take shape
+  FileSchema {
+    lead: match take lead {
+      some(given) => Lead(given, names, declarations)
+      none => none
+    },
+    record: Schema(record, record_names, declarations),
+  }
 }
 
 // Returns a table of where each value lies.

@@ -185,11 +185,9 @@ fn write(format: Str, take input: io.Reader, options: Options, own: Write) {
   shape = layout_for(format, options)
   var rows = Rows(shape), headings = given_names(shape, options)
 
-  // A wrong code is refused even if the input has no header to give the names.
+  // These mistakes are refused even if the CSV is empty, or its header is wrong.
   for declaration in options.missing { declaration.check_codes() }
-
-  // So is a wrong count, if --names gives them.
-  if shape.lead is not none and headings is some(given) { _ = FileSchema(shape, given, []) }
+  if headings is some(given) { shape.check_count(given) }
   if not own.no_header {
     header = next_row(edit input, edit rows) else return
     headings = header_names(header, shape, headings, missing.for_every_value(options.missing))

@@ -151,14 +151,16 @@ fn has_digit_and_non_ascii(text: Str) -> Bool {
   not text.is_ascii() and text.char_list().any(c => unicode.is_digit(c))
 }
 
+// A field's number is ASCII, so a code that's meant as one and isn't would never match.
+pub spec fn Declaration.has_ascii_numbers(self) -> Bool {
+  every code in @codes {
+    code.text.is_ascii() or not code.text.char_list().any(c => unicode.is_digit(c))
+  }
+}
+
 // Refuses a code that's malformed, whichever names it's for.
 pub fn Declaration.check_codes(self) fails MissingError {
-  // A field's number is ASCII, so a code that's meant as one and isn't would never match.
-  claim if succeeds {
-    every code in @codes {
-      code.text.is_ascii() or not code.text.char_list().any(c => unicode.is_digit(c))
-    }
-  }
+  claim if succeeds { @has_ascii_numbers() }
 
   if @codes.any(code => code.text.is_empty()) { fail MissingError { message: "a code is empty" } }
   if @codes.first_where(code => is_declaration(code.text)) is some(code) {
@@ -183,15 +185,26 @@ fn Declaration.check_names(self, names: [Text]) fails MissingError {
   }
 }
 
+// Refuses the first declaration that has a malformed code, or a name that selects no value. `names`
+// are those of the whole row.
+pub fn check(declarations: [Declaration], names: [Text]) fails MissingError {
+  claim if succeeds {
+    declarations.all(declaration => declaration.has_ascii_numbers())
+  }
+
+  for declaration in declarations {
+    declaration.check_codes()
+    declaration.check_names(names)
+  }
+}
+
 // Returns the codes for each name.
-pub fn assign(declarations: [Declaration], names: [Text]) -> List<List<Code>> fails MissingError {
-  claim if succeeds { result.size == names.size }
+pub fn assign(declarations: [Declaration], names: [Text]) -> List<List<Code>> {
+  claim result.size == names.size
 
   // Each name gets all of its own codes, and no others.
-  claim if succeeds {
-    every index, name in names {
-      texts(result[index]) == declared_for(declarations, name.bytes)
-    }
+  claim every index, name in names {
+    texts(result[index]) == declared_for(declarations, name.bytes)
   }
 
   var assigned = List.filled(names.size, List<Code>())
@@ -201,8 +214,6 @@ pub fn assign(declarations: [Declaration], names: [Text]) -> List<List<Code>> fa
       texts(assigned[index]) == declared_for(declarations[..done], name.bytes)
     }
 
-    declaration.check_codes()
-    declaration.check_names(names)
     spec earlier = assigned
     for index, name in names {
       invariant assigned.size == names.size

@@ -1,8 +1,10 @@
 import ./names
 
 fn codes_by_name(arguments: [Text]) -> List<Text> {
-  assign(arguments.map(argument => Declaration(argument)), ["id", "t_1", "t_2", "t_max"])
-    .map(codes => codes.map(code => code.text).join(" "))
+  declarations = arguments.map(argument => Declaration(argument))
+  headings: List<Text> = ["id", "t_1", "t_2", "t_max"]
+  check(declarations, headings)
+  assign(declarations, headings).map(codes => codes.map(code => code.text).join(" "))
 }
 
 test "a code is for every value, or for those that it names" {
@@ -18,9 +20,9 @@ test "a declaration that would do nothing is refused" {
 test "a group's code reaches each of its members, whatever it's called" {
   (stem, other) = each(("t", "t_max"), ("t_max", "t"), ("t_2m", "t"), ("t", "tt"), ("t_0", "t"))
   headings = names.parse("year,366({stem},{other})", 733)
-  for index, codes in assign([Declaration("{stem}=-9999")], headings) {
-    expect codes.size == index % 2
-  }
+  declarations = [Declaration("{stem}=-9999")]
+  check(declarations, headings)
+  for index, codes in assign(declarations, headings) { expect codes.size == index % 2 }
 }
 
 test "a code is a number in any of Fortran's spellings" {

@@ -4,21 +4,27 @@ import ./layout { Field, Layout }
 import ./missing { Code, Declaration, applies_to, declared_for, listed_codes, texts }
 import ./reading { Value, read_field }
 
-// `names` and `codes` have an entry for each value.
-pub data Schema { layout: Layout, names: List<Text>, codes: List<List<Code>> }
-  where names.size == layout.value_count and codes.size == layout.value_count
+// `names` and `codes` have an entry for each value. Only `new` can make one, so its claims hold
+// for every record and lead.
+pub type Schema {
+  pub readonly layout: Layout,
+  pub readonly names: List<Text>,
+  pub readonly codes: List<List<Code>>,
+} where names.size == layout.value_count and codes.size == layout.value_count
+
+pub spec fn Schema.has_own_codes(self, declarations: [Declaration]) -> Bool {
+  every index, name in @names {
+    texts(@codes[index]) == declared_for(declarations, name.bytes)
+  }
+}
 
 pub fn Schema.new(
   take layout: Layout,
   take names: List<Text>,
   declarations: [Declaration],
 ) -> Schema {
-  claim if succeeds { result.layout == old layout and result.names == old names }
-  claim if succeeds {
-    every index, name in result.names {
-      texts(result.codes[index]) == declared_for(declarations, name.bytes)
-    }
-  }
+  claim result.layout == old layout and result.names == old names
+  claim result.has_own_codes(declarations)
 
   codes = missing.assign(declarations, names)
   Schema { layout, names, codes }
