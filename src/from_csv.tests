@@ -1,9 +1,15 @@
 import ./descriptors
+import ./file_schema { FileSchema }
 import ./layout { Layout }
 import ./missing { Declaration }
 import ./records { Record }
 import ./to_csv { ToCsv }
 import ./writing { agrees }
+
+fn row_of(edit reader: ToCsv, schema: Schema, line: [u8]) -> Text {
+  record = Record { first_line: 1, lines: [copy line] }
+  reader.row(FileSchema { lead: none, record: schema }, :record(record))
+}
 
 test "whatever read gives, write takes back as the same value" {
   format = each("A3", "L3", "I3", "BZ,I3", "F3.1", "BZ,1PF3.1", "E3.0")
@@ -17,7 +23,7 @@ test "whatever read gives, write takes back as the same value" {
     value = schema.read(field, line)
     if value is :unreadable { continue }
 
-    cells = csv.rows(reader.row(schema, Record { first_line: 1, lines: [copy line.bytes] }), ',')[0]
+    cells = csv.rows(row_of(edit reader, schema, line), ',')[0]
     written = writer.record(schema, Row { line: 1, cells }) catch e { panic("{line}: {e.message}") }
     expect agrees(schema.read(field, written), value)
   }
@@ -37,13 +43,13 @@ test "digits that several fields read can be written back, however the fields ov
     schema = Schema(Layout(descriptors.parse("{first},{second},T2,I2")), ["a", "b", "c"], [])
     for n in 0..16 {
       line = n.to_radix(2, 4)[..schema.layout.lines[0].width]
-      row = reader.row(schema, Record { first_line: 1, lines: [copy line.bytes] })
+      row = row_of(edit reader, schema, line)
       cells = csv.rows(row, ',')[0]
       written = writer.record(schema, Row { line: 1, cells }) catch e {
         panic("{second} on {line}: {e.message}")
       }
 
-      expect reader.row(schema, Record { first_line: 1, lines: [copy written.trim_end()] }) == row
+      expect row_of(edit reader, schema, written.trim_end()) == row
     }
   }
 }

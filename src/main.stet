@@ -4,19 +4,17 @@ import io
 import system
 import ./audit { Audit }
 import ./block_writer { BlockWriter }
-import ./blocks { Part, Parts }
+import ./parts as blocks { PartReader }
 import ./cells { Encoding }
 import ./counts { CountError }
 import ./descriptors { Count, FormatError, Positive }
-import ./file_ends { FileEnds }
-import ./file_schema { FileLayout, FileSchema, Lead, LeadLayout }
+import ./file_schema { FileLayout, FileSchema, LeadLayout }
 import ./from_csv { FromCsv, Row, Rows, header_names }
 import ./hazards { Hazard }
 import ./layout { Layout, LayoutError }
 import ./missing { Declaration, MissingError }
 import ./names { NamesError }
-import ./records { DataError, Gatherer, Record }
-import ./schema { Schema }
+import ./records { DataError }
 import ./to_csv { Misfit, ToCsv }
 
 // Reads and writes fixed-width data by its Fortran format, such as '(A8,I4,12F5.1)'.
@@ -123,49 +121,12 @@ fn print_notes(notes: [Text]) {
   for note in notes { io.print_error("fortfmt: {note}") }
 }
 
-fn each_record<E>(
-  edit input: io.Reader,
-  shape: Layout,
-  skip: Count,
-  handle: fn(Record, FileEnds) fails E,
-) {
-  var gatherer = Gatherer(skip), ends = FileEnds {}
-  while ends.read_line(edit input) is some(line) {
-    if gatherer.add(shape, line) is some(record) { handle(record, ends) }
-  }
-
-  if gatherer.finish(shape) is some(record) { handle(record, ends) }
-}
-
-fn each_part<E>(
-  edit input: io.Reader,
-  lead: Lead,
-  shape: Layout,
-  skip: Count,
-  handle: fn(Part, FileEnds) fails E,
-) {
-  var parts = Parts(skip), ends = FileEnds {}
-  while ends.read_line(edit input) is some(line) {
-    if parts.add(lead, shape, line) is some(part) { handle(part, ends) }
-  }
-
-  if parts.flush(lead, shape) is some(part) { handle(part, ends) }
-  parts.finish()
-}
-
 fn read(schema: FileSchema, take input: io.Reader, encoding: Encoding, options: Read) {
+  var parts = PartReader(input, options.skip)
   var converter = ToCsv(encoding, gives_reasons: options.reasons, ignored: options.ignore)
   io.with_stdout(print => {
     if not options.no_header { print(to_csv.header(schema)) }
-    if schema.lead is some(lead) {
-      each_part(edit input, lead, schema.record.layout, options.skip, (part, _) => {
-        print(converter.block_row(lead.schema, schema.record, part))
-      })
-    } else {
-      each_record(edit input, schema.record.layout, options.skip, (record, _) => {
-        print(converter.row(schema.record, record))
-      })
-    }
+    while parts.next(schema) is some(part) { print(converter.row(schema, part)) }
   })
 
   print_notes(converter.notes())
@@ -215,17 +176,11 @@ fn write(format: Str, take input: io.Reader, options: Options, own: Write) {
 
 // Returns true if nothing was flagged.
 fn check(schema: FileSchema, take input: io.Reader, encoding: Encoding, options: Check) -> Bool {
+  var parts = PartReader(input, options.skip)
   var audit = Audit(encoding, options.ignore, lists_values: not options.summary)
   io.with_stdout(print => {
-    if schema.lead is some(lead) {
-      each_part(edit input, lead, schema.record.layout, options.skip, (part, ends) => match part {
-        :lead(lines, _) => print(audit.add(lead.schema, lines, ends))
-        :record(lines) => print(audit.add(schema.record, lines, ends))
-      })
-    } else {
-      each_record(edit input, schema.record.layout, options.skip, (record, ends) => {
-        print(audit.add(schema.record, record, ends))
-      })
+    while parts.next(schema) is some(part) {
+      print(audit.add(part.schema_in(schema), part.lines(), parts.ends))
     }
 
     print(audit.summary())

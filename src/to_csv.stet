@@ -1,6 +1,6 @@
 // Converts records to rows of CSV.
 import csv
-import ./blocks { Part }
+import ./parts { Part }
 import ./cells { Encoding, reason, shows, to_cell }
 import ./file_schema { FileSchema }
 import ./layout { Field, Line, indexes }
@@ -203,50 +203,39 @@ fn ToCsv.write_cells(edit self, edit writer: csv.Writer, schema: Schema, record:
   }
 }
 
-pub fn ToCsv.row(edit self, schema: Schema, record: Record) -> Text fails DataError {
-  require record.lines.size == schema.layout.lines.size
-
-  // The row is what the CSV library makes of the record's cells.
-  claim if succeeds {
-    any cells: List<Text> {
-      result == finished(with_cells(new_writer(), cells))
-        and (old self).has_record(cells, schema, record)
-    }
-  }
-
-  claim @ignored == old @ignored
-  claim if succeeds { @allows(schema, record) }
-
-  var writer = new_writer()
-  @write_cells(edit writer, schema, record)
-  finished(writer)
+// A new writer is quicker to make than a copy of an empty one.
+fn ToCsv.start_of_row(self, schema: FileSchema) -> csv.Writer {
+  if schema.lead is none { new_writer() } else { @lead_cells }
 }
 
-// Returns the row for a part of a block. A lead only has one of its own if no record will carry its
-// values.
-pub fn ToCsv.block_row(edit self, lead: Schema, record: Schema, part: Part) -> Text
-    fails DataError {
+// Returns the row for a part, which is what the CSV library makes of its cells. A lead only has one
+// of its own if no record will carry its values.
+pub fn ToCsv.row(edit self, schema: FileSchema, part: Part) -> Text fails DataError {
   // A lead's cells replace those of the one before, and are kept until the next.
   claim if succeeds and part is :lead(lines, has_records) {
-    @allows(lead, lines)
+    schema.lead is some(lead)
+      and @allows(lead.schema, lines)
       and result
         == (if has_records {
           ""
         } else {
-          with_empty_cells(finished(@lead_cells), record.names.size)
+          with_empty_cells(finished(@lead_cells), schema.record.names.size)
         })
       and any cells: List<Text> {
         identical(@lead_cells, with_cells(new_writer(), cells))
-          and (old self).has_record(cells, lead, lines)
+          and (old self).has_record(cells, lead.schema, lines)
       }
   }
 
-  // A record's row has those cells, and then its own.
+  // A record's row has those cells if the file has leads, and then its own.
   claim if succeeds and part is :record(lines) {
-    @allows(record, lines) and identical(@lead_cells, old @lead_cells) and any cells: List<Text> {
-      result == finished(with_cells(@lead_cells, cells))
-        and (old self).has_record(cells, record, lines)
-    }
+    start = if schema.lead is none { new_writer() } else { @lead_cells }
+    @allows(schema.record, lines)
+      and identical(@lead_cells, old @lead_cells)
+      and any cells: List<Text> {
+        result == finished(with_cells(start, cells))
+          and (old self).has_record(cells, schema.record, lines)
+      }
   }
 
   claim @ignored == old @ignored
@@ -254,13 +243,13 @@ pub fn ToCsv.block_row(edit self, lead: Schema, record: Schema, part: Part) -> T
   match part {
     :lead(lines, has_records) => {
       var writer = new_writer()
-      @write_cells(edit writer, lead, lines)
+      @write_cells(edit writer, part.schema_in(schema), lines)
       @lead_cells = writer
-      if has_records { "" } else { with_empty_cells(finished(writer), record.names.size) }
+      if has_records { "" } else { with_empty_cells(finished(writer), schema.record.names.size) }
     }
     :record(lines) => {
-      var writer = copy @lead_cells
-      @write_cells(edit writer, record, lines)
+      var writer = @start_of_row(schema)
+      @write_cells(edit writer, schema.record, lines)
       finished(writer)
     }
   }

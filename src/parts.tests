@@ -1,5 +1,5 @@
 import ./descriptors
-import ./file_schema { FileLayout, FileSchema, LeadLayout }
+import ./file_schema { FileLayout, LeadLayout }
 import ./layout { Layout }
 import ./names
 
@@ -29,16 +29,13 @@ fn gathered(lead: [Bool], record: [Bool], skip: Size, lines: [Text]) -> List<Tex
   }
 
   schema = FileSchema(shape, names.numbered(shape.value_count()), [])
-  head = schema.lead else panic("it has one")
   var parts = Parts(skip), found = List<Text>()
   {
     for line in lines {
-      if parts.add(head, schema.record.layout, copy line.bytes) is some(part) {
-        found.push(part.shown())
-      }
+      if parts.add(schema, copy line.bytes) is some(part) { found.push(part.shown()) }
     }
 
-    if parts.flush(head, schema.record.layout) is some(part) { found.push(part.shown()) }
+    if parts.flush(schema) is some(part) { found.push(part.shown()) }
     parts.finish()
   } catch e {
     found.push("{e.line}: {if e.message.contains("count") { "count" } else { e.message }}")
@@ -54,7 +51,7 @@ fn cut(shape: [Bool], rest: [Text]) -> List<Text>? {
   rest + List.filled(shape.size - rest.size, "")
 }
 
-// The same list, from the ticket's words, with the whole file in view.
+// The same list, from the rules in README.md and NOTES.md, with the whole file in view.
 fn modeled(lead: [Bool], record: [Bool], skip: Size, lines: [Text]) -> List<Text> {
   var found = List<Text>(), at = skip
   while at < lines.size and lines[at..].any(line => not line.is_blank()) {
@@ -102,7 +99,7 @@ table Content | text: Str {
   word        | "xy"
 }
 
-test "so are longer ones, with damaged leads" (
+test "longer files, with damaged leads, are cut as the model cuts them" (
   lead: Shape,
   record: Shape,
   contents: List<Content>,
