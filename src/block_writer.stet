@@ -2,8 +2,9 @@
 // file that ends inside one.
 import ./counts { Tally }
 import ./file_schema { Lead }
-import ./from_csv { FromCsv, Row }
+import ./from_csv { FromCsv }
 import ./records { DataError, Record }
+import ./rows { Row }
 import ./schema { Schema, quoted }
 
 // `text` has the lead's lines, and those of the records so far.

@@ -1,98 +1,15 @@
 // Converts rows of CSV to records.
-import csv
-import system
-import unicode
 import ./cells { Encoding, from_cell, stands_for }
 import ./decimal { Decimal, Numeral }
 import ./file_ends { is_join }
-import ./file_schema { FileLayout }
 import ./layout { Field, Line }
 import ./missing { Code }
 import ./reading { Value }
 import ./records { DataError }
 import ./rounding { rounded_for }
+import ./rows { Row }
 import ./schema { Schema, quoted }
 import ./writing { FieldWriter, Piece, join_line }
-
-pub data Row { line: Int, cells: List<Text> }
-
-// Parses CSV a line at a time into rows that each have `width` cells.
-pub type Rows { reader: csv.LineReader, width: Size, has_leads: Bool }
-
-pub fn Rows.new(layout: FileLayout) -> Rows {
-  var reader = csv.line_reader(',')
-  reader.max_row_bytes = system.no_limit
-  Rows { reader, width: layout.value_count(), has_leads: layout.lead is not none }
-}
-
-fn Rows.outcome(self, step: csv.LineResult) -> Row? {
-  match step {
-    :need_input => none
-    :invalid(reason) => fail DataError { line: @reader.error_line(), message: "{reason.message()}" }
-    :row if @reader.row.size == @width => Row { line: @reader.line, cells: @reader.row }
-    :row => {
-      cells = @reader.row.size.with_noun("cell", "cells")
-      holder = if @has_leads { "a record with its lead" } else { "a record" }
-      fail DataError {
-        line: @reader.line,
-        message: "the row has {cells}, and {holder} has {@width}",
-      }
-    }
-  }
-}
-
-// Returns the row that this line completes, if it does. With only one column, a blank line is a row
-// whose cell is empty, and skipping it would move every later value up.
-pub fn Rows.add(edit self, line: [u8]) -> Row? fails DataError {
-  // No cell is left without a field.
-  claim if succeeds and result is some(row) { row.cells.size == @width }
-
-  is_empty_cell = @width == 1 and line.is_empty() and not @reader.is_mid_row()
-  step = @reader.add_line(if is_empty_cell { `""` } else { line })
-  @outcome(step)
-}
-
-pub fn Rows.finish(edit self) fails DataError {
-  step = @reader.end()
-  _ = @outcome(step)
-}
-
-fn Row.has_value_for(self, field: Field, codes: [Code]) -> Bool {
-  from_cell(@cells[field.index], field, codes, :utf8) is not some(:unreadable)
-}
-
-// One number's cell shows that a row is data. A code or a logical, such as M or T, may be a
-// heading, so those only count if no other cell shows a header. A text never shows either.
-fn Row.looks_like_data(self, layout: FileLayout, codes: [Code]) -> Bool {
-  var fields = layout.fields()
-  fields.retain(field => field.kind is not :text)
-  fields.any(field => field.is_number() and @has_value_for(field, []))
-    or (not fields.is_empty() and fields.all(field => @has_value_for(field, codes)))
-}
-
-// Returns the names in the first row. It has to be a header, since taking data for one would lose a
-// record. `codes` are those that are declared for every value.
-pub fn header_names(
-  take header: Row,
-  layout: FileLayout,
-  names: [Text]?,
-  codes: [Code],
-) -> List<Text> fails DataError {
-  for edit cell in header.cells { cell = unicode.trim(cell) }
-  if names is some(expected) {
-    if header.cells == expected { return header.cells }
-    fail DataError { line: header.line, message: "the header doesn't match --names" }
-  }
-
-  if header.looks_like_data(layout, codes) {
-    fail DataError {
-      line: header.line,
-      message: "this looks like data, so give --no-header or --names",
-    }
-  }
-
-  header.cells
-}
 
 pub type FromCsv {
   encoding: Encoding,

@@ -1,3 +1,4 @@
+import csv
 import ./descriptors
 import ./file_schema { FileSchema }
 import ./layout { Layout }

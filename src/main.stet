@@ -9,12 +9,14 @@ import ./cells { Encoding }
 import ./counts { CountError }
 import ./descriptors { Count, FormatError, Positive }
 import ./file_schema { FileLayout, FileSchema, LeadLayout }
-import ./from_csv { FromCsv, Row, Rows, header_names }
+import ./from_csv { FromCsv }
 import ./hazards { Hazard }
+import ./header { header_names }
 import ./layout { Layout, LayoutError }
 import ./missing { Declaration, MissingError }
 import ./names { NamesError }
 import ./records { DataError }
+import ./rows { RowReader }
 import ./to_csv { Misfit, ToCsv }
 
 // Reads and writes fixed-width data by its Fortran format, such as '(A8,I4,12F5.1)'.
@@ -132,25 +134,16 @@ fn read(schema: FileSchema, take input: io.Reader, encoding: Encoding, options: 
   print_notes(converter.notes())
 }
 
-fn next_row(edit input: io.Reader, edit rows: Rows) -> Row? {
-  while input.read_line() is some(line) {
-    if rows.add(line) is some(row) { return row }
-  }
-
-  rows.finish()
-  none
-}
-
 // The CSV's header names the values, so --missing and --count need no --names here.
 fn write(format: Str, take input: io.Reader, options: Options, own: Write) {
   shape = layout_for(format, options)
-  var rows = Rows(shape), headings = given_names(shape, options)
+  var rows = RowReader(input, shape), headings = given_names(shape, options)
 
   // These mistakes are refused even if the CSV is empty, or its header is wrong.
   for declaration in options.missing { declaration.check_codes() }
   if headings is some(given) { shape.check_count(given) }
   if not own.no_header {
-    header = next_row(edit input, edit rows) else return
+    header = rows.next() else return
     headings = header_names(header, shape, headings, missing.for_every_value(options.missing))
   }
 
@@ -159,15 +152,13 @@ fn write(format: Str, take input: io.Reader, options: Options, own: Write) {
   io.with_stdout(print => {
     if schema.lead is some(lead) {
       var writer = BlockWriter()
-      while next_row(edit input, edit rows) is some(row) {
+      while rows.next() is some(row) {
         if writer.add(edit converter, lead, schema.record, row) is some(block) { print(block) }
       }
 
       writer.finish()
     } else {
-      while next_row(edit input, edit rows) is some(row) {
-        print(converter.record(schema.record, row))
-      }
+      while rows.next() is some(row) { print(converter.record(schema.record, row)) }
     }
   })
 
