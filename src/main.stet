@@ -3,18 +3,18 @@ import cli
 import io
 import system
 import ./audit { Audit }
-import ./block_writer { BlockWriter }
-import ./parts as blocks { PartReader }
 import ./cells { Encoding }
 import ./counts { CountError }
 import ./descriptors { Count, FormatError, Positive }
 import ./file_schema { FileLayout, FileSchema, LeadLayout }
+import ./file_writer { FileWriter }
 import ./from_csv { FromCsv }
 import ./hazards { Hazard }
 import ./header { header_names }
 import ./layout { Layout, LayoutError }
 import ./missing { Declaration, MissingError }
 import ./names { NamesError }
+import ./parts { PartReader }
 import ./records { DataError }
 import ./rows { RowReader }
 import ./to_csv { Misfit, ToCsv }
@@ -134,32 +134,38 @@ fn read(schema: FileSchema, take input: io.Reader, encoding: Encoding, options: 
   print_notes(converter.notes())
 }
 
-// The CSV's header names the values, so --missing and --count need no --names here.
-fn write(format: Str, take input: io.Reader, options: Options, own: Write) {
-  shape = layout_for(format, options)
-  var rows = RowReader(input, shape), headings = given_names(shape, options)
+// The CSV's header names the values, so --missing and --count need no --names here. Returns none if
+// the CSV ends before its header.
+fn schema_for_csv(
+  edit rows: RowReader,
+  take shape: FileLayout,
+  options: Options,
+  has_header: Bool,
+) -> FileSchema? {
+  var headings = given_names(shape, options)
 
   // These mistakes are refused even if the CSV is empty, or its header is wrong.
   for declaration in options.missing { declaration.check_codes() }
   if headings is some(given) { shape.check_count(given) }
-  if not own.no_header {
-    header = rows.next() else return
-    headings = header_names(header, shape, headings, missing.for_every_value(options.missing))
+
+  if has_header {
+    headings =
+      header_names(try rows.next(), shape, headings, missing.for_every_value(options.missing))
   }
 
-  schema = FileSchema(shape, headings else names.numbered(shape.value_count()), options.missing)
-  var converter = FromCsv(options.encoding, prefers_implied: own.implied, rounds: own.round)
-  io.with_stdout(print => {
-    if schema.lead is some(lead) {
-      var writer = BlockWriter()
-      while rows.next() is some(row) {
-        if writer.add(edit converter, lead, schema.record, row) is some(block) { print(block) }
-      }
+  settled = headings else names.numbered(shape.value_count())
+  FileSchema(shape, settled, options.missing)
+}
 
-      writer.finish()
-    } else {
-      while rows.next() is some(row) { print(converter.record(schema.record, row)) }
+fn write(schema: FileSchema, take rows: RowReader, encoding: Encoding, options: Write) {
+  var converter = FromCsv(encoding, prefers_implied: options.implied, rounds: options.round)
+  var writer = FileWriter()
+  io.with_stdout(print => {
+    while rows.next() is some(row) {
+      if writer.add(edit converter, schema, row) is some(lines) { print(lines) }
     }
+
+    writer.finish()
   })
 
   print_notes(converter.notes())
@@ -184,7 +190,14 @@ fn run(options: Options) -> u8 {
   match options.command {
     :read(format, file, own) =>
       read(schema_for(format, options), io.reader_or_stdin(file?.path()), options.encoding, own)
-    :write(format, file, own) => write(format, io.reader_or_stdin(file?.path()), options, own)
+    :write(format, file, own) => {
+      input = io.reader_or_stdin(file?.path())
+      shape = layout_for(format, options)
+      var rows = RowReader(input, shape)
+      schema =
+        schema_for_csv(edit rows, shape, options, has_header: not own.no_header) else return 0
+      write(schema, rows, options.encoding, own)
+    }
     :check(format, file, own) => {
       schema = schema_for(format, options)
       input = io.reader_or_stdin(file?.path())

@@ -1,7 +1,7 @@
-// Converts rows of CSV to blocks. A block is held back until it's whole, since read would refuse a
-// file that ends inside one.
+// Converts rows of CSV to a file's records, and any leads. A block is held back until it's whole,
+// since read would refuse a file that ends inside one.
 import ./counts { Tally }
-import ./file_schema { Lead }
+import ./file_schema { FileSchema, Lead }
 import ./from_csv { FromCsv }
 import ./records { DataError, Record }
 import ./rows { Row }
@@ -39,13 +39,13 @@ fn check_empty(schema: Schema, row: Row) fails DataError {
   }
 }
 
-pub type BlockWriter { unfinished: Block? }
+pub type FileWriter { unfinished: Block? }
   claim if @unfinished is some(block) { block.tally.due() > 0 }
 
-pub fn BlockWriter.new() -> BlockWriter { BlockWriter { unfinished: none } }
+pub fn FileWriter.new() -> FileWriter { FileWriter { unfinished: none } }
 
 // Returns the lines of the block that this row completes, if it does.
-pub fn BlockWriter.add(
+fn FileWriter.add_to_block(
   edit self,
   edit converter: FromCsv,
   lead: Lead,
@@ -85,7 +85,18 @@ pub fn BlockWriter.add(
   none
 }
 
-pub fn BlockWriter.finish(self) fails DataError {
+// Returns the lines that can be printed now that this row has come, if there are any.
+pub fn FileWriter.add(
+  edit self,
+  edit converter: FromCsv,
+  schema: FileSchema,
+  take row: Row,
+) -> List<u8>? fails DataError {
+  lead = schema.lead else return converter.record(schema.record, row)
+  @add_to_block(edit converter, lead, schema.record, row)
+}
+
+pub fn FileWriter.finish(self) fails DataError {
   claim succeeds == (@unfinished is none)
 
   block = @unfinished else return
