@@ -9,7 +9,7 @@ import ./records { DataError }
 import ./rounding { rounded_for }
 import ./rows { Row }
 import ./schema { Schema, quoted }
-import ./writing { FieldWriter, Piece, join_line }
+import ./writing { Content, FieldWriter, Piece, join_line }
 
 pub type FromCsv {
   encoding: Encoding,
@@ -20,7 +20,7 @@ pub type FromCsv {
   rounded_numbers: Size = 0,
 }
 
-pub fn FromCsv.new(encoding: Encoding, prefers_implied: Bool, rounds: Bool = false) -> FromCsv {
+pub fn FromCsv.new(encoding: Encoding, prefers_implied: Bool, rounds: Bool) -> FromCsv {
   FromCsv { encoding, prefers_implied, rounds }
 }
 
@@ -30,17 +30,34 @@ fn refusal(schema: Schema, field: Field, row: Row, problem: Str) -> DataError {
 }
 
 // Fortran reads blanks as zero, so an empty cell gets the first of its codes that fits.
-fn FromCsv.stand_in(edit self, field: Field, codes: [Code], writer: FieldWriter) -> Piece {
+fn FromCsv.piece_for_empty(edit self, field: Field, codes: [Code], writer: FieldWriter) -> Piece {
   if field.kind is not :text {
     for code in codes {
-      if writer.stand_in(code) is some(text) {
-        return Piece { field, value: :missing(code.text), text, is_stand_in: true }
-      }
+      content = Content.stand_in(code.text)
+      if writer.write(content) is some(text) { return Piece { field, content, text } }
     }
   }
 
   if field.is_number() { @blank_numbers += 1 }
-  Piece { field, value: :blank, text: List.filled(field.width, ' '), is_stand_in: true }
+  Piece { field, content: :given(:blank), text: List.filled(field.width, ' ') }
+}
+
+// Returns whether that changed the value.
+fn round(edit value: Value, field: Field) -> Bool {
+  :number(number) = value else return false
+  value = :number(rounded_for(field, number) else return false)
+  true
+}
+
+// Says why the field can't hold the content.
+fn why_refused(field: Field, codes: [Code], content: Content, is_rounded: Bool) -> Text {
+  match content {
+    :given(:missing(mark)) if not codes.any(code => code.text == mark) =>
+      "needs its code to be declared with --missing"
+    :given(:number(number)) if is_rounded =>
+      "rounds to {number.text()}, which can't be written exactly as {field.descriptor()}"
+    else => "can't be written exactly as {field.descriptor()}"
+  }
 }
 
 // Whether the value is the cell's own. If `rounds`, a number is the cell's once that's rounded,
@@ -76,36 +93,29 @@ spec fn has_only_plain_number(field: Field, line: [u8]) -> Bool {
   numeral.fraction is none and numeral.exponent is none
 }
 
+// Whether the piece fills its field with what its cell says.
+spec fn FromCsv.is_from_cell(self, piece: Piece, schema: Schema, row: Row) -> Bool {
+  piece.text.size == piece.field.width
+    and says_its_cell(piece.content.value(), schema, piece.field, row, @encoding, @rounds)
+    and (piece.content is :stand_in(_) | :given(:blank) or not is_empty_integer(piece.field, row))
+}
+
 fn FromCsv.piece(edit self, schema: Schema, field: Field, row: Row) -> Piece {
   claim @encoding == old @encoding and @rounds == old @rounds
-  claim if succeeds {
-    result.field == field
-      and result.text.size == field.width
-      and says_its_cell(result.value, schema, field, row, @encoding, @rounds)
-      and (result.is_stand_in or not is_empty_integer(field, row))
-  }
+  claim if succeeds { result.field == field and @is_from_cell(result, schema, row) }
 
   codes = schema.codes[field.index]
   writer = FieldWriter(field, codes, @prefers_implied)
-  value = from_cell(row.cells[field.index], field, codes, @encoding)
-    else return @stand_in(field, codes, writer)
+  var value = from_cell(row.cells[field.index], field, codes, @encoding)
+    else return @piece_for_empty(field, codes, writer)
 
-  if @rounds and value is :number(given) and rounded_for(field, given) is some(number) {
-    text = writer.write(:number(number)) else {
-      problem = "rounds to {number.text()}, which can't be written exactly as {field.descriptor()}"
-      fail refusal(schema, field, row, problem)
-    }
+  is_rounded = @rounds and round(edit value, field)
+  content = Content.given(value)
+  text = writer.write(content)
+    else fail refusal(schema, field, row, why_refused(field, codes, content, is_rounded))
 
-    @rounded_numbers += 1
-    return Piece { field, value: :number(number), text }
-  }
-
-  if writer.write(value) is some(text) { return Piece { field, value, text } }
-  if value is :missing(mark) and not codes.any(code => code.text == mark) {
-    fail refusal(schema, field, row, "needs its code to be declared with --missing")
-  }
-
-  fail refusal(schema, field, row, "can't be written exactly as {field.descriptor()}")
+  if is_rounded { @rounded_numbers += 1 }
+  Piece { field, content, text }
 }
 
 fn FromCsv.line(edit self, schema: Schema, shape: Line, row: Row) -> List<u8> fails DataError {
@@ -136,10 +146,7 @@ fn FromCsv.line(edit self, schema: Schema, shape: Line, row: Row) -> List<u8> fa
   for done, field in shape.fields {
     invariant @encoding == old @encoding and @rounds == old @rounds and pieces.size == done
     invariant every at, piece in pieces {
-      piece.field == shape.fields[at]
-        and piece.text.size == piece.field.width
-        and says_its_cell(piece.value, schema, piece.field, row, @encoding, @rounds)
-        and (piece.is_stand_in or not is_empty_integer(piece.field, row))
+      piece.field == shape.fields[at] and (old self).is_from_cell(piece, schema, row)
     }
 
     pieces.push(@piece(schema, field, row))

@@ -18,7 +18,8 @@ test "whatever read gives, write takes back as the same value" {
   schema = Schema(Layout(descriptors.parse(format)), ["x"], codes.map(code => Declaration(code)))
   field = schema.layout.lines[0].fields[0]
   keys = [" ", "0", "1", "9", "-", ".", "t", "F", "M", "*"]
-  var reader = ToCsv(:utf8, gives_reasons: true), writer = FromCsv(:utf8, prefers_implied: false)
+  var reader = ToCsv(:utf8, gives_reasons: true)
+  var writer = FromCsv(:utf8, prefers_implied: false, rounds: false)
   for n in 0..1000 {
     line = [n / 100, n / 10, n].map(place => keys[place % 10]).join("")
     value = schema.read(field, line)
@@ -39,7 +40,8 @@ test "digits that several fields read can be written back, however the fields ov
   }
 
   first = each(fields)
-  var reader = ToCsv(:utf8, gives_reasons: false), writer = FromCsv(:utf8, prefers_implied: true)
+  var reader = ToCsv(:utf8, gives_reasons: false)
+  var writer = FromCsv(:utf8, prefers_implied: true, rounds: false)
   for second in fields {
     schema = Schema(Layout(descriptors.parse("{first},{second},T2,I2")), ["a", "b", "c"], [])
     for n in 0..16 {
@@ -61,7 +63,7 @@ fn written(format: Str, codes: [Text], cells: [Text], implied: Bool) -> Text {
     cells.map(_ => "x"),
     codes.map(code => Declaration(code)),
   )
-  var writer = FromCsv(:utf8, prefers_implied: implied)
+  var writer = FromCsv(:utf8, prefers_implied: implied, rounds: false)
   writer.record(schema, Row { line: 1, cells }).utf8_lossy().trim_suffix("\n")
 }
 
@@ -91,7 +93,7 @@ test "an empty integer gets the first code that's a word or fits in plain digits
   }
 }
 
-test "it keeps its plain digits under a real that shares its columns" {
+test "an empty integer keeps its plain digits under a real that shares its columns" {
   format = each("I7,T1,F7.1", "F7.1,T1,I7", "I7,T1,E7.1")
   expect written(format, ["-9999"], ["", ""], implied: false) == "  -9999"
 }

@@ -17,15 +17,21 @@ pub fn agrees(found: Value, meant: Value) -> Bool {
   }
 }
 
-// Whether the field reads back as the value. A field can match several codes, and reading names
-// only the first, so the code that was meant is also tried by itself.
-fn holds(field: Field, codes: [Code], line: [u8], meant: Value) -> Bool {
-  agrees(read_field(field, codes, line), meant)
-    and if meant is :missing(code) {
-      read_field(field, [Code(code)], line) is :missing(_)
-    } else {
-      true
-    }
+// What a field is to hold: the value that its cell gives, or a code in place of an empty cell.
+pub type Content = given(Value) | stand_in(code: Text)
+
+pub spec fn Content.value(self) -> Value {
+  match self {
+    :given(value) => value
+    :stand_in(code) => :missing(code)
+  }
+}
+
+// A field can match several codes, and reading names only the first, so the code that was meant is
+// also tried by itself.
+fn holds_code(field: Field, codes: [Code], line: [u8], code: Str) -> Bool {
+  read_field(field, codes, line) is :missing(_)
+    and read_field(field, [Code(code)], line) is :missing(_)
 }
 
 // Whether it's an I field with a number that Fortran can't read there, such as -99.9 or 1E3.
@@ -33,6 +39,16 @@ fn has_non_integer(field: Field, line: [u8]) -> Bool {
   field.kind is :integer(_)
     and Numeral.parse(field.text_in(line).trim_chars(" ")) is some(numeral)
     and not numeral.is_integer()
+}
+
+// Whether the field reads back as its content. This judges each spelling, and then the whole line.
+fn holds(field: Field, codes: [Code], line: [u8], content: Content) -> Bool {
+  match content {
+    :given(:missing(code)) => holds_code(field, codes, line, code)
+    :given(value) => agrees(read_field(field, codes, line), value)
+    // For an empty cell under I, a code that's a number only fits in plain digits.
+    :stand_in(code) => holds_code(field, codes, line, code) and not has_non_integer(field, line)
+  }
 }
 
 // Text goes at the left of its field, and all else at the right.
@@ -50,16 +66,21 @@ pub fn FieldWriter.new(field: Field, codes: [Code], prefers_implied: Bool) -> Fi
   FieldWriter { field: Field { ..field, start: 0 }, codes, prefers_implied }
 }
 
-fn FieldWriter.reads_as(self, text: [u8], meant: Value) -> Bool {
+fn FieldWriter.reads_as(self, text: [u8], meant: Content) -> Bool {
   holds(@field, @codes, text, meant)
 }
 
-fn FieldWriter.verbatim(self, text: [u8], meant: Value) -> List<u8>? {
+fn FieldWriter.verbatim(self, text: [u8], meant: Content) -> List<u8>? {
   filled = try padded(@field, text)
   if @reads_as(filled, meant) { filled } else { none }
 }
 
-fn FieldWriter.first_exact(self, choices: [Spelling], number: Decimal, meant: Value) -> List<u8>? {
+fn FieldWriter.first_exact(
+  self,
+  choices: [Spelling],
+  number: Decimal,
+  meant: Content,
+) -> List<u8>? {
   for spelling in choices {
     if spelling.render(@field, number) is some(text) and @reads_as(text, meant) { return text }
   }
@@ -67,50 +88,40 @@ fn FieldWriter.first_exact(self, choices: [Spelling], number: Decimal, meant: Va
   none
 }
 
-fn FieldWriter.spelled(self, number: Decimal, meant: Value) -> List<u8>? {
+fn FieldWriter.spelled(self, number: Decimal, meant: Content) -> List<u8>? {
   @first_exact(spellings(@field, number, @prefers_implied), number, meant)
     else @first_exact(last_resorts(@field, number), number, meant)
 }
 
 // Under F7.1, the code -9999 is written as -9999.0, since Fortran would take -9999 for -999.9. It's
 // written as it was declared if the file's points are implied, or if nothing else fits.
-fn FieldWriter.code(self, code: Code, meant: Value) -> List<u8>? {
+fn FieldWriter.code(self, code: Code, meant: Content) -> List<u8>? {
   as_declared = @verbatim(code.text, meant)
   number = code.number else return as_declared
   if @prefers_implied and not code.has_point and as_declared is not none { return as_declared }
   @spelled(number, meant) else as_declared
 }
 
-// Returns the field's characters, or none if it can't hold the value exactly.
-pub fn FieldWriter.write(self, value: Value) -> List<u8>? {
+// Returns the field's characters, or none if it can't hold the content exactly.
+pub fn FieldWriter.write(self, content: Content) -> List<u8>? {
   claim if result is some(text) { text.size == @field.width }
 
-  match value {
-    :number(number) => @spelled(number, value)
-    :text(text) => @verbatim(text, value)
-    :logical(is_true) => @verbatim(if is_true { "T" } else { "F" }, value)
-    :blank => @verbatim("", value)
-    :overflow => @verbatim("*".repeat(@field.width), value)
-    :missing(code) => @code(Code(code), value)
-    :unreadable => none
+  match content {
+    :given(:number(number)) => @spelled(number, content)
+    :given(:text(text)) => @verbatim(text, content)
+    :given(:logical(is_true)) => @verbatim(if is_true { "T" } else { "F" }, content)
+    :given(:blank) => @verbatim("", content)
+    :given(:overflow) => @verbatim("*".repeat(@field.width), content)
+    :given(:missing(code)) | :stand_in(code) => @code(Code(code), content)
+    :given(:unreadable) => none
   }
 }
 
-// Writes a code for an empty cell. Under I, one that's a number only fits in plain digits.
-pub fn FieldWriter.stand_in(self, code: Code) -> List<u8>? {
-  claim if result is some(text) { text.size == @field.width }
-
-  meant: Value = :missing(code.text)
-  text = try @write(meant)
-  if has_non_integer(@field, text) { @spelled(try code.number, meant) } else { text }
-}
-
-// `text` is what a FieldWriter made of the value.
-pub data Piece { field: Field, value: Value, text: List<u8>, is_stand_in: Bool = false }
+// `text` is what a FieldWriter made of the content.
+pub data Piece { field: Field, content: Content, text: List<u8> }
 
 fn Piece.is_in(self, schema: Schema, line: [u8]) -> Bool {
-  holds(@field, schema.codes[@field.index], line, @value)
-    and not (@is_stand_in and has_non_integer(@field, line))
+  holds(@field, schema.codes[@field.index], line, @content)
 }
 
 // Where fields share columns, the one with the fewest spellings should be on top, and then the
@@ -159,20 +170,22 @@ fn overlaid(captions: [Caption], pieces: [Piece], keeps_zeros: Bool) -> List<u8>
 pub fn join_line(schema: Schema, captions: [Caption], pieces: [Piece]) -> List<u8>
     fails Overwritten {
   claim if succeeds {
-    every piece in pieces { agrees(schema.read(piece.field, result), piece.value) }
+    every piece in pieces {
+      agrees(schema.read(piece.field, result), piece.content.value())
+    }
   }
 
   claim if succeeds { just_holds(result, captions, pieces) }
   claim if succeeds {
     every piece in pieces {
-      not (piece.is_stand_in and has_non_integer(piece.field, result))
+      not (piece.content is :stand_in(_) and has_non_integer(piece.field, result))
     }
   }
 
   // A code is never replaced by another: its field would be missing if it were the only code.
   claim if succeeds {
     every piece in pieces {
-      if piece.value is :missing(code) {
+      if piece.content.value() is :missing(code) {
         read_field(piece.field, [Code(code)], result) is :missing(_)
       }
     }

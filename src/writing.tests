@@ -5,7 +5,7 @@ fn field_of(format: Str) -> Field { Layout(descriptors.parse(format)).lines[0].f
 
 fn write(format: Str, value: Value, codes: [Str] = [], implied: Bool = false) -> Text? {
   declared = codes.map(code => Code(code))
-  (try FieldWriter(field_of(format), declared, implied).write(value)).utf8_lossy()
+  (try FieldWriter(field_of(format), declared, implied).write(:given(value))).utf8_lossy()
 }
 
 fn number(text: Str) -> Value { :number(Decimal.parse(text) else panic("not a number")) }
