@@ -178,7 +178,7 @@ pub fn join_line(schema: Schema, captions: [Caption], pieces: [Piece]) -> List<u
   claim if succeeds { just_holds(result, captions, pieces) }
   claim if succeeds {
     every piece in pieces {
-      not (piece.content is :stand_in(_) and has_non_integer(piece.field, result))
+      not (piece.content is :stand_in(_) | :given(:blank) and has_non_integer(piece.field, result))
     }
   }
 
