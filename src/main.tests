@@ -2,11 +2,11 @@
 import csv
 import server/scenarios { CommandResult, run_command, start_command, write_file }
 
-fn with_tool(scene: fn()) { scenarios.run(main, autostart: false, scene) }
+pub fn with_tool(scene: fn()) { scenarios.run(main, autostart: false, scene) }
 
-fn lines(texts: [Str]) -> Text { texts.map(text => "{text}\n").join("") }
+pub fn lines(texts: [Str]) -> Text { texts.map(text => "{text}\n").join("") }
 
-fn refused(exit_code: u8, message: Str, stdout: Str = "") -> CommandResult {
+pub fn refused(exit_code: u8, message: Str, stdout: Str = "") -> CommandResult {
   CommandResult { exit_code, stdout, stderr: "fortfmt: {message}\n" }
 }
 
@@ -42,69 +42,6 @@ test "a mistake on the command line exits with 2" with scenarios {
   })
 }
 
-test "read converts records of several lines" with scenarios {
-  with_tool(() => {
-    write_file("in", "STATIONS\r\nBERN, CH 1901T\r\n-123  45\r\n\"X\"      1902F\r\n 1.5-0.0")
-    expect run_command("read '(A8,1X,I4,L1/2F4.1)' in --skip 1 --names 'id,year,ok,2(t)'")
-      == CommandResult {
-        stdout: lines([
-          "id,year,ok,t_1,t_2",
-          "\"BERN, CH\",1901,T,-12.3,4.5",
-          "\"\"\"X\"\"\",1902,F,1.5,-0.0",
-        ]),
-      }
-
-    expect run_command("read I2 -") == CommandResult { stdout: "field_1\n" }
-  })
-}
-
-test "read leaves blanks and overflows empty, and says what the CSV doesn't show" with scenarios {
-  with_tool(() => {
-    expect run_command("read '(3I2)' --no-header --ignore extra", input: "** 1\n\n 1 2 3 4\n")
-      == CommandResult {
-        stdout: ",1,\n,,\n1,2,3\n",
-        stderr: lines([
-          "fortfmt: cells left empty: 4 blank, 1 overflowed",
-          "fortfmt: lines with text past the format's last column: 1",
-        ]),
-      }
-
-    expect run_command("read '(A2)' --no-header", input: "\n") == CommandResult { stdout: "\"\"\n" }
-  })
-}
-
-test "with --ignore truncated, read warns of a line that ends inside a number" with scenarios {
-  with_tool(() => {
-    expect run_command("read '(I5)' --no-header --missing -9999 --ignore truncated", input: "-99")
-      == CommandResult {
-        stdout: "-99\n",
-        stderr: "fortfmt: numbers cut short by the end of their line: 1\n",
-      }
-  })
-}
-
-test "read takes --ignore for trimmed lines and sequence numbers, and nothing else" with scenarios {
-  with_tool(() => {
-    command = "read '(I4,F5.1)' --names year,t --missing -9999"
-    expect run_command(
-      "{command} --ignore truncated --ignore extra",
-      input: "190112.5\n1902  123 00020\n1903-9999 00030\n",
-    )
-      == CommandResult {
-        stdout: "year,t\n1901,12.5\n1902,12.3\n1903,\n",
-        stderr: lines([
-          "fortfmt: cells left empty: 1 missing",
-          "fortfmt: numbers cut short by the end of their line: 1",
-          "fortfmt: lines with text past the format's last column: 2",
-        ]),
-      }
-
-    hazard = each(Hazard.all)
-    expect run_command("{command} --ignore {hazard.name}").exit_code
-      == if hazard is :truncated | :extra { 0 } else { 2 }
-  })
-}
-
 test "read leaves missing values empty" with scenarios {
   with_tool(() => {
     options = "--names 'id,2(t)' --missing -9999 --missing t=99"
@@ -116,92 +53,12 @@ test "read leaves missing values empty" with scenarios {
   })
 }
 
-test "read stops at a record that it can't convert" with scenarios {
-  with_tool(() => {
-    expect run_command("read '(I2/2I2)' --no-header", input: " 1\n 2 3\n 4\n 5 x\n")
-      == refused(1, "line 4: field_3 (columns 3-4) \" x\" can't be read as I2", stdout: "1,2,3\n")
-    expect run_command("read '(A1)' --no-header", input: [0xfc])
-      == refused(1, "line 1: field_1 (column 1) \"\u{fffd}\" isn't UTF-8, so try --encoding latin1")
-    expect run_command("read '(I2)' nowhere") == refused(2, "\"nowhere\": no such file or folder")
-  })
-}
-
-test "a file can't end in the middle of a record, unless no value is lost" with scenarios {
-  with_tool(() => {
-    expect run_command("read '(I1/I1)' --no-header", input: "1\n2\n3\n")
-      == refused(1, "line 3: the file ends after 1 of this record's 2 lines", stdout: "1,2\n")
-    expect run_command("read '(I1/I1)' --no-header", input: "1\n2\n\n")
-      == CommandResult { stdout: "1,2\n" }
-    expect run_command("read '(I1/)' --no-header", input: "1\n\n2\n")
-      == CommandResult { stdout: "1\n2\n" }
-  })
-}
-
 test "a reader that goes away ends the tool with 141" with scenarios {
   with_tool(() => {
     write_file("in", "1\n")
     process = start_command("read I1 in")
     process.close_output()
     expect process.wait_for_exit(1m) == 141
-  })
-}
-
-test "check lists each flagged value, and counts the hazards" with scenarios {
-  with_tool(() => {
-    write_file("in", "title\n1901 12.5  3.0\n1902-1234*****\n1903       4.0 \u{1b}x\n")
-    command = "check '(I4,2F5.1)' in --skip 1 --names 'year,2(t)'"
-    expect run_command(command) == CommandResult {
-      exit_code: 1,
-      stdout: lines([
-        `line 3: year (columns 1-4) "1902": touching (it's 1902, and splitting gives "1902-1234*****")`,
-        `line 3: t_1 (columns 5-9) "-1234": touching, implied (it's -123.4, and splitting gives nothing)`,
-        `line 3: t_2 (columns 10-14) "*****": touching, overflow (splitting gives nothing)`,
-        `line 4: t_1 (columns 5-9) "     ": blank (splitting gives "4.0")`,
-        "line 4: t_2 (columns 10-14) \"  4.0\": shifted (it's 4.0, and splitting gives \"\u{fffd}x\")",
-        "line 4: \"\u{fffd}x\" after column 14: extra",
-        "5 of 9 values flagged",
-        "3  touching  no blank separates the value from its neighbor",
-        "1  overflow  asterisks stand for a number that didn't fit",
-        "1  blank     the field is empty, so splitting skips it",
-        "1  implied   an implied point, a scale factor or BZ changes the number",
-        "1  shifted   splitting puts another word, or none, in this value's place",
-        "1  extra     the line has text past the format's last column",
-      ]),
-    }
-  })
-}
-
-test "check exits with 0 unless it flags something that isn't ignored" with scenarios {
-  with_tool(() => {
-    expect run_command("check '(I2/I2)'", input: " 1\n 2\n")
-      == CommandResult { stdout: "0 of 2 values flagged\n" }
-    expect run_command("check F2.1 --ignore implied --ignore extra", input: " 1 x\n")
-      == CommandResult { stdout: "0 of 1 value flagged\n" }
-    expect run_command("check F2.1 --ignore extra --ignore touching --summary", input: "12x\n")
-      == CommandResult {
-        exit_code: 1,
-        stdout: "1 of 1 value flagged\n1  implied  an implied point, a scale factor or BZ changes the number\n",
-      }
-
-    expect run_command("check 2F2.1 --ignore implied --summary", input: " 1\n") == CommandResult {
-      exit_code: 1,
-      stdout: "1 of 2 values flagged\n1  blank  the field is empty, so splitting skips it\n",
-    }
-  })
-}
-
-test "write fills lines, skipped columns and literals" with scenarios {
-  with_tool(() => {
-    write_file("in", "id,year,ok,a,b,c\r\n\"BERN, CH\",1901.0,true,-1.5,2,3e-1\r\n\r\nX,2,F,0,0,0")
-    expect run_command("write \"(A8,' y',I4,T17,L1,3X/(2F5.1))\" in --values 6") == CommandResult {
-      stdout: lines([
-        "BERN, CH y1901  T", " -1.5  2.0", "  0.3", "X        y   2  F", "  0.0  0.0", "  0.0",
-      ]),
-    }
-
-    expect run_command("write \"(T5,I1,T2,'ab'//I1)\" --no-header", input: "1,2")
-      == CommandResult { stdout: " ab 1\n\n2\n" }
-    expect run_command("write I2") == CommandResult {}
   })
 }
 
@@ -222,25 +79,6 @@ test "write gives an empty cell its code, and warns if it has none" with scenari
       stdout: " 1\n  \n 2\n",
       stderr: "fortfmt: numbers left blank, which Fortran reads as zero: 1 (see --missing)\n",
     }
-  })
-}
-
-test "write refuses a row that wouldn't read back" with scenarios {
-  with_tool(() => {
-    expect run_command("write '(I1/F4.1)' --no-header", input: "1,1.234")
-      == refused(1, `line 1: field_2 "1.234" can't be written exactly as F4.1`)
-    expect run_command("write '(I4,T3,I2)' --no-header", input: "1950,50\n1950,51") == refused(
-      1,
-      `line 2: field_1 "1950" shares columns with a value that's spelled differently there`,
-      stdout: "1950\n",
-    )
-    expect run_command("write 2I2", input: "a,b\n1\n")
-      == refused(1, "line 2: the row has 1 cell, and a record has 2")
-    expect run_command("write 2I2", input: "a,b\n1,2,3\n")
-      == refused(1, "line 2: the row has 3 cells, and a record has 2")
-    expect run_command("write A9 --no-header", input: "\"x\n\ny\"\n")
-      == refused(1, "line 1: field_1 \"x\u{fffd}\u{fffd}y\" can't be written exactly as A9")
-    expect run_command("write A9", input: "a\n\"x\n") == refused(1, "line 2: a quote isn't closed")
   })
 }
 
@@ -265,17 +103,6 @@ test "write keeps a text that read doesn't take for a code" with scenarios {
     options = "A5 --no-header --missing -99.0"
     expect run_command("read {options}", input: "-99  \n") == CommandResult { stdout: "-99\n" }
     expect run_command("write {options}", input: "-99\n") == CommandResult { stdout: "-99  \n" }
-  })
-}
-
-test "write doesn't take a row of data for the header" with scenarios {
-  with_tool(() => {
-    expect run_command("write A1,I4", input: each("x,1950\n", "x,\n"))
-      == refused(1, "line 1: this looks like data, so give --no-header or --names")
-    expect run_command("write A1,I4 --names x,1950", input: "x,1950\ny,1\n")
-      == CommandResult { stdout: "y   1\n" }
-    expect run_command("write 2I1 --names a,b", input: "b,a\n1,2\n")
-      == refused(1, "line 1: the header doesn't match --names")
   })
 }
 
@@ -362,135 +189,12 @@ test "a station id isn't taken for a code that it only equals as a number" with 
   })
 }
 
-test "write doesn't take a first row of marks for the header" with scenarios {
-  with_tool(() => {
-    expect run_command(
-      "write A4,2I5 --missing -9999",
-      input: "BERN,<missing -9999>,<blank>\nOSLO,1,2\n",
-    ) == refused(1, "line 1: this looks like data, so give --no-header or --names")
-  })
-}
-
-test "write takes no row of data for the header, if it has a column that isn't text"
-    with scenarios {
-  with_tool(() => {
-    numbers = ["1", " -1e1", "", "<blank>", "<overflow>", "<missing M>", "M"]
-    (format, cell) =
-      each(numbers.map(text => ("F5.1", text)) + [("L1", "T"), ("L1", "false"), ("L1", "")])
-    (others, before) = each(("A4", "BERN"), ("I4", "M"), ("L4", "true"))
-    command = "write {others},{format} --missing M"
-    expect run_command("{command} --no-header", input: "{before},{cell}\n").exit_code == 0
-    expect run_command(command, input: "{before},{cell}\n")
-      == refused(1, "line 1: this looks like data, so give --no-header or --names")
-  })
-}
-
-test "a heading may be a code or a logical, if the rest shows that it's a header" with scenarios {
-  with_tool(() => {
-    expect run_command("write 2I2,L2 --missing M", input: "Y,M,T\n1,2,F\n")
-      == CommandResult { stdout: " 1 2 F\n" }
-  })
-}
-
 test "write doesn't cut a code down to another code" with scenarios {
   with_tool(() => {
     expect run_command(
       "write F6.1 --no-header --implied --missing -99.9,-99.99",
       input: "<missing -99.99>\n",
     ) == CommandResult { stdout: "-99.99\n" }
-  })
-}
-
-test "check flags a name with a no-break space in it, and the value that it shifts" with scenarios {
-  with_tool(() => {
-    expect run_command("check A9,I3", input: "SAN\u{a0}JOSE 12\n") == CommandResult {
-      exit_code: 1,
-      stdout: lines([
-        "line 1: field_1 (columns 1-9) \"SAN\u{a0}JOSE\": split (splitting gives \"SAN\")",
-        `line 1: field_2 (columns 10-12) " 12": shifted (it's 12, and splitting gives "JOSE")`,
-        "2 of 2 values flagged",
-        "1  split    a blank inside the value makes two words of it",
-        "1  shifted  splitting puts another word, or none, in this value's place",
-      ]),
-    }
-  })
-}
-
-test "write takes back a date that's read both whole and in parts" with scenarios {
-  with_tool(() => {
-    expect run_command("write '(I8,T1,I4,2I2)' --no-header", input: "19500105,1950,1,5\n")
-      == CommandResult { stdout: "19500105\n" }
-    expect run_command("write '({each("A5", "I5")},T1,F5.1)' --no-header", input: "  123,12.3\n")
-      == CommandResult { stdout: "  123\n" }
-  })
-}
-
-test "read stops at a number that its line cuts short" with scenarios {
-  with_tool(() => {
-    expect run_command(
-      "read '(I4,F5.1)' --names year,t --missing -9999 {each("", "--ignore extra")}",
-      input: "1901  123\n1902-99\n1903  456\n",
-    )
-      == refused(
-        1,
-        `line 2: t (columns 5-9) "-99" is cut short, so mend the line or give --ignore truncated`,
-        stdout: "year,t\n1901,12.3\n",
-      )
-  })
-}
-
-test "a short line is fine if it only cuts text, logicals, blanks, asterisks or whole codes"
-    with scenarios {
-  with_tool(() => {
-    expect run_command(
-      "read '(/I4,F5.1,A4)' --names year,t,flag --missing M",
-      input: "TITLE\n1901M\nTITLE\n1902  123AB\nTITLE\n1903\nTITLE\n1904**\n",
-    )
-      == CommandResult {
-        stdout: "year,t,flag\n1901,,\n1902,12.3,AB\n1903,,\n1904,,\n",
-        stderr: lines([
-          "fortfmt: cells left empty: 1 blank, 1 overflowed, 1 missing",
-          "fortfmt: lines with text past the format's last column: 4",
-        ]),
-      }
-
-    expect run_command("read I6 --no-header --reasons --missing -99", input: "-99\n")
-      == CommandResult { stdout: "<missing -99>\n" }
-    expect run_command("read L6 --no-header", input: ".T\n") == CommandResult { stdout: "T\n" }
-  })
-}
-
-test "read stops at a line that has values and text past the format" with scenarios {
-  with_tool(() => {
-    advice = "so check the format and the encoding, or give --ignore extra"
-    expect run_command(
-      "read '(I4,F5.1)' --names year,t",
-      input: "1901  123\r1902  456\r1903  789\r",
-    ) == refused(1, "line 1: there's text past column 9, {advice}", stdout: "year,t\n")
-    expect run_command(
-      "read '(A8,I4,F5.1)' --names id,year,t --ignore truncated",
-      input: "BERN    190112.5\nZÜRICH  1901  123\n",
-    )
-      == refused(
-        1,
-        "line 2: there's text past column 17, {advice}",
-        stdout: "id,year,t\nBERN,1901,12.5\n",
-      )
-  })
-}
-
-test "only text counts as past the format, and not on a line that's skipped whole" with scenarios {
-  with_tool(() => {
-    expect run_command("read '(2X/I2/I2,2X)' --no-header", input: "TITLE\n 1 \t\r\n 2ab\n")
-      == CommandResult {
-        stdout: "1,2\n",
-        stderr: "fortfmt: lines with text past the format's last column: 1\n",
-      }
-
-    expect run_command("read '(I2/I2,2X)' --no-header", input: " 1\n    x\n") == refused(
-      1,
-      "line 2: there's text past column 4, so check the format and the encoding, or give --ignore extra",
-    )
   })
 }
 
@@ -575,29 +279,6 @@ test "Ctrl-Z isn't data at a file's very end, and is like Ctrl-Y unless it start
         expect found == expected
       }
     }
-  })
-}
-
-test "read and check stop if --skip drops a whole file that has text after a CR" with scenarios {
-  with_tool(() => {
-    (command, header) = each(("read", "field_1\n"), ("check", ""))
-    message = "--skip drops the whole file, since a CR alone doesn't end a line, so change CR to LF"
-    end = each("", "\r", "\n", "\r\n", "\r\u{1a}")
-    expect run_command("{command} I4 --skip 1", input: "YEARS\r1901\r1902{end}")
-      == refused(1, "line 1: {message}", stdout: header)
-    expect run_command("{command} I4 --skip {each(4, 9)}", input: "A\r\n\r \rB\nC\rD\nE{end}")
-      == refused(1, "line 2: {message}", stdout: header)
-  })
-}
-
-test "otherwise, skipped lines aren't checked" with scenarios {
-  with_tool(() => {
-    command = each("read", "check")
-    input = each("A\r", "A\r\r\n", "A\r \t\n", "A\r\u{1a}", "A\r\nB\r\n")
-    expect run_command("{command} I4 --skip 2", input: input) == run_command("{command} I4")
-    rest = each("1901\n", "\n")
-    expect run_command("{command} I4 --skip 1", input: "A\rB\n{rest}")
-      == run_command("{command} I4 --skip 1", input: "A\n{rest}")
   })
 }
 
@@ -1290,41 +971,6 @@ test "write fills empty cells and rounds the others in one run" with scenarios {
         `line 4: t "-99.94" rounds to -99.9, which can't be written exactly as F6.1`,
         stdout: " -9999  12.4\n     3 -99.9\n",
       )
-  })
-}
-
-test "a first row of codes for every value is data, though other codes have names" with scenarios {
-  with_tool(() => {
-    expect run_command(
-      "write '(A4,I4,F5.1)' --missing t=-9 --missing M",
-      input: "BERN,M,M\nGENF,1901,4.5\n",
-    ) == refused(1, "line 1: this looks like data, so give --no-header or --names")
-  })
-}
-
-test "check reports a line's values before its extra text" with scenarios {
-  with_tool(() => {
-    expect run_command("check '(A9,I3)' --names id,n", input: "SAN\u{a0}JOSE 12 x\nBERN      34\n")
-      == CommandResult {
-        exit_code: 1,
-        stdout: lines([
-          "line 1: id (columns 1-9) \"SAN\u{a0}JOSE\": split (splitting gives \"SAN\")",
-          `line 1: n (columns 10-12) " 12": shifted (it's 12, and splitting gives "JOSE")`,
-          `line 1: "x" after column 12: extra`,
-          "2 of 4 values flagged",
-          "1  split    a blank inside the value makes two words of it",
-          "1  shifted  splitting puts another word, or none, in this value's place",
-          "1  extra    the line has text past the format's last column",
-        ]),
-      }
-  })
-}
-
-test "read keeps a format's modes when it goes back to its last group" with scenarios {
-  with_tool(() => {
-    write_file("flux.dat", "1901 12   -4.5  1.5D2    125\n1.5-100\n")
-    expect run_command("read '(I4,BZ,2(1X,F4.1),1P,(2E7.1))' flux.dat --values 6 --no-header")
-      == CommandResult { stdout: "1901,120.0,-4.5,1.5E+2,1.25,1.5E-100\n" }
   })
 }
 
