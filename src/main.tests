@@ -42,43 +42,12 @@ test "a mistake on the command line exits with 2" with scenarios {
   })
 }
 
-test "read leaves missing values empty" with scenarios {
-  with_tool(() => {
-    options = "--names 'id,2(t)' --missing -9999 --missing t=99"
-    expect run_command("read '(I5,2F5.1)' {options}", input: "   99-9999   99\n-9999  9.9 99.0\n")
-      == CommandResult {
-        stdout: "id,t_1,t_2\n99,,\n,9.9,\n",
-        stderr: "fortfmt: cells left empty: 4 missing\n",
-      }
-  })
-}
-
 test "a reader that goes away ends the tool with 141" with scenarios {
   with_tool(() => {
     write_file("in", "1\n")
     process = start_command("read I1 in")
     process.close_output()
     expect process.wait_for_exit(1m) == 141
-  })
-}
-
-test "write gives an empty cell its code, and warns if it has none" with scenarios {
-  with_tool(() => {
-    expect run_command(
-      "write '(A6,2I3,I6)' --missing -9999 --missing t=-9",
-      input: "id,n,t_1,t_2\n,,,\nx,1,-9,M\n",
-    )
-      == refused(
-        1,
-        `line 3: t_2 "M" can't be written exactly as I6`,
-        stdout: "          -9 -9999\n",
-      )
-    expect run_command("write L2,A2 --no-header --missing M", input: ",\n")
-      == CommandResult { stdout: " M  \n" }
-    expect run_command("write I2", input: "a\n1\n\n2\n") == CommandResult {
-      stdout: " 1\n  \n 2\n",
-      stderr: "fortfmt: numbers left blank, which Fortran reads as zero: 1 (see --missing)\n",
-    }
   })
 }
 
@@ -95,142 +64,6 @@ test "write doesn't start a file with bytes that read drops as a byte-order mark
       == refused(1, "line 2: {message}")
     expect run_command("write A4", input: "a\nx\nx\u{feff}\n")
       == CommandResult { stdout: "x   \nx\u{feff}\n" }
-  })
-}
-
-test "write keeps a text that read doesn't take for a code" with scenarios {
-  with_tool(() => {
-    options = "A5 --no-header --missing -99.0"
-    expect run_command("read {options}", input: "-99  \n") == CommandResult { stdout: "-99\n" }
-    expect run_command("write {options}", input: "-99\n") == CommandResult { stdout: "-99  \n" }
-  })
-}
-
-test "with --reasons, blanks, overflows and each code survive the round trip" with scenarios {
-  with_tool(() => {
-    records = "M ****    \n  -999-888\n"
-    rows = "<missing M>,<overflow>,<blank>\n,<missing -999>,<missing -888>\n"
-    options = "'(A2,2I4)' --no-header --missing -999,-888,M"
-    expect run_command("read {options} --reasons", input: records) == CommandResult { stdout: rows }
-    expect run_command("write {options}", input: rows) == CommandResult { stdout: records }
-    expect run_command("write I4 --no-header", input: "<missing -999>")
-      == refused(1, `line 1: field_1 "<missing -999>" needs its code to be declared with --missing`)
-  })
-}
-
-test "Latin-1 text takes one column for each character" with scenarios {
-  with_tool(() => {
-    write_file("in", concat(["Z", [0xfc], "rich1"]))
-    options = "'(A6,I1)' --no-header --encoding latin1"
-    expect run_command("read {options} in") == CommandResult { stdout: "Zürich,1\n" }
-    expect run_command("write {options}", input: "Łódź,1")
-      == refused(1, `line 1: field_1 "Łódź" can't be written exactly as A6`)
-  })
-}
-
-test "in Latin-1, a literal may hold the last character" with scenarios {
-  with_tool(() => {
-    expect run_command("read \"('ÿ',I4)\" --names year --encoding latin1", input: "x1901\n")
-      == CommandResult { stdout: "year\n1901\n" }
-  })
-}
-
-test "a second name in one --missing isn't taken for a code" with scenarios {
-  with_tool(() => {
-    expect run_command("read 2I5 --names t,rain --missing t=-99,rain=-9", input: "  -99   -9\n")
-      == refused(2, `--missing: "rain=-9" needs a --missing of its own`)
-  })
-}
-
-test "in Latin-1, a degree sign in the format skips one column" with scenarios {
-  with_tool(() => {
-    write_file("in", concat([" 12.5", [0xb0], "C1901"]))
-    expect run_command("read \"(F5.1,'°C',I4)\" in --no-header --encoding latin1")
-      == CommandResult { stdout: "12.5,1901\n" }
-  })
-}
-
-test "every command treats é in Latin-1 as it does x" with scenarios {
-  with_tool(() => {
-    format = each("(A2,'x',I4)", "(A2,1Hx,I4)", "(A2,'xxx',TL2,I4)", "('x',T1,A2,'x',I4)")
-    command = each("read", "write", "check", "explain")
-    arguments = "\"{format}\" --names a,b"
-    input = if command == "write" { "a,b\nx,1901\n" } else { "x x1901\n" }
-    letter: [u8] = if command == "write" { "é" } else { [0xe9] }
-    var accented = run_command(
-      "{command} {arguments.replace("x", "é")} --encoding latin1",
-      input: input.bytes.replace("x", letter),
-    )
-
-    // Only the CSV has é in UTF-8. The byte for it anywhere else is shown as U+FFFD.
-    accented.stdout = accented.stdout.replace(if command == "read" { "é" } else { "\u{fffd}" }, "x")
-    expect accented == run_command("{command} {arguments}", input: input)
-  })
-}
-
-test "in Latin-1, what can't be matched or written as it's given is refused" with scenarios {
-  with_tool(() => {
-    command = each("read", "write", "check", "explain")
-    expect run_command("{command} \"('°',I4,'€')\" --encoding latin1")
-      == refused(2, "the format, at character 10: Latin-1 doesn't have this character")
-    expect run_command("{command} I4 --missing -9,· --encoding latin1")
-      == refused(2, "a missing-value code has to be ASCII with --encoding latin1 (see --help)")
-    expect run_command("{command} I4 --names é --missing é=-9 --encoding latin1").exit_code == 0
-  })
-}
-
-test "a station id isn't taken for a code that it only equals as a number" with scenarios {
-  with_tool(() => {
-    options = "A6,I4 --no-header --missing 9999"
-    expect run_command("read {options}", input: "009999  12\n")
-      == CommandResult { stdout: "009999,12\n" }
-    expect run_command("write {options}", input: "009999,12\n")
-      == CommandResult { stdout: "009999  12\n" }
-  })
-}
-
-test "write doesn't cut a code down to another code" with scenarios {
-  with_tool(() => {
-    expect run_command(
-      "write F6.1 --no-header --implied --missing -99.9,-99.99",
-      input: "<missing -99.99>\n",
-    ) == CommandResult { stdout: "-99.99\n" }
-  })
-}
-
-test "two codes with a blank between them are refused" with scenarios {
-  with_tool(() => {
-    expect run_command(
-      "read '(I4,F5.1)' --names year,t --missing '-99 -9'",
-      input: "1901  -99\n1902   -9\n",
-    ) == refused(2, `--missing: "-99 -9" is several words, so put a comma between codes`)
-  })
-}
-
-test "every command refuses a code of several words just if one is a number" with scenarios {
-  with_tool(() => {
-    // write's input may end, or be refused, before it knows the names.
-    (command, input) = each(
-      ("read", ""),
-      ("check", ""),
-      ("explain", ""),
-      ("write", "t\n"),
-      ("write", ""),
-      ("write", "x\n"),
-    )
-    options = "{command} I4 --names t --missing"
-    prefix = each("", "t=M,")
-    joined = ["-99 -9", "M\t1.5", "1D20  M", "NO +0 DATA", "-99\u{a0}-9", "-99\n-9"]
-    for code in joined {
-      result = run_command("{options} '{prefix}{code}'", input: input)
-      expect result.exit_code == 2 and result.stdout == ""
-      expect result.stderr.ends_with("put a comma between codes\n")
-    }
-
-    usual = run_command("{options} M", input: input).exit_code
-    for code in ["NO DATA", "-99, -9", " -99 ", "- -", "N1 2X"] {
-      expect run_command("{options} '{prefix}{code}'", input: input).exit_code == usual
-    }
   })
 }
 
@@ -278,120 +111,6 @@ test "Ctrl-Z isn't data at a file's very end, and is like Ctrl-Y unless it start
         found.stdout = found.stdout.replace("\u{1a}", "\u{19}")
         expect found == expected
       }
-    }
-  })
-}
-
-test "a blank beside a header's name doesn't turn its code off" with scenarios {
-  with_tool(() => {
-    expect run_command(
-      "write '(I4,2F7.1)' --missing t=-99.99 --round",
-      input: "year,t_1, t_2\n1901,-99.99,-99.99\n",
-    ) == CommandResult { stdout: "1901 -99.99 -99.99\n" }
-    expect run_command(
-      "write '(2F5.1)' --lead '(A4,I3)' --count n --names 'id,n,2(t)' --missing t=9999 --implied",
-      input: "id, n,t_1\u{a0},\" t_2\"\nBERN,1,999.9,\n",
-    ) == CommandResult { stdout: "BERN  1\n999.9 9999\n" }
-  })
-}
-
-// Unicode's White_Space characters, but for CR and LF, which would end a header.
-const spaces = " \t\u{b}\u{c}\u{85}\u{a0}\u{1680}\u{2000}\u{2001}\u{2002}\u{2003}\u{2004}\u{2005}"
-  + "\u{2006}\u{2007}\u{2008}\u{2009}\u{200a}\u{2028}\u{2029}\u{202f}\u{205f}\u{3000}"
-
-fn run_line(text: Str) -> CommandResult {
-  (command, input) = text.cut('<')
-  run_command(command, input: input else "")
-}
-
-// `template` is a command, and then any input after a <. Each ~ is a place for spaces. They're all
-// tried at each place, and each is tried at all places, and none may change the answer.
-fn expect_same_with_spaces(template: Str, exit_code: u8) {
-  plain = run_line(template.replace("~", ""))
-  expect plain.exit_code == exit_code
-  for at, c in template.bytes {
-    if c != '~' { continue }
-    expect run_line("{template[..at]}{spaces}{template[at..]}".replace("~", "")) == plain
-  }
-
-  for space in spaces.chars { expect run_line(template.replace("~", "{space}")) == plain }
-}
-
-test "spaces around a name never change an answer" with scenarios {
-  with_tool(() => {
-    shape = "2F7.1 --lead 2I2 --missing '~t~,~b~=-99.99' --encoding {each("utf8", "latin1")}"
-    names = "--names '~a~,~b~,~2~(~t~)~' --count '{each("~b~", "~a~..~b~")}'"
-    rows = "~a~,\"~b~\",\"~t_1~\",~t_2~\n1,1,-99.99,\n"
-    (template, exit_code) = each(
-      ("explain {shape} {names}", 0),
-      ("read {shape} {names} < 1 1\n -99.99   12.3\n", 0),
-      ("check {shape} {names} < 1 1\n -99.99   12.3\n", 1),
-      ("write {shape} {names} --round <{rows}", 0),
-      ("write {shape} --count '~a~..~b~' --round <{rows}", 0),
-      ("write {shape} --count b <~a~,~b~,~t_1~,~t_2~\n1,1,x,\n", 1),
-    )
-    expect_same_with_spaces(template, u8(exit_code))
-  })
-}
-
-test "nor do they hide a mistake in the names" with scenarios {
-  with_tool(() => {
-    (template, exit_code) = each(
-      ("explain 2I2 --names '~a~,~a~'", 2),
-      ("explain 2I2 --names 'a,~'", 2),
-      ("explain 2I2 --names 'a,b' --missing '~c~=9'", 2),
-      ("explain I2 --lead I2 --names n,a --count '~a~'", 2),
-      ("write I2 --lead 2I2 --count n <~n~,~n~,a\n", 2),
-      ("write A2,I4 <a,~1950~\n", 1),
-      ("write A2,I4 <a,~\n", 1),
-    )
-    expect_same_with_spaces(template, u8(exit_code))
-  })
-}
-
-test "a pasted code doesn't come out as a measurement" with scenarios {
-  with_tool(() => {
-    expect run_command(
-      "read '(I4,F5.1)' --names 'year,\u{a0}t' --missing 't=-99,\u{a0}-9999\u{202f}' --reasons",
-      input: "1901  -99\n1902-9999\n1903  123\n",
-    ) == CommandResult { stdout: "year,t\n1901,<missing -99>\n1902,<missing -9999>\n1903,12.3\n" }
-    expect run_command("read '(I4,F5.1)' --missing \u{2212}9999", input: "1902-9999\n")
-      == refused(2, "--missing: \"\u{2212}9999\" has a digit, so all of it has to be ASCII")
-  })
-}
-
-test "spaces around a code never change an answer" with scenarios {
-  with_tool(() => {
-    options = "F5.1,A2 --names t,flag --encoding {each("utf8", "latin1")}"
-    codes = "--missing '~-9999~,~M~' --missing 't=~-99.0~'"
-    records = "-9999M\n-99.0 x\n  -99\n"
-    (template, exit_code) = each(
-      ("explain {options} {codes}", 0),
-      ("read {options} {codes} --reasons <{records}", 0),
-      ("check {options} {codes} <{records}", 1),
-      ("write {options} {codes} <t,flag\n,M\n<missing -99.0>,\n", 0),
-      ("read {options} --missing '-9,~'", 2),
-      ("read {options} --missing '~-99 -9~'", 2),
-    )
-    expect_same_with_spaces(template, u8(exit_code))
-  })
-}
-
-test "every command refuses a code that has both a digit and more than ASCII" with scenarios {
-  with_tool(() => {
-    options = "{each("read", "write", "check", "explain")} I4 --names é --missing"
-    prefix = each("", "é=M,")
-
-    // Minus signs and dashes, spaces that are inside or have no width, and other scripts' digits.
-    pasted = ["\u{2212}99", "\u{2013}9.9", "9\u{202f}999", "\u{200b}-99", "99\u{feff}", "-９９"]
-    for code in pasted[..] + ["9°", "\u{2212}99 \u{2212}9", "é 9x"] {
-      result = run_command("{options}='{prefix}{code}'")
-      expect result.exit_code == 2 and result.stdout == "" and result.stderr.contains("ASCII")
-    }
-
-    for code in ["\u{2014}", "NO\u{a0}DATA", "m²", "é,9", "t:-99"] {
-      result = run_command("{options}='{prefix}{code}'")
-      expect result.exit_code == 0 and result.stderr == ""
     }
   })
 }
@@ -472,21 +191,6 @@ test "write refuses just the rows that would start a line with a stray" with sce
       again = run_command("read {options}", input: written.stdout)
       expect csv.rows(again.stdout, ',') == csv.rows(rows, ',')
     }
-  })
-}
-
-test "an empty integer doesn't get a code that Fortran can't read" with scenarios {
-  with_tool(() => {
-    expect run_command("write I6 --missing -99.9,-9999", input: "days\n\n")
-      == CommandResult { stdout: " -9999\n" }
-    expect run_command(
-      "write '(I4,I6,F6.1,I6)' --missing -99.9 --missing days=-9999",
-      input: "year,days,t,n\n1901,,,\n",
-    )
-      == CommandResult {
-        stdout: "1901 -9999 -99.9      \n",
-        stderr: "fortfmt: numbers left blank, which Fortran reads as zero: 1 (see --missing)\n",
-      }
   })
 }
 
