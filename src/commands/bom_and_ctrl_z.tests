@@ -21,6 +21,31 @@ fn verdicts(format: Str, input: Str) -> List<Text> {
   })
 }
 
+// Commands whose answers don't show what splitting makes of a final Ctrl-Z, each with the number of
+// lines that it skips.
+const readers: List<(Text, Int)> = [
+  ("read A2,I1", 0),
+  ("read A2/A2 --skip 1", 1),
+  ("check A2,I1 --summary --ignore touching --ignore shifted", 0),
+]
+
+// Returns every file that has `size` of these keys after `start`, and doesn't end in a Ctrl-Z.
+fn short_files(size: Int, start: Str) -> List<Text> {
+  keys = ["A", "\u{1a}", "\r", "\n"]
+  List
+    .filled_by(4.pow(size), n => {
+      start + List.filled_by(size, place => keys[n / 4.pow(place) % 4]).join("")
+    })
+    .filter(file => not file.ends_with("\u{1a}"))
+}
+
+// Returns the place, from 0, of the first line that isn't skipped and starts with a Ctrl-Z.
+fn first_stray_line(text: Str, skip: Int) -> Int? {
+  skip + try text.split('\n').list()[skip..].find_where(line => line.starts_with("\u{1a}"))
+}
+
+fn as_ctrl_y(text: Str) -> Text { text.replace("\u{1a}", "\u{19}") }
+
 test "a DOS end-of-file mark doesn't make a row" with scenarios {
   with_tool(() => {
     expect run_command(
@@ -30,41 +55,47 @@ test "a DOS end-of-file mark doesn't make a row" with scenarios {
   })
 }
 
-test "Ctrl-Z isn't data at a file's very end, and is like Ctrl-Y unless it starts a line"
-    with scenarios {
+test "final Ctrl-Zs change no answer, but for what they touch or shift in check" with scenarios {
   with_tool(() => {
-    (command, skip) = each(
-      ("read A2,I1", 0),
-      ("check A2,I1", 0),
-      ("check A2,I1 --summary --ignore touching --ignore shifted", 0),
-      ("read A2/A2 --skip 1", 1),
-    )
+    (command, _) = each(readers)
+    for file in short_files(each(0..=3), start: each("", "\u{feff}")) {
+      expected = run_command(command, input: file)
+      for count in 1..=5 {
+        expect run_command(command, input: file + "\u{1a}".repeat(count)) == expected
+      }
+    }
+  })
+}
+
+test "a Ctrl-Z that neither ends the file nor starts a line is data, like Ctrl-Y" with scenarios {
+  with_tool(() => {
+    (command, skip) = each(readers + [("check A2,I1", 0)])
     start = each("", "\u{feff}")
-    keys = ["A", "\u{1a}", "\r", "\n"]
-    size = each(0..=3)
-    for n in 0..4.pow(size) {
-      body = start + List.filled_by(size, place => keys[n / 4.pow(place) % 4]).join("")
-      plain = body.trim_end_chars("\u{1a}").replace("\u{1a}", "\u{19}")
-      var expected = run_command(command, input: plain)
-      texts = plain.trim_prefix(start).split('\n').list()
-      if texts[skip..].find_where(text => text.starts_with("\u{19}")) is some(at) {
-        // What comes before that line is printed as usual, but for check's summary.
-        before = if skip + at == 0 { "" } else { start + lines(texts[..skip + at]) }
-        printed = run_command(command, input: before).stdout
-          .lines()
-          .filter(text => command.starts_with("read") or text.starts_with("line "))
-          .map(text => "{text}\n")
-        expected = stray(skip + at + 1, "a Ctrl-Z", stdout: printed.join(""))
-      }
+    for file in short_files(each(0..=3), start) {
+      if first_stray_line(file.trim_prefix(start), skip) is not none { continue }
 
-      for end in ["", "\u{1a}\u{1a}"] {
-        // Splitting sees a final Ctrl-Z, so check's whole report on one is tested further down.
-        if command == "check A2,I1" and (body + end).ends_with("\u{1a}") { continue }
+      var found = run_command(command, input: file)
+      found.stdout = as_ctrl_y(found.stdout)
+      expect found == run_command(command, input: as_ctrl_y(file))
+    }
+  })
+}
 
-        var found = run_command(command, input: body + end)
-        found.stdout = found.stdout.replace("\u{1a}", "\u{19}")
-        expect found == expected
-      }
+test "a Ctrl-Z that starts a line stops read and check, after what comes before it" with scenarios {
+  with_tool(() => {
+    (command, skip) = each(readers + [("check A2,I1", 0)])
+    start = each("", "\u{feff}")
+    for file in short_files(each(2, 3), start) {
+      at = first_stray_line(file.trim_prefix(start), skip) else continue
+      before = lines(file.split('\n').list()[..at])
+
+      // That's all that the lines before it would print by themselves, but for check's summary.
+      printed = run_command(command, input: as_ctrl_y(before)).stdout
+        .lines()
+        .filter(text => command.starts_with("read") or text.starts_with("line "))
+      var found = run_command(command, input: file)
+      found.stdout = as_ctrl_y(found.stdout)
+      expect found == stray(at + 1, "a Ctrl-Z", stdout: lines(printed))
     }
   })
 }

@@ -176,7 +176,8 @@ test "read and check stop if --skip drops a whole file that has text after a CR"
   })
 }
 
-test "otherwise, skipped lines aren't checked" with scenarios {
+test "a CR in a skipped line is fine if no text follows it, or if a line is left to read"
+    with scenarios {
   with_tool(() => {
     command = each("read", "check")
     input = each("A\r", "A\r\r\n", "A\r \t\n", "A\r\u{1a}", "A\r\nB\r\n")

@@ -54,7 +54,7 @@ test "spaces around a name never change an answer" with scenarios {
   })
 }
 
-test "nor do they hide a mistake in the names" with scenarios {
+test "spaces around a name never hide a mistake in the names" with scenarios {
   with_tool(() => {
     (template, exit_code) = each(
       ("explain 2I2 --names '~a~,~a~'", 2),
