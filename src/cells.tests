@@ -1,9 +1,7 @@
-import ./descriptors
-import ./layout { Layout }
+import ./layout { first_field }
 
 fn meaning(format: Str, cell: Str, codes: [Str] = []) -> Value? {
-  field = Layout(descriptors.parse(format)).lines[0].fields[0]
-  from_cell(cell, field, codes.map(code => Code(code)), :utf8)
+  from_cell(cell, first_field(format), codes.map(code => Code(code)), :utf8)
 }
 
 test "every byte survives Latin-1" (drawn: List<u8>) {

@@ -1,9 +1,9 @@
-import ./descriptors
+import ./layout { layout_of }
 import ./missing { Declaration }
 
 // Returns the places of the values that COUNT names.
 fn named(count: Str, format: Str, names: [Text]) -> List<Int> {
-  match Counter.parse(count, Layout(descriptors.parse(format)), names) {
+  match Counter.parse(count, layout_of(format), names) {
     :number(only) => [only.field.index]
     :range(first, last) => [first.field.index, last.field.index]
   }
@@ -27,7 +27,7 @@ test "a name may have dots in it, so long as COUNT has one meaning" {
 
 // Returns the count of a lead that starts on line 7, or why it has none.
 fn counted(count: Str, format: Str, lines: [Str]) -> Text {
-  schema = Schema(Layout(descriptors.parse(format)), ["a", "b"], [Declaration("999")])
+  schema = Schema(layout_of(format), ["a", "b"], [Declaration("999")])
   lead = Record { first_line: 7, lines: lines.map(line => copy line.bytes) }
   tally = Tally(
     Counter.parse(count, schema.layout, schema.names),

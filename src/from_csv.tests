@@ -1,7 +1,6 @@
 import csv
-import ./descriptors
 import ./file_schema { FileSchema }
-import ./layout { Layout }
+import ./layout { layout_of }
 import ./missing { Declaration }
 import ./records { Record }
 import ./to_csv { ToCsv }
@@ -15,7 +14,7 @@ fn row_of(edit reader: ToCsv, schema: Schema, line: [u8]) -> Text {
 test "whatever read gives, write takes back as the same value" {
   format = each("A3", "L3", "I3", "BZ,I3", "F3.1", "BZ,1PF3.1", "E3.0")
   codes: List<Text> = each([], ["9"], ["9.0", "-9"], ["1D1"], ["M", "*"])
-  schema = Schema(Layout(descriptors.parse(format)), ["x"], codes.map(code => Declaration(code)))
+  schema = Schema(layout_of(format), ["x"], codes.map(code => Declaration(code)))
   field = schema.layout.lines[0].fields[0]
   keys = [" ", "0", "1", "9", "-", ".", "t", "F", "M", "*"]
   var reader = ToCsv(:utf8, gives_reasons: true)
@@ -43,7 +42,7 @@ test "digits that several fields read can be written back, however the fields ov
   var reader = ToCsv(:utf8, gives_reasons: false)
   var writer = FromCsv(:utf8, prefers_implied: true, rounds: false)
   for second in fields {
-    schema = Schema(Layout(descriptors.parse("{first},{second},T2,I2")), ["a", "b", "c"], [])
+    schema = Schema(layout_of("{first},{second},T2,I2"), ["a", "b", "c"], [])
     for n in 0..16 {
       line = n.to_radix(2, 4)[..schema.layout.lines[0].width]
       row = row_of(edit reader, schema, line)
@@ -58,11 +57,7 @@ test "digits that several fields read can be written back, however the fields ov
 }
 
 fn written(format: Str, codes: [Text], cells: [Text], implied: Bool) -> Text {
-  schema = Schema(
-    Layout(descriptors.parse(format)),
-    cells.map(_ => "x"),
-    codes.map(code => Declaration(code)),
-  )
+  schema = Schema(layout_of(format), cells.map(_ => "x"), codes.map(code => Declaration(code)))
   var writer = FromCsv(:utf8, prefers_implied: implied, rounds: false)
   writer.record(schema, Row { line: 1, cells }).utf8_lossy().trim_suffix("\n")
 }

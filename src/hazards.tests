@@ -1,12 +1,11 @@
-import ./descriptors
-import ./layout { Layout }
+import ./layout { layout_of }
 import ./missing { Code }
 import ./reading { read_field }
 
 // Returns each field's hazards. The missing-value code is -99.
 fn hazards(format: Str, line: Str) -> List<Text> {
   split = SplitLine(line, 0, line.size)
-  Layout(descriptors.parse(format)).lines[0].fields.map(field => {
+  layout_of(format).lines[0].fields.map(field => {
     value = read_field(field, [Code("-99")], line)
     judge(field, field.index, value, split, by_python: none).hazards
       .map(each => each.name)
@@ -58,7 +57,7 @@ table Punch | text: Str {
 test "a script gets every value right that isn't flagged" (punches: [Punch; 12]) {
   line = punches.map(punch => punch.text).join("")
   format = "(I3,F4.1,1X,F4.0)"
-  for field in Layout(descriptors.parse(format)).lines[0].fields {
+  for field in layout_of(format).lines[0].fields {
     found = hazards(format, line)[field.index]
     seen = line.words().get(field.index)?.to_float()
     is_right = read_field(field, [], line) is :number(number)

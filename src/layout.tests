@@ -1,8 +1,10 @@
 import ./descriptors
 
-fn layout_of(format: Str, values: Positive? = none) -> Layout {
+pub fn layout_of(format: Str, values: Positive? = none) -> Layout {
   Layout(descriptors.parse(format), values)
 }
+
+pub fn first_field(format: Str) -> Field { layout_of(format).lines[0].fields[0] }
 
 // Shows the fields' columns, with a slash between lines.
 fn columns(layout: Layout) -> Text {

@@ -1,13 +1,12 @@
-import ./descriptors
 import ./file_schema { FileLayout, LeadLayout }
-import ./layout { Layout }
+import ./layout { Layout, layout_of }
 import ./names
 
 // For each line of a lead or a record, whether it holds a value.
 type Shape = List<Bool> where 1 <= it.size <= 3 and it.has(true)
 
-fn layout_of(shape: [Bool]) -> Layout {
-  Layout(descriptors.parse(shape.map(has_value => if has_value { "I2" } else { "2X" }).join("/")))
+fn layout_with(shape: [Bool]) -> Layout {
+  layout_of(shape.map(has_value => if has_value { "I2" } else { "2X" }).join("/"))
 }
 
 fn shown(kind: Str, line: Int, lines: [Text]) -> Text { "{kind} at {line}: {lines.join("|")}" }
@@ -24,8 +23,8 @@ fn Part.shown(self) -> Text {
 // Lists the parts, and then why reading stopped, if it did. The lead's first value is the count.
 fn gathered(lead: [Bool], record: [Bool], skip: Size, lines: [Text]) -> List<Text> {
   shape = FileLayout {
-    lead: LeadLayout { layout: layout_of(lead), count: "field_1" },
-    record: layout_of(record),
+    lead: LeadLayout { layout: layout_with(lead), count: "field_1" },
+    record: layout_with(record),
   }
 
   schema = FileSchema(shape, names.numbered(shape.value_count()), [])

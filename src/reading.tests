@@ -1,9 +1,7 @@
-import ./descriptors
-import ./layout { Layout }
+import ./layout { first_field }
 
 fn read(format: Str, line: Str, codes: [Str] = []) -> Text {
-  field = Layout(descriptors.parse(format)).lines[0].fields[0]
-  match read_field(field, codes.map(code => Code(code)), line) {
+  match read_field(first_field(format), codes.map(code => Code(code)), line) {
     :number(number) => number.text()
     :text(text) => "[{text.utf8_lossy()}]"
     :missing(code) => "missing {code}"

@@ -1,8 +1,8 @@
-import ./descriptors
+import ./layout { layout_of }
 
 // Returns each record as the number of its first line, and its lines.
 fn gather(format: Str, skip: Size, lines: [Text]) -> List<(Int, List<Text>)> {
-  layout = Layout(descriptors.parse(format))
+  layout = layout_of(format)
   var gatherer = Gatherer(skip), found = List<Record>()
   for line in lines {
     if gatherer.add(layout, copy line.bytes) is some(record) { found.push(record) }

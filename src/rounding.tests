@@ -1,9 +1,7 @@
-import ./descriptors
-import ./layout { Layout }
+import ./layout { first_field }
 
 fn rounded(format: Str, text: Str) -> Text? {
-  field = Layout(descriptors.parse(format)).lines[0].fields[0]
-  (try rounded_for(field, Decimal.parse(text) else panic("not a number"))).text()
+  (try rounded_for(first_field(format), Decimal.parse(text) else panic("not a number"))).text()
 }
 
 test "I and F are rounded at a fixed place, however wide they are" {

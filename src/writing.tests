@@ -1,11 +1,8 @@
-import ./descriptors
-import ./layout { Layout }
-
-fn field_of(format: Str) -> Field { Layout(descriptors.parse(format)).lines[0].fields[0] }
+import ./layout { first_field }
 
 fn write(format: Str, value: Value, codes: [Str] = [], implied: Bool = false) -> Text? {
   declared = codes.map(code => Code(code))
-  (try FieldWriter(field_of(format), declared, implied).write(:given(value))).utf8_lossy()
+  (try FieldWriter(first_field(format), declared, implied).write(:given(value))).utf8_lossy()
 }
 
 fn number(text: Str) -> Value { :number(Decimal.parse(text) else panic("not a number")) }
@@ -99,7 +96,7 @@ test "any number that's read from a field can be written back to it" {
   keys = [" ", "0", "1", "9", "-", "+", ".", "E"]
   reals = ["F4.1", "BZ,F4.0", "-2PF4.6", "SP,1PE4.1", "G4.2", "EN4.0", "D4.4", "ES4.1E2"]
   for format in reals[..] + ["SP,I4", "I4.0", "SP,I4.3", "I4.4", "BZ,I4.4"] {
-    field = field_of(format)
+    field = first_field(format)
     for n in 0..8 * 8 * 8 * 8 {
       text = [n / 512, n / 64, n / 8, n].map(place => keys[place % 8]).join("")
       value = read_field(field, [], text)
@@ -118,7 +115,7 @@ test "a code is written as itself or not at all, whatever other codes there are"
     written = write(format, :missing(code), texts, implied)
     expect written == write(format, :missing(code), [code], implied)
     if written is some(text) {
-      expect read_field(field_of(format), [Code(code)], text) == Value.missing(code)
+      expect read_field(first_field(format), [Code(code)], text) == Value.missing(code)
     }
   }
 }
