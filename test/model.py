@@ -163,7 +163,28 @@ def damage(line, fields):
     return line[:size], None
 
 
-for _ in range(600):
+def make_block(lead_flat, record_flat, is_range):
+    """Returns a block's lines, and the values of its rows. The count ends the lead."""
+    count, first = rng.randint(0, 3), rng.choice([-2, 1901, 10**25 - 1])
+    numbers = [first, first + count - 1] if is_range else [count]
+    lines = make_record(lead_flat)
+    lead = [value for _, fields in lines for *_, value in fields] + [Decimal(n) for n in numbers]
+    lines[-1][0] += "".join(f"{n:30}" for n in numbers)
+    rows = []
+    for _ in range(count):
+        record = make_record(record_flat)
+        lines += record
+        rows.append(lead + [value for _, fields in record for *_, value in fields])
+    return [line + "\n" for line, _ in lines], rows or [lead + [None] * count_values(record_flat)]
+
+
+def has_rows(table, blocks):
+    values = [value for _, rows in blocks for row in rows for value in row]
+    return all(means(cell, value) for cell, value in zip(cells(table), values, strict=True))
+
+
+def test_records():
+    """Reads, writes, damages and checks a random file of plain records."""
     form, group = make_format()
     form, count, options = f"(I4,{form})", 1 + count_values(group), []
     if rng.random() < 0.5:
@@ -222,27 +243,8 @@ for _ in range(600):
                 assert "touching" in flagged[number, column], (form, line, column)
 
 
-def make_block(lead_flat, record_flat, is_range):
-    """Returns a block's lines, and the values of its rows. The count ends the lead."""
-    count, first = rng.randint(0, 3), rng.choice([-2, 1901, 10**25 - 1])
-    numbers = [first, first + count - 1] if is_range else [count]
-    lines = make_record(lead_flat)
-    lead = [value for _, fields in lines for *_, value in fields] + [Decimal(n) for n in numbers]
-    lines[-1][0] += "".join(f"{n:30}" for n in numbers)
-    rows = []
-    for _ in range(count):
-        record = make_record(record_flat)
-        lines += record
-        rows.append(lead + [value for _, fields in record for *_, value in fields])
-    return [line + "\n" for line, _ in lines], rows or [lead + [None] * count_values(record_flat)]
-
-
-def has_rows(table, blocks):
-    values = [value for _, rows in blocks for row in rows for value in row]
-    return all(means(cell, value) for cell, value in zip(cells(table), values, strict=True))
-
-
-for _ in range(200):
+def test_blocks():
+    """Reads and writes a random file in blocks."""
     (lead_form, lead_flat), (form, group), is_range = make_format(), make_format(), rng.random() < 0.5
     count, at = rng.randint(1, 1 + 2 * count_values(group)), count_values(lead_flat) + 1
     options = [f"(I4,{form})", "--values", str(count), "--lead", f"({lead_form},{1 + is_range}I30)",
@@ -266,41 +268,46 @@ for _ in range(200):
                       codes=(1 if done or rest else 0,))
         assert has_rows(run("read", *options, text=stopped.stdout).stdout, blocks[:at]), options
 
-# Whatever character a text or a skipped column holds, a value is flagged just if Python's split gets
-# it wrong, or one that only knows ASCII's blanks does.
-spaces = [chr(n) for n in range(0x110000) if chr(n).isspace()]
-for encoding, characters in [("utf8", [*map(chr, range(0x300)), *spaces, "\u200b", "\U0001f321"]),
-                             ("latin1", map(chr, range(0x100)))]:
-    lines = [(name.encode(encoding).ljust(8) + gap.encode(encoding).rjust(4) + b"12", name)
-             for c in characters if c != "\n"
-             for name, gap in [(f"A{c}B", ""), ("AB", f"{c} "), ("AB", f"{c}")]]
-    done = subprocess.run([os.environ["PROGRAM"], "check", "(A8,4X,I2)", "--encoding", encoding],
-                          input=b"".join(line + b"\n" for line, _ in lines), capture_output=True)
-    assert done.returncode == 1, done.stderr
-    flagged = {(int(line), int(field))
-               for line, field in re.findall(rb"^line (\d+): field_(\d)", done.stdout, re.M)}
-    for number, (line, name) in enumerate(lines, 1):
-        readers = [line.decode(encoding).split(),
-                   [word.decode(encoding) for word in re.findall(rb"[^ \t\r\f]+", line)]]
-        for position, value in enumerate([name, "12"]):
-            is_wrong = any(words[position] != value for words in readers)
-            assert ((number, position + 1) in flagged) == is_wrong, (encoding, line, value)
 
-# In Latin-1, every byte but CR and LF goes to CSV and back inside a text.
-texts = [b"a%cb" % n for n in range(0x100) if n not in b"\r\n"]
-records = b"".join(text + b"\n" for text in texts)
-options = ["(A3)", "--encoding", "latin1"]
-table = subprocess.check_output([os.environ["PROGRAM"], "read", *options], input=records)
-quoted = [b'"%s"' % text.replace(b'"', b'""') if text[1] in b',"' else text for text in texts]
-assert table.decode().split("\n")[1:-1] == [cell.decode("latin1") for cell in quoted], table
-assert subprocess.check_output([os.environ["PROGRAM"], "write", *options], input=table) == records
+def test_spaces():
+    """Whatever character a text or a skipped column holds, a value is flagged just if Python's split
+    gets it wrong, or one that only knows ASCII's blanks does."""
+    spaces = [chr(n) for n in range(0x110000) if chr(n).isspace()]
+    for encoding, characters in [("utf8", [*map(chr, range(0x300)), *spaces, "\u200b", "\U0001f321"]),
+                                 ("latin1", map(chr, range(0x100)))]:
+        lines = [(name.encode(encoding).ljust(8) + gap.encode(encoding).rjust(4) + b"12", name)
+                 for c in characters if c != "\n"
+                 for name, gap in [(f"A{c}B", ""), ("AB", f"{c} "), ("AB", f"{c}")]]
+        done = subprocess.run([os.environ["PROGRAM"], "check", "(A8,4X,I2)", "--encoding", encoding],
+                              input=b"".join(line + b"\n" for line, _ in lines), capture_output=True)
+        assert done.returncode == 1, done.stderr
+        flagged = {(int(line), int(field))
+                   for line, field in re.findall(rb"^line (\d+): field_(\d)", done.stdout, re.M)}
+        for number, (line, name) in enumerate(lines, 1):
+            readers = [line.decode(encoding).split(),
+                       [word.decode(encoding) for word in re.findall(rb"[^ \t\r\f]+", line)]]
+            for position, value in enumerate([name, "12"]):
+                is_wrong = any(words[position] != value for words in readers)
+                assert ((number, position + 1) in flagged) == is_wrong, (encoding, line, value)
 
-# Splitting sees the file's own bytes, with its opening mark and final Ctrl-Zs. A value whose word
-# they change is flagged, unless it's now right by luck. They add only touching and shifted.
-for _ in range(600):
+
+def test_latin1_round_trip():
+    """In Latin-1, every byte but CR and LF goes to CSV and back inside a text."""
+    texts = [b"a%cb" % n for n in range(0x100) if n not in b"\r\n"]
+    records = b"".join(text + b"\n" for text in texts)
+    options = ["(A3)", "--encoding", "latin1"]
+    table = subprocess.check_output([os.environ["PROGRAM"], "read", *options], input=records)
+    quoted = [b'"%s"' % text.replace(b'"', b'""') if text[1] in b',"' else text for text in texts]
+    assert table.decode().split("\n")[1:-1] == [cell.decode("latin1") for cell in quoted], table
+    assert subprocess.check_output([os.environ["PROGRAM"], "write", *options], input=table) == records
+
+
+def test_file_ends():
+    """Splitting sees the file's own bytes, with its opening byte-order mark and final Ctrl-Zs. A value
+    whose word they change is flagged, unless it's now right by luck. They add only touching and shifted."""
     form, flat = make_format()
     if not count_values(flat):
-        continue
+        return
     lines = [line for _ in range(rng.randint(1, 2)) for line in make_record(flat)]
     options = [form]
     if rng.random() < 0.3:
@@ -324,3 +331,13 @@ for _ in range(600):
             elif seen == line:
                 assert now == was, (options, whole)
             assert now - {"touching", "shifted"} == was - {"touching", "shifted"}, (options, whole)
+
+
+def main():
+    for test, runs in [(test_records, 600), (test_blocks, 200), (test_spaces, 1),
+                       (test_latin1_round_trip, 1), (test_file_ends, 600)]:
+        for _ in range(runs):
+            test()
+
+
+main()
