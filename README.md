@@ -96,8 +96,8 @@ A format may have `Iw`, `Iw.m`, `Fw.d`, `Ew.d`, `ESw.d`, `ENw.d`, `Gw.d` (the la
 ### Missing-value codes
 
 A code matches both what's written in a field and what that means. Under `F5.1`, the field `-9999`
-matches the code -9999 and the code -999.9. But a code with a point doesn't match the same digits
-without one, so that field is the measurement -999.9 if the code is -9999.0.
+matches the code -9999 and the code -999.9. But a code with a point only matches digits that have
+none by what they mean, so that field is the measurement -999.9 if the code is -9999.0.
 
 Spaces around a code or a name don't matter. A code that has both a digit and a character outside
 ASCII is refused, since `−9999` pasted from a paper would never match.
