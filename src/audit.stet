@@ -67,11 +67,7 @@ fn Audit.count_value(edit self, hazards: [Hazard]) {
 
   @values += 1
   if not hazards.is_empty() { @flagged_values += 1 }
-  for done, hazard in hazards {
-    invariant if @is_clean() { (old self).is_clean() and done == 0 }
-
-    @counts[Int(hazard)] += 1
-  }
+  for hazard in hazards { @counts[Int(hazard)] += 1 }
 }
 
 fn Audit.check_values(

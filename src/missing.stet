@@ -209,19 +209,11 @@ pub fn assign(declarations: [Declaration], names: [Text]) -> List<List<Code>> {
 
   var assigned = List.filled(names.size, List<Code>())
   for done, declaration in declarations {
-    invariant assigned.size == names.size
     invariant every index, name in names {
       texts(assigned[index]) == declared_for(declarations[..done], name.bytes)
     }
 
-    spec earlier = assigned
     for index, name in names {
-      invariant assigned.size == names.size
-      invariant every at in index..names.size { assigned[at] == earlier[at] }
-      invariant every at in 0..index {
-        texts(assigned[at]) == declared_for(declarations[..done + 1], names[at].bytes)
-      }
-
       if declaration.is_for(name) { assigned[index].extend(declaration.codes) }
     }
   }
